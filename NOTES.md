@@ -1,0 +1,15 @@
+# Notes
+
+## Open questions
+- **What does "reliably delivered" promise?** It's taken to mean that each message arrives exactly
+  once, after any delay and in any order. A transport that can repeat a message has to drop the
+  repeats, and a node that crashes isn't recovered.
+- **What does an object hold before its first write?** SPEC.md doesn't say. It holds the initial
+  value that its home was made with.
+
+## Rules that must always hold
+1. While I can write an object, nobody else can read it or write it.
+2. My read returns the latest write that has completed, on any node.
+3. My write doesn't complete until every other copy has been invalidated.
+4. A value that I wrote isn't lost when I evict it, even if it's being recalled just then.
+5. If the messages are delivered, each of my operations completes, and only once.

@@ -1,0 +1,3 @@
+# coherence
+A directory protocol that lets nodes keep local copies of shared values without ever reading an
+outdated one.
