@@ -13,6 +13,7 @@ import ./protocol/messages
 pub type NodeId = messages.NodeId
 pub type OperationId = line.OperationId
 pub type Outcome<V: Owned> = line.Outcome<V>
+pub type Access = line.Access
 pub type Message<K: Owned, V: Owned> = messages.Message<K, V>
 pub type Refusal = messages.Refusal
 
@@ -20,7 +21,7 @@ pub type Refusal = messages.Refusal
 pub type Body<V: Owned> = messages.Body<V>
 pub type Request = messages.Request
 pub type Order<V: Owned> = messages.Order<V>
-pub type Reply = messages.Reply
+pub type Reply<V: Owned> = messages.Reply<V>
 
 pub data Completion<K: Owned, V: Owned> { id: OperationId, key: K, outcome: Outcome<V> }
 
@@ -52,6 +53,15 @@ pub fn Node.read(edit self, id: OperationId, key: K) -> Effects<K, V> {
   @submit(key, Operation { id, action: :read })
 }
 
+// Begins a write, which completes with the value that it replaced. That's in this call if the node
+// has the only copy and no earlier operation on the object is waiting.
+pub fn Node.write(edit self, id: OperationId, key: K, take value: V) -> Effects<K, V> {
+  @submit(key, Operation { id, action: :write(value) })
+}
+
+// Says what the node's copy of an object allows just now.
+pub fn Node.access(self, key: K) -> Access { @lines.get(key)?.access() else :no_access }
+
 // Takes in a message. One that's refused changes nothing.
 pub fn Node.receive(edit self, take message: Message<K, V>) -> Effects<K, V> fails Refusal {
   Message { from, to, key, body } = take message
@@ -71,8 +81,11 @@ pub fn Node.receive(edit self, take message: Message<K, V>) -> Effects<K, V> fai
     }
     :order(order) => {
       edit object = @lines.get(key) else fail :unexpected
-      reply = object.obey(order)
-      effects.messages.push(@message(@home_of(key), key, :reply(reply)))
+      effects.messages.push(match object.obey(order) {
+        :to_home(reply) => @message(@home_of(key), key, :reply(reply))
+        :to_peer(dispatch) => @message(dispatch.to, key, :order(dispatch.order))
+      })
+
       @run_line(key, edit effects)
     }
   }
@@ -80,7 +93,7 @@ pub fn Node.receive(edit self, take message: Message<K, V>) -> Effects<K, V> fai
   effects
 }
 
-fn Node.submit(edit self, key: K, take operation: Operation) -> Effects<K, V> {
+fn Node.submit(edit self, key: K, take operation: Operation<V>) -> Effects<K, V> {
   @lines.get_or_insert(key, Line.new()).submit(operation)
   var effects = Effects<K, V> {}
   @run_line(key, edit effects)

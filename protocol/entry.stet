@@ -9,12 +9,22 @@ import ./messages { Dispatch, NodeId, Order, Refusal, Reply, Request }
 pub type State<V: Owned> =
   // The home has the value, and so does each of the readers, if there are any.
   | shared(value: V)
+  // Only the owner has the value.
+  | owned(owner: NodeId)
   // The home has sent its value to a new reader.
   | granting_read(reader: NodeId, value: V)
+  // The home has asked the owner to share the value with a new reader.
+  | recalling(reader: NodeId, owner: NodeId)
+  // The readers are dropping their copies. The value is none if the writer has a copy of its own.
+  | invalidating(writer: NodeId, value: V?)
+  // The right to write is on its way, from the home or by way of the last owner.
+  | granting_write(writer: NodeId)
 
 pub type Entry<V: Owned + Copy> {
   pub readonly state: State<V>,
   pub readonly readers: Set<NodeId> = Set(),
+  // The former readers that haven't acknowledged their invalidation yet.
+  pub readonly unacknowledged: Set<NodeId> = Set(),
   pub readonly backlog: Backlog = Backlog.new(),
 }
 
@@ -26,19 +36,77 @@ pub fn Entry.enqueue(edit self, from: NodeId, take request: Request) fails Refus
 
 // Returns the next order to send, or none if there's nothing to do until another message arrives.
 pub fn Entry.advance(edit self) -> Dispatch<V>? {
-  :shared(value) = @state else return none
-  (node, _) = try @backlog.pop()
-  order: Order<V> = :grant_read(value)
-  @state = :granting_read(node, value)
-  Dispatch { to: node, order }
+  match @state {
+    :shared(_) | :owned(_) => {
+      (node, request) = try @backlog.pop()
+      match request {
+        :read => @serve_read(node)
+        :write => @serve_write(node)
+      }
+    }
+    :invalidating(_, _) => @invalidate_or_grant()
+    :granting_read(_, _) | :recalling(_, _) | :granting_write(_) => none
+  }
 }
 
-pub fn Entry.accept(edit self, from: NodeId, take reply: Reply) fails Refusal {
+fn Entry.serve_read(edit self, reader: NodeId) -> Dispatch<V> {
+  match @state {
+    :shared(value) => @enter(:granting_read(reader, value), reader, :grant_read(value))
+    :owned(owner) => @enter(:recalling(reader, owner), owner, :forward_read(reader))
+    else => panic("a busy home serves no request")
+  }
+}
+
+fn Entry.serve_write(edit self, writer: NodeId) -> Dispatch<V>? {
+  match @state {
+    :shared(value) => {
+      // A writer that had a copy when it asked may have lost it since, so the home decides.
+      has_copy = @readers.has(writer)
+      @state = :invalidating(writer, if has_copy { none } else { some(value) })
+      @readers.swap_remove(writer)
+      @invalidate_or_grant()
+    }
+    :owned(owner) => @enter(:granting_write(writer), owner, :forward_write(writer))
+    else => panic("a busy home serves no request")
+  }
+}
+
+// Recalls one more read copy, or grants the write once every recall has been acknowledged.
+fn Entry.invalidate_or_grant(edit self) -> Dispatch<V>? {
+  :invalidating(writer, missing) = @state else panic("only a write recalls read copies")
+  if not @readers.is_empty() {
+    reader = @readers.key_at(@readers.size - 1)
+    @readers.swap_remove(reader)
+    @unacknowledged.add(reader)
+    return Dispatch { to: reader, order: :invalidate }
+  }
+
+  if not @unacknowledged.is_empty() { return none }
+  grant: Order<V> = if missing is some(value) { :grant_write(value) } else { :upgrade }
+  @enter(:granting_write(writer), writer, grant)
+}
+
+fn Entry.enter(edit self, take state: State<V>, to: NodeId, take order: Order<V>) -> Dispatch<V> {
+  @state = state
+  Dispatch { to, order }
+}
+
+// Takes in a reply to the request that's being served.
+pub fn Entry.accept(edit self, from: NodeId, take reply: Reply<V>) fails Refusal {
   match (@state, reply) {
     (:granting_read(reader, value), :received) if reader == from => {
-      @readers.add(from)
+      @readers.add(reader)
       @state = :shared(value)
     }
+    (:recalling(reader, owner), :received_from_owner(value)) if reader == from => {
+      @readers.add(owner)
+      @readers.add(reader)
+      @state = :shared(value)
+    }
+    (:invalidating(_, _), :invalidated) if @unacknowledged.has(from) => {
+      @unacknowledged.swap_remove(from)
+    }
+    (:granting_write(writer), :received) if writer == from => @state = :owned(writer)
     else => fail :unexpected
   }
 }

@@ -1,40 +1,62 @@
 // One node's side of one object: its copy, and the local operations that are waiting for one.
 
-import ./messages { Order, Refusal, Reply, Request }
+import ./messages { Dispatch, Order, Refusal, Reply, Request }
 
 // The caller's own number for an operation. It's only handed back when the operation completes.
 pub type OperationId = Int
 
-pub type Action = read
-pub data Operation { id: OperationId, action: Action }
-pub type Outcome<V: Owned> = read(V)
+pub type Action<V: Owned> = read | write(V)
+pub data Operation<V: Owned> { id: OperationId, action: Action<V> }
+pub type Outcome<V: Owned> = read(V) | written(replaced: V)
 
-pub type Held<V: Owned> = nothing | shared(V)
+pub type Held<V: Owned> = nothing | shared(V) | exclusive(V)
 
 // What the node has asked the home for, and is still waiting for.
-pub type Wait = to_read
+pub type Wait = to_read | to_write
 
 pub type Line<V: Owned + Copy> {
   pub readonly held: Held<V> = :nothing,
   pub readonly wait: Wait? = none,
-  pub readonly operations: Deque<Operation> = Deque(),
+  pub readonly operations: Deque<Operation<V>> = Deque(),
 }
 
 pub type Progress<V: Owned> = completed(OperationId, Outcome<V>) | asked(Request)
 
+// What a node sends when it has carried out an order.
+pub type Response<V: Owned> = to_home(Reply<V>) | to_peer(Dispatch<V>)
+
+// What a node may do with an object without asking.
+pub type Access = no_access | read_only | read_write
+
 pub fn Line.new() -> Line<V> { Line {} }
 
-pub fn Line.submit(edit self, take operation: Operation) { @operations.push_back(operation) }
+pub fn Line.access(self) -> Access {
+  match @held {
+    :nothing => :no_access
+    :shared(_) => :read_only
+    :exclusive(_) => :read_write
+  }
+}
+
+pub fn Line.submit(edit self, take operation: Operation<V>) { @operations.push_back(operation) }
 
 // Completes the oldest operation, or asks the home for what it lacks. Returns none if there's
 // nothing to do until another operation or order arrives.
 pub fn Line.advance(edit self) -> Progress<V>? {
   if @wait is not none { return none }
-  if @operations.is_empty() { return none }
-  match @held {
-    :nothing => @ask(:to_read, :read)
-    :shared(value) => @complete(:read(value))
+  edit operation = try @operations.first()
+  outcome: Outcome<V> = match edit operation.action {
+    :read => match @held {
+      :shared(value) | :exclusive(value) => :read(value)
+      :nothing => return @ask(:to_read, :read)
+    }
+    :write(new_value) => match edit @held {
+      :exclusive(value) => :written(replace(edit value, new_value))
+      :shared(_) | :nothing => return @ask(:to_write, :write)
+    }
   }
+
+  :completed(@operations.remove(0).id, outcome)
 }
 
 fn Line.ask(edit self, wait: Wait, take request: Request) -> Progress<V> {
@@ -42,18 +64,33 @@ fn Line.ask(edit self, wait: Wait, take request: Request) -> Progress<V> {
   :asked(request)
 }
 
-fn Line.complete(edit self, take outcome: Outcome<V>) -> Progress<V> {
-  :completed(@operations.remove(0).id, outcome)
+// Carries out an order. A recall is answered at once, even if the node is waiting for a request of
+// its own, since the home may not serve that request until it has the answer.
+pub fn Line.obey(edit self, take order: Order<V>) -> Response<V> fails Refusal {
+  match (order, @held, @wait) {
+    (:grant_read(value), :nothing, :to_read) => @install(:shared(value), :received)
+    (:share(value), :nothing, :to_read) => @install(:shared(value), :received_from_owner(value))
+    (:grant_write(value), :nothing, :to_write) | (:upgrade, :shared(value), :to_write) => {
+      @install(:exclusive(value), :received)
+    }
+    (:invalidate, :shared(_), _) => @yield_to(:nothing, :to_home(:invalidated))
+    (:forward_read(to), :exclusive(value), _) => {
+      @yield_to(:shared(value), :to_peer(Dispatch { to, order: :share(value) }))
+    }
+    (:forward_write(to), :exclusive(value), _) => {
+      @yield_to(:nothing, :to_peer(Dispatch { to, order: :grant_write(value) }))
+    }
+    else => fail :unexpected
+  }
 }
 
-// Carries out an order, and returns the reply for the home.
-pub fn Line.obey(edit self, take order: Order<V>) -> Reply fails Refusal {
-  match take order {
-    :grant_read(value) => {
-      if @wait != :to_read { fail :unexpected }
-      @held = :shared(value)
-      @wait = none
-      :received
-    }
-  }
+fn Line.install(edit self, take granted: Held<V>, take reply: Reply<V>) -> Response<V> {
+  @held = granted
+  @wait = none
+  :to_home(reply)
+}
+
+fn Line.yield_to(edit self, take kept: Held<V>, take response: Response<V>) -> Response<V> {
+  @held = kept
+  response
 }

@@ -5,16 +5,35 @@ pub type NodeId = Int
 // Hand a message to the `receive` of the node `to`, exactly once. The order doesn't matter.
 pub data Message<K: Owned, V: Owned> { from: NodeId, to: NodeId, key: K, body: Body<V> }
 
-pub type Body<V: Owned> = request(Request) | order(Order<V>) | reply(Reply)
+pub type Body<V: Owned> = request(Request) | order(Order<V>) | reply(Reply<V>)
 
 // From a node to the object's home. A node has one request outstanding at a time for each object.
-pub type Request = read
+pub type Request = read | write
 
 // To a node that has a copy, or is waiting for one.
-pub type Order<V: Owned> = grant_read(V)
+pub type Order<V: Owned> =
+  // From the home, to a node that asked to read.
+  | grant_read(V)
+  // From the owner, to a node that asked to read. The home doesn't have this value yet.
+  | share(V)
+  // From the home or the owner, to a node that asked to write and has no copy.
+  | grant_write(V)
+  // From the home, to a node that asked to write and still has its read copy.
+  | upgrade
+  // From the home, to a reader that has to drop its copy.
+  | invalidate
+  // From the home to the owner, which shares the value with this node and becomes a reader too.
+  | forward_read(NodeId)
+  // From the home to the owner, which hands the value over to this node.
+  | forward_write(NodeId)
 
 // From a node to the object's home, which is waiting for it.
-pub type Reply = received
+pub type Reply<V: Owned> =
+  // The node has what it asked for.
+  | received
+  // The node has the value that the owner shared, and this is the home's copy of it.
+  | received_from_owner(V)
+  | invalidated
 
 // An order and the node that it's for.
 pub data Dispatch<V: Owned> { to: NodeId, order: Order<V> }

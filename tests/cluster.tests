@@ -1,6 +1,6 @@
 // A cluster for tests, whose network delivers messages only when a test says so.
 
-import coherence { Completion, Effects, Message, Node, NodeId, OperationId, Outcome }
+import coherence { Access, Completion, Effects, Message, Node, NodeId, OperationId, Outcome }
 
 pub data Cluster {
   nodes: List<Node<Int, Text>>,
@@ -19,6 +19,10 @@ pub fn Cluster.new(size: Size) -> Cluster {
 
 pub fn Cluster.read(edit self, node: NodeId, key: Int) -> ignorable OperationId {
   @begin(@nodes[node].read(@next_id, key))
+}
+
+pub fn Cluster.write(edit self, node: NodeId, key: Int, value: Str) -> ignorable OperationId {
+  @begin(@nodes[node].write(@next_id, key, value))
 }
 
 fn Cluster.begin(edit self, take effects: Effects<Int, Text>) -> OperationId {
@@ -56,4 +60,20 @@ pub fn Cluster.settle(edit self) -> ignorable Int {
 
 pub fn Cluster.outcome(self, id: OperationId) -> Outcome<Text>? {
   @completed.first_where(completion => completion.id == id)?.outcome
+}
+
+pub fn Cluster.access(self, key: Int) -> List<Access> { @nodes.map(node => node.access(key)) }
+
+// Reads an object, and delivers every message.
+pub fn Cluster.fetch(edit self, node: NodeId, key: Int) -> ignorable Text {
+  id = @read(node, key)
+  @settle()
+  some(:read(value)) = @outcome(id) else panic("the read didn't complete")
+  value
+}
+
+// Writes an object, and delivers every message.
+pub fn Cluster.store(edit self, node: NodeId, key: Int, value: Str) {
+  @write(node, key, value)
+  @settle()
 }
