@@ -19,7 +19,7 @@ pub type Refusal = messages.Refusal
 
 // The parts of a message, which only a caller with its own wire format has to look at.
 pub type Body<V: Owned> = messages.Body<V>
-pub type Request = messages.Request
+pub type Request<V: Owned> = messages.Request<V>
 pub type Order<V: Owned> = messages.Order<V>
 pub type Reply<V: Owned> = messages.Reply<V>
 
@@ -59,6 +59,15 @@ pub fn Node.write(edit self, id: OperationId, key: K, take value: V) -> Effects<
   @submit(key, Operation { id, action: :write(value) })
 }
 
+// Begins to give up the node's copy of an object, after its earlier operations on that object. When
+// this completes, a value that the node wrote is safe at the home or with another node.
+pub fn Node.evict(edit self, id: OperationId, key: K) -> Effects<K, V> {
+  @submit(key, Operation { id, action: :evict })
+}
+
+// Lists the objects that the node can read without asking, which are those that it could evict.
+pub fn Node.cached_keys(self) -> List<K> { @lines.keys().filter(key => @access(key) != :no_access) }
+
 // Says what the node's copy of an object allows just now.
 pub fn Node.access(self, key: K) -> Access { @lines.get(key)?.access() else :no_access }
 
@@ -81,10 +90,11 @@ pub fn Node.receive(edit self, take message: Message<K, V>) -> Effects<K, V> fai
     }
     :order(order) => {
       edit object = @lines.get(key) else fail :unexpected
-      effects.messages.push(match object.obey(order) {
-        :to_home(reply) => @message(@home_of(key), key, :reply(reply))
-        :to_peer(dispatch) => @message(dispatch.to, key, :order(dispatch.order))
-      })
+      match object.obey(order) {
+        :to_home(reply) => effects.messages.push(@message(@home_of(key), key, :reply(reply)))
+        :to_peer(sent) => effects.messages.push(@message(sent.to, key, :order(sent.order)))
+        :silence => {}
+      }
 
       @run_line(key, edit effects)
     }
@@ -108,6 +118,8 @@ fn Node.run_line(edit self, key: K, edit effects: Effects<K, V>) {
       :asked(request) => effects.messages.push(@message(@home_of(key), key, :request(request)))
     }
   }
+
+  if @lines[key].is_unused() { @lines.swap_remove(key) }
 }
 
 // Serves the requests for an object until there are none, or one has to wait for a reply.

@@ -25,12 +25,12 @@ pub type Entry<V: Owned + Copy> {
   pub readonly readers: Set<NodeId> = Set(),
   // The former readers that haven't acknowledged their invalidation yet.
   pub readonly unacknowledged: Set<NodeId> = Set(),
-  pub readonly backlog: Backlog = Backlog.new(),
+  pub readonly backlog: Backlog<V> = Backlog.new(),
 }
 
 pub fn Entry.new(take value: V) -> Entry<V> { Entry { state: :shared(value) } }
 
-pub fn Entry.enqueue(edit self, from: NodeId, take request: Request) fails Refusal {
+pub fn Entry.enqueue(edit self, from: NodeId, take request: Request<V>) fails Refusal {
   @backlog.push(from, request)
 }
 
@@ -42,6 +42,8 @@ pub fn Entry.advance(edit self) -> Dispatch<V>? {
       match request {
         :read => @serve_read(node)
         :write => @serve_write(node)
+        :release => @serve_eviction(node, none)
+        :write_back(value) => @serve_eviction(node, some(value))
       }
     }
     :invalidating(_, _) => @invalidate_or_grant()
@@ -69,6 +71,17 @@ fn Entry.serve_write(edit self, writer: NodeId) -> Dispatch<V>? {
     :owned(owner) => @enter(:granting_write(writer), owner, :forward_write(writer))
     else => panic("a busy home serves no request")
   }
+}
+
+// A recall may have reached the node after it asked to evict. Then it has already passed its value
+// on, and is a reader or has nothing, so what it wrote back may be outdated and is dropped.
+fn Entry.serve_eviction(edit self, node: NodeId, take written_back: V?) -> Dispatch<V> {
+  if @state is :owned(owner) and owner == node and written_back is some(value) {
+    @state = :shared(value)
+  }
+
+  @readers.swap_remove(node)
+  Dispatch { to: node, order: :evicted }
 }
 
 // Recalls one more read copy, or grants the write once every recall has been acknowledged.

@@ -5,14 +5,14 @@ import ./messages { Dispatch, Order, Refusal, Reply, Request }
 // The caller's own number for an operation. It's only handed back when the operation completes.
 pub type OperationId = Int
 
-pub type Action<V: Owned> = read | write(V)
+pub type Action<V: Owned> = read | write(V) | evict
 pub data Operation<V: Owned> { id: OperationId, action: Action<V> }
-pub type Outcome<V: Owned> = read(V) | written(replaced: V)
+pub type Outcome<V: Owned> = read(V) | written(replaced: V) | evicted
 
 pub type Held<V: Owned> = nothing | shared(V) | exclusive(V)
 
 // What the node has asked the home for, and is still waiting for.
-pub type Wait = to_read | to_write
+pub type Wait = to_read | to_write | to_evict
 
 pub type Line<V: Owned + Copy> {
   pub readonly held: Held<V> = :nothing,
@@ -20,10 +20,10 @@ pub type Line<V: Owned + Copy> {
   pub readonly operations: Deque<Operation<V>> = Deque(),
 }
 
-pub type Progress<V: Owned> = completed(OperationId, Outcome<V>) | asked(Request)
+pub type Progress<V: Owned> = completed(OperationId, Outcome<V>) | asked(Request<V>)
 
 // What a node sends when it has carried out an order.
-pub type Response<V: Owned> = to_home(Reply<V>) | to_peer(Dispatch<V>)
+pub type Response<V: Owned> = to_home(Reply<V>) | to_peer(Dispatch<V>) | silence
 
 // What a node may do with an object without asking.
 pub type Access = no_access | read_only | read_write
@@ -31,11 +31,18 @@ pub type Access = no_access | read_only | read_write
 pub fn Line.new() -> Line<V> { Line {} }
 
 pub fn Line.access(self) -> Access {
+  // A copy that's being evicted is only kept to answer a recall. The home may have forgotten it.
+  if @wait == :to_evict { return :no_access }
   match @held {
     :nothing => :no_access
     :shared(_) => :read_only
     :exclusive(_) => :read_write
   }
+}
+
+// Whether this is as good as a new Line, so that there's no need to keep it.
+pub fn Line.is_unused(self) -> Bool {
+  @held is :nothing and @wait is none and @operations.is_empty()
 }
 
 pub fn Line.submit(edit self, take operation: Operation<V>) { @operations.push_back(operation) }
@@ -54,12 +61,17 @@ pub fn Line.advance(edit self) -> Progress<V>? {
       :exclusive(value) => :written(replace(edit value, new_value))
       :shared(_) | :nothing => return @ask(:to_write, :write)
     }
+    :evict => match @held {
+      :nothing => :evicted
+      :shared(_) => return @ask(:to_evict, :release)
+      :exclusive(value) => return @ask(:to_evict, :write_back(value))
+    }
   }
 
   :completed(@operations.remove(0).id, outcome)
 }
 
-fn Line.ask(edit self, wait: Wait, take request: Request) -> Progress<V> {
+fn Line.ask(edit self, wait: Wait, take request: Request<V>) -> Progress<V> {
   @wait = wait
   :asked(request)
 }
@@ -79,6 +91,11 @@ pub fn Line.obey(edit self, take order: Order<V>) -> Response<V> fails Refusal {
     }
     (:forward_write(to), :exclusive(value), _) => {
       @yield_to(:nothing, :to_peer(Dispatch { to, order: :grant_write(value) }))
+    }
+    (:evicted, _, :to_evict) => {
+      @held = :nothing
+      @wait = none
+      :silence
     }
     else => fail :unexpected
   }

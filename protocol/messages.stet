@@ -5,10 +5,16 @@ pub type NodeId = Int
 // Hand a message to the `receive` of the node `to`, exactly once. The order doesn't matter.
 pub data Message<K: Owned, V: Owned> { from: NodeId, to: NodeId, key: K, body: Body<V> }
 
-pub type Body<V: Owned> = request(Request) | order(Order<V>) | reply(Reply<V>)
+pub type Body<V: Owned> = request(Request<V>) | order(Order<V>) | reply(Reply<V>)
 
 // From a node to the object's home. A node has one request outstanding at a time for each object.
-pub type Request = read | write
+pub type Request<V: Owned> =
+  | read
+  | write
+  // The node wants to evict its read copy.
+  | release
+  // The node wants to evict the only copy.
+  | write_back(V)
 
 // To a node that has a copy, or is waiting for one.
 pub type Order<V: Owned> =
@@ -26,6 +32,8 @@ pub type Order<V: Owned> =
   | forward_read(NodeId)
   // From the home to the owner, which hands the value over to this node.
   | forward_write(NodeId)
+  // From the home, to a node that asked to evict. No recall is on its way to that node.
+  | evicted
 
 // From a node to the object's home, which is waiting for it.
 pub type Reply<V: Owned> =

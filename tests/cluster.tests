@@ -25,6 +25,10 @@ pub fn Cluster.write(edit self, node: NodeId, key: Int, value: Str) -> ignorable
   @begin(@nodes[node].write(@next_id, key, value))
 }
 
+pub fn Cluster.evict(edit self, node: NodeId, key: Int) -> ignorable OperationId {
+  @begin(@nodes[node].evict(@next_id, key))
+}
+
 fn Cluster.begin(edit self, take effects: Effects<Int, Text>) -> OperationId {
   @next_id += 1
   @record(effects)
