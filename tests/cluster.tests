@@ -1,12 +1,20 @@
-// A cluster for tests, whose network delivers messages only when a test says so.
+// A cluster for tests, whose network delivers messages only when a test says so. After every call,
+// it checks the nodes against a model with one plain value for each object.
 
 import coherence { Access, Completion, Effects, Message, Node, NodeId, OperationId, Outcome }
+
+pub type Action = read | write(Text) | evict
+pub data Pending { id: OperationId, node: NodeId, key: Int, action: Action }
 
 pub data Cluster {
   nodes: List<Node<Int, Text>>,
   in_flight: List<Message<Int, Text>> = [],
   completed: List<Completion<Int, Text>> = [],
   next_id: OperationId = 0,
+  // The model: the operations that haven't completed, oldest first, and the latest completed
+  // writes.
+  pending: List<Pending> = [],
+  latest: Map<Int, Text> = Map(),
 }
 
 pub const initial = "initial"
@@ -18,31 +26,71 @@ pub fn Cluster.new(size: Size) -> Cluster {
 }
 
 pub fn Cluster.read(edit self, node: NodeId, key: Int) -> ignorable OperationId {
-  @begin(@nodes[node].read(@next_id, key))
+  @begin(node, key, :read)
 }
 
 pub fn Cluster.write(edit self, node: NodeId, key: Int, value: Str) -> ignorable OperationId {
-  @begin(@nodes[node].write(@next_id, key, value))
+  @begin(node, key, :write(value))
 }
 
 pub fn Cluster.evict(edit self, node: NodeId, key: Int) -> ignorable OperationId {
-  @begin(@nodes[node].evict(@next_id, key))
+  @begin(node, key, :evict)
 }
 
-fn Cluster.begin(edit self, take effects: Effects<Int, Text>) -> OperationId {
+pub fn Cluster.begin(edit self, node: NodeId, key: Int, action: Action) -> ignorable OperationId {
+  id = @next_id
   @next_id += 1
-  @record(effects)
-  @next_id - 1
+  @pending.push(Pending { id, node, key, action })
+  effects = match action {
+    :read => @nodes[node].read(id, key)
+    :write(value) => @nodes[node].write(id, key, value)
+    :evict => @nodes[node].evict(id, key)
+  }
+
+  @record(node, key, effects)
+  id
 }
 
-fn Cluster.record(edit self, take effects: Effects<Int, Text>) {
+fn Cluster.record(edit self, node: NodeId, key: Int, effects: Effects<Int, Text>) {
+  expect effects.messages.all(message => message.from == node and message.key == key)
   @in_flight.extend(effects.messages)
-  @completed.extend(effects.completed)
+  for completion in effects.completed {
+    expect completion.key == key
+    @complete(node, completion)
+  }
+
+  access = @access(key)
+  if access.has(:read_write) { expect access.count(each => each != :no_access) == 1 }
+
+  // An operation only ever waits for a message about its own object.
+  if not @in_flight.any(message => message.key == key) {
+    expect not @pending.any(operation => operation.key == key)
+  }
+}
+
+fn Cluster.complete(edit self, node: NodeId, completion: Completion<Int, Text>) {
+  key = completion.key
+  oldest = @pending.find_where(operation => operation.node == node and operation.key == key)
+  operation = @pending.remove(oldest else panic("operation {completion.id} wasn't pending"))
+  expect completion.id == operation.id
+
+  value = copy @latest.get_or_insert(key, initial)
+  match operation.action {
+    :read => expect completion.outcome == :read(value)
+    :write(new_value) => {
+      expect completion.outcome == :written(value)
+      expect @nodes.all(other => other.id == node or other.access(key) == :no_access)
+      @latest[key] = new_value
+    }
+    :evict => expect completion.outcome == :evicted
+  }
+
+  @completed.push(completion)
 }
 
 pub fn Cluster.deliver_at(edit self, position: Int) {
   message = @in_flight.remove(position)
-  @record(@nodes[message.to].receive(message))
+  @record(message.to, message.key, @nodes[message.to].receive(message))
 }
 
 // Delivers the oldest message from one node to another.

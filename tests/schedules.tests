@@ -1,0 +1,56 @@
+// Random operations and delivery orders. The cluster checks each call against its model.
+
+import random
+import ./cluster { Action, Cluster }
+
+fn random_action(edit rng: random.Rng, serial: Int) -> Action {
+  match rng.below(3) {
+    0 => :read
+    1 => :write("value {serial}")
+    else => :evict
+  }
+}
+
+test "the rules hold for any mix of operations, in any order of delivery" (seed: u64) {
+  var rng = random.new(seed)
+  size = 1 + rng.below(7)
+  keys = 1 + rng.below(4)
+
+  // Some runs are quiet, and in others the operations pile up.
+  percent_operations = 5 + rng.below(50)
+  var cluster = Cluster(size)
+  for serial in 0..600 {
+    if cluster.in_flight.is_empty() or rng.below(100) < percent_operations {
+      cluster.begin(rng.below(size), rng.below(keys), random_action(edit rng, serial))
+    } else {
+      cluster.deliver_at(rng.below(cluster.in_flight.size))
+    }
+  }
+
+  while not cluster.in_flight.is_empty() { cluster.deliver_at(rng.below(cluster.in_flight.size)) }
+  expect cluster.completed.size == cluster.next_id
+
+  // With every copy evicted, the homes must have the latest values.
+  for node in 0..size {
+    for key in cluster.nodes[node].cached_keys() { cluster.evict(node, key) }
+  }
+
+  cluster.settle()
+  expect cluster.nodes.all(node => node.cached_keys().is_empty())
+  for key, value in copy cluster.latest { expect cluster.fetch(0, key) == value }
+}
+
+test "a writer isn't starved by readers that keep coming back" {
+  var cluster = Cluster(5)
+  for reader in 1..4 { cluster.fetch(reader, key: 0) }
+  write = cluster.write(4, key: 0, value: "new")
+
+  // A request, three invalidations and their acknowledgments, and a grant make eight messages. Each
+  // reader has time to ask again too.
+  for _ in 0..11 {
+    cluster.deliver_at(0)
+    for reader in 1..4 { cluster.read(reader, key: 0) }
+  }
+
+  expect cluster.outcome(write) is some(:written(_))
+}
