@@ -1,9 +1,15 @@
 // What the nodes say to each other about an object.
 
+import bytes { Bytes }
+import json { Json }
+
 pub type NodeId = Int
 
 // Hand a message to the `receive` of the node `to`, exactly once. The order doesn't matter.
 pub data Message<K: Owned, V: Owned> { from: NodeId, to: NodeId, key: K, body: Body<V> }
+
+pub Message<K: Json + Owned, V: Json + Owned> is Json
+pub Message<K: Bytes<For> + Owned, V: Bytes<For> + Owned> is Bytes
 
 pub type Body<V: Owned> = request(Request<V>) | order(Order<V>) | reply(Reply<V>)
 

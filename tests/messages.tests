@@ -1,0 +1,98 @@
+// Messages as a transport sees them: encoded, misrouted or repeated.
+
+import bytes { Bytes }
+import coherence { Message, Node, NodeId }
+import json { Json }
+import ./cluster { Cluster }
+
+test "any message reads back from JSON and from bytes" (message: Message<Text, Int>) {
+  expect json.try_decode<Message<Text, Int>>(json.encode(message)) == message
+  expect bytes.try_decode<Message<Text, Int>>(bytes.encode(message)) == message
+}
+
+data Page { title: Text, lines: List<Text> }
+Page is Json, Bytes
+
+fn home_of(key: (Text, Int)) -> NodeId { key.1 }
+
+test "a compound key and an optional record cross the wire" {
+  var nodes = List.filled_by(2, id => Node<(Text, Int), Page?>.new(id, home_of, none))
+  page = Page { title: "Plan", lines: ["one", "two"] }
+  key: (Text, Int) = ("plan", 0)
+  is_json = each(true, false)
+
+  var in_flight = nodes[1].write(1, key, page).messages + nodes[0].read(2, key).messages
+  var outcomes = List<coherence.Outcome<Page?>>()
+  while not in_flight.is_empty() {
+    sent = in_flight.remove(0)
+    received = if is_json {
+      json.try_decode<Message<(Text, Int), Page?>>(json.encode(sent))
+    } else {
+      bytes.try_decode<Message<(Text, Int), Page?>>(bytes.encode(sent))
+    }
+
+    effects = nodes[sent.to].receive(received else panic("the message didn't read back"))
+    in_flight.extend(effects.messages)
+    outcomes.extend(effects.completed.map(completion => completion.outcome))
+  }
+
+  expect outcomes == [:written(none), :read(page)]
+}
+
+test "a misrouted message is refused, and can still be delivered" {
+  var cluster = Cluster(3)
+  write = cluster.write(1, key: 0, value: "new")
+  request = copy cluster.in_flight[0]
+  expect cluster.nodes[2].receive(request) fails :wrong_node
+  expect cluster.nodes[2].receive(Message { ..request, to: 2 }) fails :wrong_home
+  cluster.settle()
+  expect cluster.outcome(write) is some(:written(_))
+}
+
+test "a message about an object that the node knows nothing of is refused" {
+  var cluster = Cluster(2)
+  body = each(coherence.Body<Text>.order(:grant_write("stray")), :reply(:received))
+  expect cluster.nodes[0].receive(Message { from: 1, to: 0, key: 0, body }) fails :unexpected
+  expect cluster.nodes[0].cached_keys().is_empty()
+}
+
+test "an order or a reply that's repeated at once is refused, and does no harm" {
+  var cluster = Cluster(4)
+  for reader in [1, 2] { cluster.read(reader, key: 0) }
+  for writer in [3, 2, 1] { cluster.write(writer, key: 0, value: "from {writer}") }
+  cluster.evict(1, key: 0)
+  cluster.read(0, key: 0)
+  while not cluster.in_flight.is_empty() {
+    message = copy cluster.in_flight[0]
+    cluster.deliver_at(0)
+    if message.body is not :request(_) {
+      expect cluster.nodes[message.to].receive(message) fails :unexpected
+    }
+  }
+
+  expect cluster.pending.is_empty()
+}
+
+test "a second request from a node whose first is still waiting is refused" {
+  var cluster = Cluster(3)
+  for node in [1, 2] { cluster.read(node, key: 0) }
+  request = copy cluster.in_flight[1]
+  for node in [1, 2] { cluster.deliver(from: node, to: 0) }
+  expect cluster.nodes[0].receive(request) fails :unexpected
+  cluster.settle()
+  expect cluster.pending.is_empty()
+}
+
+test "no message makes a node panic" (received: List<(Bool, coherence.Body<Text>)>) {
+  var cluster = Cluster(2)
+  _ = cluster.nodes[0].write(1, key: 0, value: "new")
+  for (is_from_peer, body) in received {
+    from = if is_from_peer { 1 } else { 0 }
+    effects = cluster.nodes[0].receive(Message { from, to: 0, key: 0, body }) catch refusal {
+      expect refusal == :unexpected
+      continue
+    }
+
+    expect effects.completed.all(completion => completion.id == 1)
+  }
+}
