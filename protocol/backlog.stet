@@ -6,17 +6,48 @@ pub type Backlog<V: Owned + Copy> {
   turns: Deque<NodeId> = Deque(),
   pub readonly requests: Map<NodeId, Request<V>> = Map(),
 }
+  // Each request has exactly one turn.
+  claim @turns.size == @requests.size
+  claim every node in @turns { @requests.has(node) }
+  claim every j in 0..@turns.size {
+    every i in 0..j { @turns[i] != @turns[j] }
+  }
 
 pub fn Backlog.new() -> Backlog<V> { Backlog {} }
 
 // A node waits for each request to be served, so a second one from it is refused.
 pub fn Backlog.push(edit self, node: NodeId, take request: Request<V>) fails Refusal {
+  claim fails == (old @requests).has(node)
+  claim if fails { identical(self, old self) }
+  claim if succeeds {
+    @turns.items() == (old @turns).items() + [node]
+      and identical(@requests.get(node), some(old request))
+  }
+
+  claim every other: NodeId {
+    other == node or identical(@requests.get(other), (old @requests).get(other))
+  }
+
   if @requests.has(node) { fail :unexpected }
   @requests[node] = request
   @turns.push_back(node)
 }
 
 pub fn Backlog.pop(edit self) -> (NodeId, Request<V>)? {
+  claim never panics
+  claim (result is none) == (old @requests).is_empty()
+  claim if result is some((node, request)) {
+    (old @turns).items() == [node] + @turns.items()
+      and identical((old @requests).get(node), some(request))
+      and not @requests.has(node)
+      and every other: NodeId {
+        other == node or identical(@requests.get(other), (old @requests).get(other))
+      }
+  } else {
+    identical(self, old self)
+  }
+
   node = try @turns.pop_front()
+  prove every i in 0..@turns.size { @turns[i] == (old @turns)[i + 1] and @turns[i] != node }
   (node, @requests.swap_remove(node) else panic("each turn has a request"))
 }
