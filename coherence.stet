@@ -6,6 +6,8 @@
 
 pub module
 
+must only panic explicitly
+
 import ./protocol/entry { Entry }
 import ./protocol/line { Line, Operation }
 import ./protocol/messages
@@ -73,6 +75,8 @@ pub fn Node.access(self, key: K) -> Access { @lines.get(key)?.access() else :no_
 
 // Takes in a message. One that's refused changes nothing.
 pub fn Node.receive(edit self, take message: Message<K, V>) -> Effects<K, V> fails Refusal {
+  claim if fails { identical(self, old self) }
+
   Message { from, to, key, body } = take message
   if to != @id { fail :wrong_node }
   if body is not :order(_) and @home_of(key) != @id { fail :wrong_home }
@@ -91,8 +95,8 @@ pub fn Node.receive(edit self, take message: Message<K, V>) -> Effects<K, V> fai
     :order(order) => {
       edit object = @lines.get(key) else fail :unexpected
       match object.obey(order) {
-        :to_home(reply) => effects.messages.push(@message(@home_of(key), key, :reply(reply)))
-        :to_peer(sent) => effects.messages.push(@message(sent.to, key, :order(sent.order)))
+        :to_home(reply) => effects.send(@id, @home_of(key), key, :reply(reply))
+        :to_peer(sent) => effects.send(@id, sent.to, key, :order(sent.order))
         :silence => {}
       }
 
@@ -112,23 +116,33 @@ fn Node.submit(edit self, key: K, take operation: Operation<V>) -> Effects<K, V>
 
 // Takes the node's operations on an object as far as they can go.
 fn Node.run_line(edit self, key: K, edit effects: Effects<K, V>) {
-  while @lines[key].advance() is some(progress) {
+  require @lines.has(key)
+
+  edit object = @lines[key]
+  while object.advance() is some(progress) {
     match progress {
       :completed(id, outcome) => effects.completed.push(Completion { id, key, outcome })
-      :asked(request) => effects.messages.push(@message(@home_of(key), key, :request(request)))
+      :asked(request) => effects.send(@id, @home_of(key), key, :request(request))
     }
   }
 
-  if @lines[key].is_unused() { @lines.swap_remove(key) }
+  if object.is_unused() { @lines.swap_remove(key) }
 }
 
 // Serves the requests for an object until there are none, or one has to wait for a reply.
 fn Node.run_entry(edit self, key: K, edit effects: Effects<K, V>) {
-  while @directory[key].advance() is some(dispatch) {
-    effects.messages.push(@message(dispatch.to, key, :order(dispatch.order)))
-  }
+  require @directory.has(key)
+
+  edit object = @directory[key]
+  while object.advance() is some(sent) { effects.send(@id, sent.to, key, :order(sent.order)) }
 }
 
-fn Node.message(self, to: NodeId, key: K, take body: Body<V>) -> Message<K, V> {
-  Message { from: @id, to, key, body }
+fn Effects.send<K: Owned + Copy, V: Owned>(
+  edit self,
+  from: NodeId,
+  to: NodeId,
+  key: K,
+  take body: Body<V>,
+) {
+  @messages.push(Message { from, to, key, body })
 }

@@ -102,7 +102,7 @@ pub fn World.advance_home(edit self) {
 // No message is ever refused, by this method or the two after it.
 pub fn World.deliver_request(edit self, node: Size) fails Refusal {
   require node < @peers.size
-  claim succeeds
+  claim succeeds and @peers[node].request is none
 
   request = @peers[node].request.take() else return
   @home.enqueue(node, request)
@@ -110,7 +110,7 @@ pub fn World.deliver_request(edit self, node: Size) fails Refusal {
 
 pub fn World.deliver_reply(edit self, node: Size) fails Refusal {
   require node < @peers.size
-  claim succeeds
+  claim succeeds and @peers[node].reply is none
 
   reply = @peers[node].reply.take() else return
   @home.accept(node, reply)
@@ -118,7 +118,7 @@ pub fn World.deliver_reply(edit self, node: Size) fails Refusal {
 
 pub fn World.deliver_order(edit self, node: Size) fails Refusal {
   require node < @peers.size
-  claim succeeds
+  claim succeeds and @peers[node].order is none
   claim never panics
 
   order = @peers[node].order.take() else return
@@ -130,4 +130,46 @@ pub fn World.deliver_order(edit self, node: Size) fails Refusal {
     }
     :silence => {}
   }
+}
+
+// There's no deadlock. If no message is on its way, and neither the home nor a node has a step left
+// to take, then every operation has completed.
+pub proof fn no_operation_is_stranded(world: World) {
+  require every peer in world.peers {
+    peer.order is none and peer.request is none and peer.reply is none
+  }
+
+  require not can_home_advance(world.home)
+  require every peer in world.peers { not can_node_advance(peer.line) }
+
+  claim every peer in world.peers { peer.line.operations.is_empty() }
+
+  // A busy home would be waiting for a message from one of these nodes, or to one.
+  spec home = world.home
+  prove if world.recalled is some(owner) { world.peers[owner].order is not none }
+  prove every node in home.unacknowledged {
+    world.peers[node].order is not none or world.peers[node].reply is not none
+  }
+
+  prove home.unacknowledged.is_empty()
+  prove match home.state {
+    :granting_read(node, _) | :recalling(node, _) | :granting_write(node) => {
+      world.peers[node].order is not none or world.peers[node].reply is not none
+    }
+    :shared(_) | :owned(_) | :invalidating(_, _) => true
+  }
+
+  prove home.state is :shared(_) | :owned(_)
+  prove home.backlog.requests.is_empty()
+  prove every peer in world.peers { peer.line.wait is none }
+}
+
+fn can_home_advance(home: Entry<Int>) -> Bool {
+  var trial = copy home
+  trial.advance() is not none
+}
+
+fn can_node_advance(line: Line<Int>) -> Bool {
+  var trial = copy line
+  trial.advance() is not none
 }

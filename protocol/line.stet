@@ -45,11 +45,23 @@ pub fn Line.is_unused(self) -> Bool {
   @held is :nothing and @wait is none and @operations.is_empty()
 }
 
-pub fn Line.submit(edit self, take operation: Operation<V>) { @operations.push_back(operation) }
+pub fn Line.submit(edit self, take operation: Operation<V>) {
+  claim identical(@operations.items(), (old @operations).items() + [old operation])
+
+  @operations.push_back(operation)
+}
 
 // Completes the oldest operation, or asks the home for what it lacks. Returns none if there's
 // nothing to do until another operation or order arrives.
 pub fn Line.advance(edit self) -> Progress<V>? {
+  // Operations complete in the order that they were submitted, and each only once.
+  spec waiting = (old @operations).items()
+  claim if result is some(:completed(id, _)) {
+    waiting.size > 0 and id == waiting[0].id and identical(@operations.items(), waiting[1..])
+  } else {
+    identical(@operations.items(), waiting)
+  }
+
   if @wait is not none { return none }
   edit operation = try @operations.first()
   outcome: Outcome<V> = match edit operation.action {
@@ -79,6 +91,11 @@ fn Line.ask(edit self, wait: Wait, take request: Request<V>) -> Progress<V> {
 // Carries out an order. A recall is answered at once, even if the node is waiting for a request of
 // its own, since the home may not serve that request until it has the answer.
 pub fn Line.obey(edit self, take order: Order<V>) -> Response<V> fails Refusal {
+  claim identical(@operations, old @operations)
+  claim if succeeds and (old order) is :invalidate | :forward_write(_) | :evicted {
+    @held is :nothing
+  }
+
   match (order, @held, @wait) {
     (:grant_read(value), :nothing, :to_read) => @install(:shared(value), :received)
     (:share(value), :nothing, :to_read) => @install(:shared(value), :received_from_owner(value))
