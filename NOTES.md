@@ -13,3 +13,13 @@
 3. My write doesn't complete until every other copy has been invalidated.
 4. A value that I wrote isn't lost when I evict it, even if it's being recalled just then.
 5. If the messages are delivered, each of my operations completes, and only once.
+
+## Other rules
+- An operation takes effect during the call that returns its completion. A read's value is the latest
+  at that moment, and may be replaced while the caller holds it.
+- Operation ids aren't checked, so two operations with the same id both complete with it.
+- An operation can't be canceled, and has no time limit.
+- Evicting an object that the node has no copy of completes at once.
+- A copy that's being evicted counts as `:no_access`, and a read behind it fetches a new one.
+- A writer whose object is read by another node keeps a read copy.
+- A message's sender is taken on trust.
