@@ -62,6 +62,10 @@ pub fn Line.advance(edit self) -> Progress<V>? {
     identical(@operations.items(), waiting)
   }
 
+  // The rules are stated in terms of `access`, so it must never understate what a node can do.
+  claim if result is some(:completed(_, :read(_))) { (old self).access() != :no_access }
+  claim if result is some(:completed(_, :written(_))) { (old self).access() == :read_write }
+
   if @wait is not none { return none }
   edit operation = try @operations.first()
   outcome: Outcome<V> = match edit operation.action {
