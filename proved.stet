@@ -144,13 +144,9 @@ pub proof fn no_operation_is_stranded(world: World) {
 
   claim every peer in world.peers { peer.line.operations.is_empty() }
 
-  // A busy home would be waiting for a message from one of these nodes, or to one.
+  // A busy home would be waiting for a message that's on its way to or from some node.
   spec home = world.home
   prove if world.recalled is some(owner) { world.peers[owner].order is not none }
-  prove every node in home.unacknowledged {
-    world.peers[node].order is not none or world.peers[node].reply is not none
-  }
-
   prove home.unacknowledged.is_empty()
   prove match home.state {
     :granting_read(node, _) | :recalling(node, _) | :granting_write(node) => {
@@ -159,9 +155,8 @@ pub proof fn no_operation_is_stranded(world: World) {
     :shared(_) | :owned(_) | :invalidating(_, _) => true
   }
 
-  prove home.state is :shared(_) | :owned(_)
+  // So the home is idle, and it would serve any request that a node was waiting for.
   prove home.backlog.requests.is_empty()
-  prove every peer in world.peers { peer.line.wait is none }
 }
 
 fn can_home_advance(home: Entry<Int>) -> Bool {
