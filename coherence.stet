@@ -56,7 +56,7 @@ pub fn Node.read(edit self, id: OperationId, key: K) -> Effects<K, V> {
 }
 
 // Begins a write, which completes with the value that it replaced. That's in this call if the node
-// has the only copy and no earlier operation on the object is waiting.
+// is already the writer and no earlier operation on the object is waiting.
 pub fn Node.write(edit self, id: OperationId, key: K, take value: V) -> Effects<K, V> {
   @submit(key, Operation { id, action: :write(value) })
 }
