@@ -49,7 +49,9 @@ recall.
 | `cached_keys()` | Lists the node's copies, so that you can choose what to evict. |
 
 An operation's `id` is any number that you choose, and comes back in its completion. A `Message` can
-be encoded with `json` or `bytes` if your key and value can.
+be encoded with `json` or `bytes` if your key and value can. Messages, completions and their parts
+can be printed if your key and value can be printed by themselves, which an optional or a list of
+bytes can't.
 
 ## What you have to do
 - **Deliver each message exactly once,** including those that a node addresses to itself. Any delay

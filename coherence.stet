@@ -11,6 +11,7 @@ must only panic explicitly
 import ./protocol/entry { Entry }
 import ./protocol/line { Line, Operation }
 import ./protocol/messages
+import ./protocol/printing { as_part }
 
 pub type NodeId = messages.NodeId
 pub type OperationId = line.OperationId
@@ -32,6 +33,18 @@ pub data Completion<K: Owned, V: Owned> { id: OperationId, key: K, outcome: Outc
 pub data Effects<K: Owned, V: Owned> {
   messages: List<Message<K, V>> = [],
   completed: List<Completion<K, V>> = [],
+}
+
+Completion<K: Shown + Owned + Copy, V: Shown + Owned + Copy> is Shown {
+  fn text(self) -> Text {
+    "Completion \{ id: {@id}, key: {as_part(@key)}, outcome: {@outcome} }"
+  }
+}
+
+Effects<K: Shown + Owned + Copy, V: Shown + Owned + Copy> is Shown {
+  fn text(self) -> Text {
+    "Effects \{ messages: {@messages}, completed: {@completed} }"
+  }
 }
 
 // One member of a cluster. It may have a copy of any object, and it's the home of some of them.

@@ -1,6 +1,7 @@
 // One node's side of one object: its copy, and the local operations that are waiting for one.
 
 import ./messages { Dispatch, Order, Refusal, Reply, Request }
+import ./printing { as_part }
 
 // The caller's own number for an operation. It's only handed back when the operation completes.
 pub type OperationId = Int
@@ -8,6 +9,16 @@ pub type OperationId = Int
 pub type Action<V: Owned> = read | write(V) | evict
 pub data Operation<V: Owned> { id: OperationId, action: Action<V> }
 pub type Outcome<V: Owned> = read(V) | written(replaced: V) | evicted
+
+Outcome<V: Shown + Owned + Copy> is Shown {
+  fn text(self) -> Text {
+    match self {
+      :read(value) => "read({as_part(value)})"
+      :written(replaced) => "written({as_part(replaced)})"
+      :evicted => "evicted"
+    }
+  }
+}
 
 pub type Held<V: Owned> = nothing | shared(V) | exclusive(V)
 

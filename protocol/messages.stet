@@ -2,14 +2,12 @@
 
 import bytes { Bytes }
 import json { Json }
+import ./printing { as_part }
 
 pub type NodeId = Int
 
 // Hand a message to the `receive` of the node `to`, exactly once. The order doesn't matter.
 pub data Message<K: Owned, V: Owned> { from: NodeId, to: NodeId, key: K, body: Body<V> }
-
-pub Message<K: Json + Owned, V: Json + Owned> is Json
-pub Message<K: Bytes<For> + Owned, V: Bytes<For> + Owned> is Bytes
 
 pub type Body<V: Owned> = request(Request<V>) | order(Order<V>) | reply(Reply<V>)
 
@@ -61,6 +59,70 @@ Refusal is Shown {
       :wrong_node => "the message is addressed to another node"
       :wrong_home => "the message is for the object's home, and this node isn't its home"
       :unexpected => "the message doesn't fit the object's state, so it may be a repeat"
+    }
+  }
+}
+
+pub Message<K: Json + Owned, V: Json + Owned> is Json
+pub Body<V: Json + Owned> is Json
+pub Request<V: Json + Owned> is Json
+pub Order<V: Json + Owned> is Json
+pub Reply<V: Json + Owned> is Json
+
+pub Message<K: Bytes<For> + Owned, V: Bytes<For> + Owned> is Bytes
+pub Body<V: Bytes<For> + Owned> is Bytes
+pub Request<V: Bytes<For> + Owned> is Bytes
+pub Order<V: Bytes<For> + Owned> is Bytes
+pub Reply<V: Bytes<For> + Owned> is Bytes
+
+Message<K: Shown + Owned + Copy, V: Shown + Owned + Copy> is Shown {
+  fn text(self) -> Text {
+    "Message \{ from: {@from}, to: {@to}, key: {as_part(@key)}, body: {@body} }"
+  }
+}
+
+Body<V: Shown + Owned + Copy> is Shown {
+  fn text(self) -> Text {
+    match self {
+      :request(request) => "request({request})"
+      :order(order) => "order({order})"
+      :reply(reply) => "reply({reply})"
+    }
+  }
+}
+
+Request<V: Shown + Owned + Copy> is Shown {
+  fn text(self) -> Text {
+    match self {
+      :read => "read"
+      :write => "write"
+      :release => "release"
+      :write_back(value) => "write_back({as_part(value)})"
+    }
+  }
+}
+
+Order<V: Shown + Owned + Copy> is Shown {
+  fn text(self) -> Text {
+    match self {
+      :grant_read(value) => "grant_read({as_part(value)})"
+      :share(value) => "share({as_part(value)})"
+      :grant_write(value) => "grant_write({as_part(value)})"
+      :upgrade => "upgrade"
+      :invalidate => "invalidate"
+      :forward_read(reader) => "forward_read({reader})"
+      :forward_write(writer) => "forward_write({writer})"
+      :evicted => "evicted"
+    }
+  }
+}
+
+Reply<V: Shown + Owned + Copy> is Shown {
+  fn text(self) -> Text {
+    match self {
+      :received => "received"
+      :received_from_owner(value) => "received_from_owner({as_part(value)})"
+      :invalidated => "invalidated"
     }
   }
 }

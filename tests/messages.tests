@@ -1,6 +1,7 @@
 // Messages as a transport sees them: encoded, misrouted or repeated.
 
 import bytes { Bytes }
+import codec
 import coherence { Message, Node, NodeId }
 import json { Json }
 import ./cluster { Cluster }
@@ -8,6 +9,13 @@ import ./cluster { Cluster }
 test "any message reads back from JSON and from bytes" (message: Message<Text, Int>) {
   expect json.try_decode<Message<Text, Int>>(json.encode(message)) == message
   expect bytes.try_decode<Message<Text, Int>>(bytes.encode(message)) == message
+}
+
+// A round trip wouldn't notice a change that stops a node from reading an older node's messages.
+test "the encodings stay the same" {
+  message = Message<Int, Text> { from: 1, to: 2, key: 7, body: :order(:share("a")) }
+  expect json.encode(message) == `{"from":1,"to":2,"key":7,"body":{"order":{"share":"a"}}}`
+  expect codec.hex(bytes.encode(message)) == "84610ab81579a0dfa2020107c1bb63c1f1554161"
 }
 
 data Page { title: Text, lines: List<Text> }

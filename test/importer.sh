@@ -1,0 +1,77 @@
+#!/bin/sh
+# Adds the package to a new project, and runs programs there. The package's own folders may do more
+# with its types than another project may, so the other tests can't show that these compile.
+set -eu
+
+package=$PWD
+project=$(mktemp -d)
+trap 'rm -rf "$project"' EXIT
+cd "$project"
+stet new . tool empty
+stet add "$package" local/coherence
+
+# Runs src/main.stet, which has to print what's on standard input.
+expect_output() {
+  stet run </dev/null >printed.txt
+  diff -u - printed.txt
+}
+
+readme_example() { sed -n '/^```stet$/,/^```$/p' "$package/README.md" | grep -v '^```'; }
+
+echo "The README's example"
+readme_example >src/main.stet
+expect_output <<'END'
+operation 1: written(0)
+operation 2: read(42)
+END
+
+echo "The README's example, with Text values"
+readme_example |
+  sed 's/<Text, Int>/<Text, Text>/g; s/initial: 0/initial: "none"/; s/value: 42/value: "plenty"/' \
+    >src/main.stet
+expect_output <<'END'
+operation 1: written("none")
+operation 2: read("plenty")
+END
+
+echo "The demo, which prints what it does inside the package"
+sed 's|^import coherence|import local/coherence|' "$package/demo/main.stet" >src/main.stet
+(cd "$package" && stet run demo/main.stet) >demo.txt
+expect_output <demo.txt
+
+echo "The rest of the interface, with the importer's own types"
+cat >src/main.stet <<'END'
+import bytes { Bytes }
+import json { Json }
+import local/coherence { Message, Node, NodeId }
+
+data Name { title: Text }
+Name is Json, Bytes
+
+data Page { lines: List<Text> }
+Page is Json, Bytes
+
+fn home_of(_key: Name) -> NodeId { 0 }
+
+fn main() {
+  var nodes = List.filled_by(2, id => Node<Name, Page>.new(id, home_of, Page { lines: [] }))
+  key = Name { title: "plan" }
+  request = copy nodes[1].write(7, key, Page { lines: ["one"] }).messages[0]
+  Console.print("{json.try_decode<Message<Name, Page>>(json.encode(request)) == request}")
+  _ = nodes[1].receive(request) catch refusal { Console.print("{refusal}") }
+
+  grant = copy nodes[0].receive(request).messages[0]
+  Console.print("{bytes.try_decode<Message<Name, Page>>(bytes.encode(grant)) == grant}")
+  Console.print("{nodes[1].receive(grant).completed}")
+  Console.print("{nodes[1].id} {nodes[1].access(key)} {nodes[1].cached_keys()}")
+  Console.print("{nodes[1].evict(8, key)}")
+}
+END
+expect_output <<'END'
+true
+the message is addressed to another node
+true
+[Completion { id: 7, key: Name { title: "plan" }, outcome: written(Page { lines: [] }) }]
+1 read_write [Name { title: "plan" }]
+Effects { messages: [Message { from: 1, to: 0, key: Name { title: "plan" }, body: request(write_back(Page { lines: ["one"] })) }], completed: [] }
+END
