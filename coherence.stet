@@ -65,18 +65,27 @@ pub fn Node.new(id: NodeId, take home_of: fn(K) -> NodeId, take initial: V) -> N
 // Begins a read. It completes in this call if the node has a copy and no earlier operation on the
 // object is waiting.
 pub fn Node.read(edit self, id: OperationId, key: K) -> Effects<K, V> {
+  claim terminates
+  claim never panics
+
   @submit(key, Operation { id, action: :read })
 }
 
 // Begins a write, which completes with the value that it replaced. That's in this call if the node
 // is already the writer and no earlier operation on the object is waiting.
 pub fn Node.write(edit self, id: OperationId, key: K, take value: V) -> Effects<K, V> {
+  claim terminates
+  claim never panics
+
   @submit(key, Operation { id, action: :write(value) })
 }
 
 // Begins to give up the node's copy of an object, after its earlier operations on that object. When
 // this completes, a value that the node wrote is safe at the home or with another node.
 pub fn Node.evict(edit self, id: OperationId, key: K) -> Effects<K, V> {
+  claim terminates
+  claim never panics
+
   @submit(key, Operation { id, action: :evict })
 }
 
@@ -88,6 +97,8 @@ pub fn Node.access(self, key: K) -> Access { @lines.get(key)?.access() else :no_
 
 // Takes in a message. One that's refused changes nothing.
 pub fn Node.receive(edit self, take message: Message<K, V>) -> Effects<K, V> fails Refusal {
+  claim terminates
+  claim never panics
   claim if fails { identical(self, old self) }
 
   Message { from, to, key, body } = take message
@@ -133,6 +144,8 @@ fn Node.run_line(edit self, key: K, edit effects: Effects<K, V>) {
 
   edit object = @lines[key]
   while object.advance() is some(progress) {
+    decreases object.steps_left()
+
     match progress {
       :completed(id, outcome) => effects.completed.push(Completion { id, key, outcome })
       :asked(request) => effects.send(@id, @home_of(key), key, :request(request))
@@ -147,7 +160,11 @@ fn Node.run_entry(edit self, key: K, edit effects: Effects<K, V>) {
   require @directory.has(key)
 
   edit object = @directory[key]
-  while object.advance() is some(sent) { effects.send(@id, sent.to, key, :order(sent.order)) }
+  while object.advance() is some(sent) {
+    decreases object.steps_left()
+
+    effects.send(@id, sent.to, key, :order(sent.order))
+  }
 }
 
 fn Effects.send<K: Owned + Copy, V: Owned>(

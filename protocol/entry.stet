@@ -34,8 +34,15 @@ pub fn Entry.enqueue(edit self, from: NodeId, take request: Request<V>) fails Re
   @backlog.push(from, request)
 }
 
+// An upper limit on how many orders `advance` can return before another message arrives.
+pub spec fn Entry.steps_left(self) -> Int {
+  2 * @backlog.requests.size + @readers.size + Int(@state is :invalidating(_, _))
+}
+
 // Returns the next order to send, or none if there's nothing to do until another message arrives.
 pub fn Entry.advance(edit self) -> Dispatch<V>? {
+  claim if result is not none { @steps_left() < (old self).steps_left() }
+
   match @state {
     :shared(_) | :owned(_) => {
       (node, request) = try @backlog.pop()

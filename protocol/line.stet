@@ -62,6 +62,11 @@ pub fn Line.submit(edit self, take operation: Operation<V>) {
   @operations.push_back(operation)
 }
 
+// An upper limit on how often `advance` can do something before an operation or order arrives.
+pub spec fn Line.steps_left(self) -> Int {
+  if @wait is none { @operations.size } else { 0 }
+}
+
 // Completes the oldest operation, or asks the home for what it lacks. Returns none if there's
 // nothing to do until another operation or order arrives.
 pub fn Line.advance(edit self) -> Progress<V>? {
@@ -76,6 +81,12 @@ pub fn Line.advance(edit self) -> Progress<V>? {
   // The rules are stated in terms of `access`, so it must never understate what a node can do.
   claim if result is some(:completed(_, :read(_))) { (old self).access() != :no_access }
   claim if result is some(:completed(_, :written(_))) { (old self).access() == :read_write }
+
+  claim if result is none {
+    identical(self, old self)
+  } else {
+    @steps_left() < (old self).steps_left()
+  }
 
   if @wait is not none { return none }
   edit operation = try @operations.first()
