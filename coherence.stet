@@ -8,6 +8,8 @@ pub module
 
 must only panic explicitly
 
+part proofs/calls
+
 import ./protocol/entry { Entry }
 import ./protocol/line { Line, Operation }
 import ./protocol/messages
@@ -55,10 +57,16 @@ pub type Node<K: Key + Owned + Copy, V: Owned + Copy> {
   lines: Map<K, Line<V>> = Map(),
   directory: Map<K, Entry<V>> = Map(),
 }
+  // No call leaves a step untaken, or keeps anything of a copy that's been evicted.
+  claim every pub method {
+    if (old self).is_settled() { @is_settled() }
+  }
 
 // Each node of a cluster needs its own `id`, and the same `home_of`. The objects whose home is this
 // node hold `initial` until they're first written.
 pub fn Node.new(id: NodeId, take home_of: fn(K) -> NodeId, take initial: V) -> Node<K, V> {
+  claim result.id == id and result.is_settled()
+
   Node { id, home_of, initial }
 }
 
@@ -67,6 +75,8 @@ pub fn Node.new(id: NodeId, take home_of: fn(K) -> NodeId, take initial: V) -> N
 pub fn Node.read(edit self, id: OperationId, key: K) -> Effects<K, V> {
   claim terminates
   claim never panics
+  claim @has_taken((old self).turn_for_operation(key, Operation { id, action: :read }), key, result)
+  claim @differs_only_at(key, old self)
 
   @submit(key, Operation { id, action: :read })
 }
@@ -76,6 +86,12 @@ pub fn Node.read(edit self, id: OperationId, key: K) -> Effects<K, V> {
 pub fn Node.write(edit self, id: OperationId, key: K, take value: V) -> Effects<K, V> {
   claim terminates
   claim never panics
+  claim @has_taken(
+    (old self).turn_for_operation(key, Operation { id, action: :write(value) }),
+    key,
+    result,
+  )
+  claim @differs_only_at(key, old self)
 
   @submit(key, Operation { id, action: :write(value) })
 }
@@ -85,21 +101,41 @@ pub fn Node.write(edit self, id: OperationId, key: K, take value: V) -> Effects<
 pub fn Node.evict(edit self, id: OperationId, key: K) -> Effects<K, V> {
   claim terminates
   claim never panics
+  claim @has_taken(
+    (old self).turn_for_operation(key, Operation { id, action: :evict }),
+    key,
+    result,
+  )
+  claim @differs_only_at(key, old self)
 
   @submit(key, Operation { id, action: :evict })
 }
 
 // Lists the objects that the node can read without asking, which are those that it could evict.
-pub fn Node.cached_keys(self) -> List<K> { @lines.keys().filter(key => @access(key) != :no_access) }
+pub fn Node.cached_keys(self) -> List<K> {
+  claim every key: K { result.has(key) == (@access(key) != :no_access) }
+
+  @lines.keys().filter(key => @access(key) != :no_access)
+}
 
 // Says what the node's copy of an object allows just now.
-pub fn Node.access(self, key: K) -> Access { @lines.get(key)?.access() else :no_access }
+pub fn Node.access(self, key: K) -> Access {
+  claim result == @line_of(key).access()
+
+  @lines.get(key)?.access() else :no_access
+}
 
 // Takes in a message. One that's refused changes nothing.
 pub fn Node.receive(edit self, take message: Message<K, V>) -> Effects<K, V> fails Refusal {
   claim terminates
   claim never panics
   claim if fails { identical(self, old self) }
+  claim if (old self).turn_for_message(message) succeeds { succeeds }
+  claim if succeeds {
+    @has_taken((old self).turn_for_message(message), message.key, result)
+  }
+
+  claim @differs_only_at(message.key, old self)
 
   Message { from, to, key, body } = take message
   if to != @id { fail :wrong_node }
@@ -141,9 +177,23 @@ fn Node.submit(edit self, key: K, take operation: Operation<V>) -> Effects<K, V>
 // Takes the node's operations on an object as far as they can go.
 fn Node.run_line(edit self, key: K, edit effects: Effects<K, V>) {
   require @lines.has(key)
+  proved require effects.completed.is_empty()
+  claim @has_taken(
+    (old self).line_turn(key, (old self).line_of(key), (old effects).messages),
+    key,
+    effects,
+  )
+  claim @line_of(key).is_at_rest() and @lines.has(key) == not @line_of(key).is_unused()
+  claim @differs_only_at(key, old self)
 
+  spec whole = line_run(@lines[key], @id, @home_of(key), key)
   edit object = @lines[key]
   while object.advance() is some(progress) {
+    spec rest = line_run(object, @id, @home_of(key), key)
+
+    invariant identical(rest.end, whole.end)
+    invariant identical(effects.messages + rest.messages, (old effects).messages + whole.messages)
+    invariant identical(effects.completed + rest.completed, whole.completed)
     decreases object.steps_left()
 
     match progress {
@@ -158,9 +208,17 @@ fn Node.run_line(edit self, key: K, edit effects: Effects<K, V>) {
 // Serves the requests for an object until there are none, or one has to wait for a reply.
 fn Node.run_entry(edit self, key: K, edit effects: Effects<K, V>) {
   require @directory.has(key)
+  proved require effects.messages.is_empty() and effects.completed.is_empty()
+  claim @has_taken((old self).entry_turn(key, (old self).entry_of(key)), key, effects)
+  claim @entry_of(key).is_at_rest() and @differs_only_at(key, old self)
 
+  spec whole = entry_run(@directory[key], @id, key)
   edit object = @directory[key]
   while object.advance() is some(sent) {
+    spec rest = entry_run(object, @id, key)
+
+    invariant identical(rest.end, whole.end)
+    invariant identical(effects.messages + rest.messages, whole.messages)
     decreases object.steps_left()
 
     effects.send(@id, sent.to, key, :order(sent.order))

@@ -27,11 +27,21 @@ pub type Entry<V: Owned + Copy> {
   pub readonly unacknowledged: Set<NodeId> = Set(),
   pub readonly backlog: Backlog<V> = Backlog.new(),
 }
+  claim @state is :invalidating(_, _) or @unacknowledged.is_empty()
 
 pub fn Entry.new(take value: V) -> Entry<V> { Entry { state: :shared(value) } }
 
 pub fn Entry.enqueue(edit self, from: NodeId, take request: Request<V>) fails Refusal {
   @backlog.push(from, request)
+}
+
+// Whether there's nothing to do until another message arrives.
+pub spec fn Entry.is_at_rest(self) -> Bool {
+  match @state {
+    :shared(_) | :owned(_) => @backlog.requests.is_empty()
+    :invalidating(_, _) => @readers.is_empty() and not @unacknowledged.is_empty()
+    :granting_read(_, _) | :recalling(_, _) | :granting_write(_) => true
+  }
 }
 
 // An upper limit on how many orders `advance` can return before another message arrives.
@@ -41,7 +51,12 @@ pub spec fn Entry.steps_left(self) -> Int {
 
 // Returns the next order to send, or none if there's nothing to do until another message arrives.
 pub fn Entry.advance(edit self) -> Dispatch<V>? {
-  claim if result is not none { @steps_left() < (old self).steps_left() }
+  claim (result is none) == (old self).is_at_rest()
+  claim if result is none {
+    identical(self, old self)
+  } else {
+    @steps_left() < (old self).steps_left()
+  }
 
   match @state {
     :shared(_) | :owned(_) => {
@@ -107,6 +122,8 @@ fn Entry.invalidate_or_grant(edit self) -> Dispatch<V>? {
 }
 
 fn Entry.enter(edit self, take state: State<V>, to: NodeId, take order: Order<V>) -> Dispatch<V> {
+  proved require @unacknowledged.is_empty()
+
   @state = state
   Dispatch { to, order }
 }

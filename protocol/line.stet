@@ -62,6 +62,9 @@ pub fn Line.submit(edit self, take operation: Operation<V>) {
   @operations.push_back(operation)
 }
 
+// Whether there's nothing to do until another operation or order arrives.
+pub spec fn Line.is_at_rest(self) -> Bool { @wait is not none or @operations.is_empty() }
+
 // An upper limit on how often `advance` can do something before an operation or order arrives.
 pub spec fn Line.steps_left(self) -> Int {
   if @wait is none { @operations.size } else { 0 }
@@ -82,6 +85,7 @@ pub fn Line.advance(edit self) -> Progress<V>? {
   claim if result is some(:completed(_, :read(_))) { (old self).access() != :no_access }
   claim if result is some(:completed(_, :written(_))) { (old self).access() == :read_write }
 
+  claim (result is none) == (old self).is_at_rest()
   claim if result is none {
     identical(self, old self)
   } else {
