@@ -1,6 +1,6 @@
 // What's true of a World between any two steps. It doubles as a table of the protocol's states.
 
-part of proved
+part of world
 
 // The home names only real nodes, gives none of them two roles, and any value that it has is the
 // latest.

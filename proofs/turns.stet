@@ -1,0 +1,114 @@
+// A World's steps, run until none is left, as a Node runs them in one call.
+
+part of world
+
+// All that a World knows of a message. An order goes to the peer, and the rest come from it.
+pub data Parcel { peer: NodeId, body: Body<Int> }
+
+pub spec fn parcel_of(message: Message<Int, Int>) -> Parcel {
+  Parcel {
+    peer: if message.body is :order(_) { message.to } else { message.from },
+    body: message.body,
+  }
+}
+
+// How many such messages are on their way.
+pub spec fn World.copies(self, parcel: Parcel) -> Int {
+  peer = @peers.get(parcel.peer) else return 0
+  Int(match parcel.body {
+    :request(request) => peer.request == request
+    :order(order) => peer.order == order
+    :reply(reply) => peer.reply == reply
+  })
+}
+
+// The same, for one object's messages in a list.
+pub spec fn copies_in(messages: [Message<Int, Int>], key: Int, parcel: Parcel) -> Int {
+  messages.count(message => message.key == key and parcel_of(message) == parcel)
+}
+
+pub spec fn World.model(self, node: NodeId) -> Model {
+  require 0 <= node < @peers.size
+
+  Model { value: @latest, pending: @peers[node].line.operations.items() }
+}
+
+pub spec fn World.has_only_copy(self, node: NodeId) -> Bool {
+  every other, peer in @peers { other == node or peer.line.access() == :no_access }
+}
+
+pub spec fn count_writes(completed: [Completion<Int, Int>]) -> Int {
+  completed.count(done => done.outcome is :written(_))
+}
+
+pub fn run_node(edit world: World, node: Size, home: NodeId, key: Int) {
+  require node < world.peers.size
+  claim terminates
+  claim never panics
+
+  spec whole = line_run((old world).peers[node].line, node, home, key)
+  claim world.peers.size == (old world).peers.size and identical(world.home, (old world).home)
+  claim every other, peer in world.peers {
+    identical(peer.line, if other == node { whole.end } else { (old world).peers[other].line })
+  }
+
+  claim every parcel: Parcel {
+    world.copies(parcel) == (old world).copies(parcel) + copies_in(whole.messages, key, parcel)
+  }
+
+  claim (old world).model(node).complete(whole.completed) == world.model(node)
+  claim count_writes(whole.completed) == 0 or world.has_only_copy(node)
+
+  while can_node_advance(world.peers[node].line) {
+    invariant world.peers.size == (old world).peers.size and identical(world.home, (old world).home)
+
+    spec rest = line_run(world.peers[node].line, node, home, key)
+
+    invariant identical(rest.end, whole.end)
+    invariant every other, peer in world.peers {
+      other == node or identical(peer, (old world).peers[other])
+    }
+
+    invariant every parcel: Parcel {
+      world.copies(parcel) + copies_in(rest.messages, key, parcel)
+        == (old world).copies(parcel) + copies_in(whole.messages, key, parcel)
+    }
+
+    invariant world.model(node).complete(rest.completed)
+      == (old world).model(node).complete(whole.completed)
+    invariant count_writes(whole.completed) == count_writes(rest.completed)
+      or world.has_only_copy(node)
+    decreases world.peers[node].line.steps_left()
+
+    _ = world.advance_node(node)
+  }
+}
+
+pub fn run_home(edit world: World, home: NodeId, key: Int) {
+  claim terminates
+  claim never panics
+
+  spec whole = entry_run((old world).home, home, key)
+  claim world.peers.size == (old world).peers.size and world.latest == (old world).latest
+  claim identical(world.home, whole.end)
+  claim every node, peer in world.peers { identical(peer.line, (old world).peers[node].line) }
+  claim every parcel: Parcel {
+    world.copies(parcel) == (old world).copies(parcel) + copies_in(whole.messages, key, parcel)
+  }
+
+  while can_home_advance(world.home) {
+    spec rest = entry_run(world.home, home, key)
+
+    invariant world.peers.size == (old world).peers.size and world.latest == (old world).latest
+    invariant identical(rest.end, whole.end)
+    invariant every node, peer in world.peers { identical(peer.line, (old world).peers[node].line) }
+    invariant every parcel: Parcel {
+      world.copies(parcel) + copies_in(rest.messages, key, parcel)
+        == (old world).copies(parcel) + copies_in(whole.messages, key, parcel)
+    }
+
+    decreases world.home.steps_left()
+
+    world.advance_home()
+  }
+}

@@ -1,0 +1,177 @@
+// A World is one object in a cluster of any size: the real Entry, a real Line for each node, and
+// the messages between them. Its methods are all the things that can happen, and they may be called
+// in any order, so what they claim holds for every run and every order of delivery.
+
+part invariant, turns
+
+import /coherence { Completion, entry_run, line_run }
+import /protocol/entry { Entry }
+import /protocol/line { Line, Operation, Outcome }
+import /protocol/messages { Body, Message, NodeId, Order, Refusal, Reply, Request }
+import ./model { Model }
+
+// A node, with the order that's on its way to it, and the request and the reply that are on their
+// way from it. `send` proves that there's never a second message of a kind.
+pub data Peer {
+  line: Line<Int> = Line.new(),
+  order: Order<Int>? = none,
+  request: Request<Int>? = none,
+  reply: Reply<Int>? = none,
+}
+
+pub type World {
+  pub readonly home: Entry<Int>,
+  pub readonly peers: List<Peer>,
+  // The value of the latest completed write.
+  pub readonly latest: Int,
+  // The owner that a forwarded request is on its way to.
+  recalled: NodeId? = none,
+}
+  // An object has either one writer or any number of readers, never both.
+  claim every i, writer in @peers {
+    every j, other in @peers {
+      if i != j and writer.line.access() == :read_write { other.line.access() == :no_access }
+    }
+  }
+  // Only a node's own operation changes what the object holds. No eviction or recall does.
+  claim every method except [advance_node] { @latest == old @latest }
+  // The invariant that the other claims follow from.
+  claim is_home_sound(@home, @peers.size, @latest, @recalled)
+  claim every node, peer in @peers { is_peer_sound(@home, node, peer, @latest, @recalled) }
+
+pub fn World.new(size: Size, initial: Int) -> World {
+  claim result.peers.size == size and result.latest == initial
+
+  World { home: Entry.new(initial), peers: List.filled(size, Peer {}), latest: initial }
+}
+
+fn send<T: Owned>(edit slot: T?, take message: T) {
+  proved require slot is none
+
+  slot = message
+}
+
+pub fn World.submit(edit self, node: Size, operation: Operation<Int>) {
+  require node < @peers.size
+
+  @peers[node].line.submit(operation)
+}
+
+// Lets a node work on its oldest operation, and returns the outcome if that completes.
+pub fn World.advance_node(edit self, node: Size) -> Outcome<Int>? {
+  require node < @peers.size
+  claim never panics
+
+  // A read returns the latest completed write, and that's also what a write replaces.
+  spec oldest = (old @peers)[node].line.operations.first()?.action
+  claim match (result, oldest) {
+    (some(:read(value)), some(:read)) => value == old @latest and @latest == old @latest
+    (some(:written(replaced)), some(:write(value))) => replaced == old @latest and @latest == value
+    (some(:evicted), some(:evict)) => @peers[node].line.held is :nothing and @latest == old @latest
+    (none, _) => @latest == old @latest
+    else => false
+  }
+
+  // When a write completes, no other node has a copy that it could read.
+  claim if result is some(:written(_)) {
+    every other, peer in @peers { other == node or peer.line.access() == :no_access }
+  }
+
+  edit peer = @peers[node]
+  action = peer.line.operations.first()?.action
+  match try peer.line.advance() {
+    :asked(request) => {
+      send(edit peer.request, request)
+      none
+    }
+    :completed(_, outcome) => {
+      if action is some(:write(value)) { @latest = value }
+      outcome
+    }
+  }
+}
+
+// A node may forget an object that it has no more use for.
+pub fn World.forget(edit self, node: Size) {
+  require node < @peers.size
+
+  if @peers[node].line.is_unused() { @peers[node].line = Line.new() }
+}
+
+pub fn World.advance_home(edit self) {
+  claim never panics
+
+  dispatch = @home.advance() else return
+  if dispatch.order is :forward_read(_) | :forward_write(_) { @recalled = dispatch.to }
+  send(edit @peers[dispatch.to].order, dispatch.order)
+}
+
+// No message is ever refused, by this method or the two after it.
+pub fn World.deliver_request(edit self, node: Size) fails Refusal {
+  require node < @peers.size
+  claim succeeds and @peers[node].request is none
+
+  request = @peers[node].request.take() else return
+  @home.enqueue(node, request)
+}
+
+pub fn World.deliver_reply(edit self, node: Size) fails Refusal {
+  require node < @peers.size
+  claim succeeds and @peers[node].reply is none
+
+  reply = @peers[node].reply.take() else return
+  @home.accept(node, reply)
+}
+
+pub fn World.deliver_order(edit self, node: Size) fails Refusal {
+  require node < @peers.size
+  claim succeeds and @peers[node].order is none
+  claim never panics
+
+  order = @peers[node].order.take() else return
+  match @peers[node].line.obey(order) {
+    :to_home(reply) => send(edit @peers[node].reply, reply)
+    :to_peer(dispatch) => {
+      send(edit @peers[dispatch.to].order, dispatch.order)
+      @recalled = none
+    }
+    :silence => {}
+  }
+}
+
+// There's no deadlock. If no message is on its way, and neither the home nor a node has a step left
+// to take, then every operation has completed.
+pub proof fn no_operation_is_stranded(world: World) {
+  require every peer in world.peers {
+    peer.order is none and peer.request is none and peer.reply is none
+  }
+
+  require not can_home_advance(world.home)
+  require every peer in world.peers { not can_node_advance(peer.line) }
+
+  claim every peer in world.peers { peer.line.operations.is_empty() }
+
+  // A busy home would be waiting for a message that's on its way to or from some node.
+  spec home = world.home
+  prove if world.recalled is some(owner) { world.peers[owner].order is not none }
+  prove home.unacknowledged.is_empty()
+  prove match home.state {
+    :granting_read(node, _) | :recalling(node, _) | :granting_write(node) => {
+      world.peers[node].order is not none or world.peers[node].reply is not none
+    }
+    :shared(_) | :owned(_) | :invalidating(_, _) => true
+  }
+
+  // So the home is idle, and it would serve any request that a node was waiting for.
+  prove home.backlog.requests.is_empty()
+}
+
+fn can_home_advance(home: Entry<Int>) -> Bool {
+  var trial = copy home
+  trial.advance() is not none
+}
+
+fn can_node_advance(line: Line<Int>) -> Bool {
+  var trial = copy line
+  trial.advance() is not none
+}
