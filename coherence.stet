@@ -76,7 +76,7 @@ pub fn Node.read(edit self, id: OperationId, key: K) -> Effects<K, V> {
   claim terminates
   claim never panics
   claim @has_taken((old self).turn_for_operation(key, Operation { id, action: :read }), key, result)
-  claim @differs_only_at(key, old self)
+  claim @has_addressed(key, result) and @differs_only_at(key, old self)
 
   @submit(key, Operation { id, action: :read })
 }
@@ -91,7 +91,7 @@ pub fn Node.write(edit self, id: OperationId, key: K, take value: V) -> Effects<
     key,
     result,
   )
-  claim @differs_only_at(key, old self)
+  claim @has_addressed(key, result) and @differs_only_at(key, old self)
 
   @submit(key, Operation { id, action: :write(value) })
 }
@@ -106,7 +106,7 @@ pub fn Node.evict(edit self, id: OperationId, key: K) -> Effects<K, V> {
     key,
     result,
   )
-  claim @differs_only_at(key, old self)
+  claim @has_addressed(key, result) and @differs_only_at(key, old self)
 
   @submit(key, Operation { id, action: :evict })
 }
@@ -135,6 +135,7 @@ pub fn Node.receive(edit self, take message: Message<K, V>) -> Effects<K, V> fai
     @has_taken((old self).turn_for_message(message), message.key, result)
   }
 
+  claim if succeeds { @has_addressed(message.key, result) }
   claim @differs_only_at(message.key, old self)
 
   Message { from, to, key, body } = take message
@@ -168,6 +169,10 @@ pub fn Node.receive(edit self, take message: Message<K, V>) -> Effects<K, V> fai
 }
 
 fn Node.submit(edit self, key: K, take operation: Operation<V>) -> Effects<K, V> {
+  claim @has_taken((old self).turn_for_operation(key, operation), key, result)
+  claim @has_addressed(key, result) and @differs_only_at(key, old self)
+  claim if (old self).is_settled() { @is_settled() }
+
   @lines.get_or_insert(key, Line.new()).submit(operation)
   var effects = Effects<K, V> {}
   @run_line(key, edit effects)

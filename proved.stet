@@ -1,3 +1,137 @@
 // This file is only here for its proofs, and the package's users can't import it.
+//
+// A Cluster is any number of real Nodes, and the messages that their calls have returned. Its two
+// methods are all that a user can do, and they may be called in any order, so what they claim holds
+// for every run and every order of delivery. The claims are about the object `watched`, which may
+// be any one, while other objects are in use too.
 
-import ./proofs/world
+import ./coherence { Completion, Effects, Message, Node, NodeId, Refusal }
+import ./proofs/model { Model }
+import ./proofs/world { Parcel, World, copies_in, count_writes, parcel_of, run_home, run_node }
+import ./protocol/line { Operation }
+
+part proofs/mirror
+
+pub type Cluster {
+  nodes: List<Node<Int, Int>>,
+  in_flight: List<Message<Int, Int>> = [],
+  watched: Int,
+  home: NodeId,
+  // The watched object again, in small steps. It has no effect on the nodes or their messages.
+  mirror: World,
+}
+  // The invariant that the other claims follow from.
+  claim mirrors_nodes(@mirror, @nodes, @watched, @home)
+  claim mirrors_messages(@mirror, @in_flight, @watched, @home)
+  // An object has either one writer or any number of readers, never both.
+  claim every i, writer in @nodes {
+    every j, other in @nodes {
+      if i != j and writer.access(@watched) == :read_write { other.access(@watched) == :no_access }
+    }
+  }
+  claim every method {
+    @watched == old @watched and @nodes.size == (old @nodes).size
+  }
+
+// The latest completed write, and the operations that a node has begun and not completed.
+spec fn Cluster.model(self, node: NodeId) -> Model {
+  require 0 <= node < @nodes.size
+
+  @mirror.model(node)
+}
+
+spec fn Cluster.has_only_copy(self, node: NodeId) -> Bool {
+  every id, other in @nodes { id == node or other.access(@watched) == :no_access }
+}
+
+pub fn Cluster.new(
+  size: Size,
+  take home_of: fn(Int) -> NodeId,
+  initial: Int,
+  watched: Int,
+) -> Cluster {
+  require 0 <= home_of(watched) < size
+  claim result.nodes.size == size and result.watched == watched
+  claim every node in 0..size { result.model(node) == Model { value: initial, pending: [] } }
+
+  nodes = List.filled_by(size, id => Node<Int, Int>.new(id, home_of, initial))
+  Cluster { nodes, watched, home: home_of(watched), mirror: World.new(size, initial) }
+}
+
+// Begins an operation on any object.
+pub fn Cluster.begin(
+  edit self,
+  node: Size,
+  key: Int,
+  operation: Operation<Int>,
+) -> List<Completion<Int, Int>> {
+  require node < @nodes.size
+  claim terminates
+  claim never panics
+  claim every done in result { done.key == key }
+  claim if key == @watched {
+    (old self).model(node).begin(operation).complete(result) == @model(node)
+  }
+
+  claim if key == @watched and count_writes(result) > 0 { @has_only_copy(node) }
+  claim every other in 0..@nodes.size {
+    other == node or @model(other).pending == (old self).model(other).pending
+  }
+
+  claim if key != @watched { identical(@mirror, old @mirror) }
+
+  effects = start(edit @nodes[node], key, operation)
+  if key == @watched {
+    mirror_operation(edit @mirror, proof_only((old @nodes)[node]), node, @home, key, operation)
+  }
+
+  @in_flight.extend(effects.messages)
+  effects.completed
+}
+
+fn start(edit node: Node<Int, Int>, key: Int, operation: Operation<Int>) -> Effects<Int, Int> {
+  claim node.has_taken((old node).turn_for_operation(key, operation), key, result)
+  claim node.differs_only_at(key, old node)
+
+  match operation.action {
+    :read => node.read(operation.id, key)
+    :write(value) => node.write(operation.id, key, value)
+    :evict => node.evict(operation.id, key)
+  }
+}
+
+// Delivers any one of the messages that are on their way.
+pub fn Cluster.deliver(edit self, position: Size) -> List<Completion<Int, Int>> fails Refusal {
+  require position < @in_flight.size
+  require @in_flight[position].key == @watched or 0 <= @in_flight[position].to < @nodes.size
+  claim terminates
+  claim never panics
+
+  spec key = (old @in_flight)[position].key
+  spec node = (old @in_flight)[position].to
+  claim if succeeds {
+    every done in result { done.key == key }
+  }
+
+  claim if key == @watched {
+    succeeds and 0 <= node < @nodes.size and (old self).model(node).complete(result) == @model(node)
+  }
+
+  claim if key == @watched and succeeds and count_writes(result) > 0 { @has_only_copy(node) }
+  claim every other in 0..@nodes.size {
+    other == node or @model(other).pending == (old self).model(other).pending
+  }
+
+  claim if key != @watched { identical(@mirror, old @mirror) }
+
+  prove key != @watched or copies_in(@in_flight, @watched, parcel_of(@in_flight[position])) > 0
+  prove key != @watched or @mirror.copies(parcel_of(@in_flight[position])) > 0
+  message = @in_flight.remove(position)
+  effects = @nodes[message.to].receive(message)
+  if message.key == @watched {
+    mirror_delivery(edit @mirror, proof_only((old @nodes)[message.to]), @home, message)
+  }
+
+  @in_flight.extend(effects.messages)
+  effects.completed
+}

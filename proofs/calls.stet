@@ -47,49 +47,59 @@ internal spec fn Node.differs_only_at(self, key: K, before: Node<K, V>) -> Bool 
     }
 }
 
+// Whether all that a call returns is about its own object, and its requests and replies go home.
+internal spec fn Node.has_addressed(self, key: K, effects: Effects<K, V>) -> Bool {
+  (every done in effects.completed { done.key == key }) and every sent in effects.messages {
+    sent.from == @id and sent.key == key and (sent.body is :order(_) or sent.to == @home(key))
+  }
+}
+
 internal spec fn Node.turn_for_operation(self, key: K, operation: Operation<V>) -> Turn<K, V> {
-  var next = @line_of(key)
-  next.submit(operation)
-  @line_turn(key, next, [])
+  @line_turn(key, submitted(@line_of(key), operation), [])
 }
 
 internal spec fn Node.turn_for_message(self, message: Message<K, V>) -> Turn<K, V> fails Refusal {
   key = message.key
   if message.to != @id { fail :wrong_node }
-  var next_line = @line_of(key), next_entry = @entry_of(key)
   match message.body {
-    :request(request) => {
-      if @home(key) != @id { fail :wrong_home }
-      next_entry.enqueue(message.from, request)
-      @entry_turn(key, next_entry)
-    }
-    :reply(reply) => {
-      if @home(key) != @id { fail :wrong_home }
-      next_entry.accept(message.from, reply)
-      @entry_turn(key, next_entry)
-    }
+    :request(_) | :reply(_) if @home(key) != @id => fail :wrong_home
+    :request(request) => @entry_turn(key, enqueued(@entry_of(key), message.from, request))
+    :reply(reply) => @entry_turn(key, accepted(@entry_of(key), message.from, reply))
     :order(order) => {
-      response = next_line.obey(order)
-      @line_turn(key, next_line, match response {
-        :to_home(reply) => [Message { from: @id, to: @home(key), key, body: :reply(reply) }]
-        :to_peer(sent) => [Message { from: @id, to: sent.to, key, body: :order(sent.order) }]
-        :silence => []
-      })
+      (next, response) = obeyed(@line_of(key), order)
+      @line_turn(key, next, @messages_for(key, response))
     }
   }
 }
 
-spec fn Node.line_turn(self, key: K, start: Line<V>, sent: [Message<K, V>]) -> Turn<K, V> {
+internal spec fn Node.messages_for(self, key: K, response: line.Response<V>) -> [Message<K, V>] {
+  match response {
+    :to_home(reply) => [Message { from: @id, to: @home(key), key, body: :reply(reply) }]
+    :to_peer(sent) => [Message { from: @id, to: sent.to, key, body: :order(sent.order) }]
+    :silence => []
+  }
+}
+
+internal spec fn Node.line_turn(self, key: K, start: Line<V>, sent: [Message<K, V>]) -> Turn<K, V> {
   run = line_run(start, @id, @home(key), key)
   Turn {
-    line: if run.end.is_unused() { Line.new() } else { run.end },
+    line: kept(run.end),
     entry: @entry_of(key),
     messages: sent + run.messages,
     completed: run.completed,
   }
 }
 
-spec fn Node.entry_turn(self, key: K, start: Entry<V>) -> Turn<K, V> {
+// A line is only forgotten if it has no copy, no request and no operation.
+internal spec fn kept<V: Owned + Copy>(end: Line<V>) -> Line<V> {
+  if end.held is :nothing and end.wait is none and end.operations.is_empty() {
+    Line.new()
+  } else {
+    end
+  }
+}
+
+internal spec fn Node.entry_turn(self, key: K, start: Entry<V>) -> Turn<K, V> {
   run = entry_run(start, @id, key)
   Turn { line: @line_of(key), entry: run.end, messages: run.messages, completed: [] }
 }
@@ -106,13 +116,15 @@ internal spec data EntryRun<K: Owned, V: Owned + Copy> {
   messages: List<Message<K, V>> = [],
 }
 
-internal spec fn line_run<K: Owned + Copy, V: Owned + Copy>(
+internal spec fn line_run<K: Key + Owned + Copy, V: Owned + Copy>(
   start: Line<V>,
   node: NodeId,
   home: NodeId,
   key: K,
 ) -> LineRun<K, V> {
   decreases start.steps_left()
+  claim every sent in result.messages { sent.from == node and sent.to == home and sent.key == key }
+  claim every done in result.completed { done.key == key }
 
   var next = start
   progress = next.advance() else return LineRun { end: start }
@@ -129,12 +141,15 @@ internal spec fn line_run<K: Owned + Copy, V: Owned + Copy>(
   }
 }
 
-internal spec fn entry_run<K: Owned + Copy, V: Owned + Copy>(
+internal spec fn entry_run<K: Key + Owned + Copy, V: Owned + Copy>(
   start: Entry<V>,
   home: NodeId,
   key: K,
 ) -> EntryRun<K, V> {
   decreases start.steps_left()
+  claim every sent in result.messages {
+    sent.from == home and sent.key == key and sent.body is :order(_)
+  }
 
   (next, sent) = entry_step(start) else return EntryRun { end: start }
   rest = entry_run(next, home, key)
@@ -142,7 +157,39 @@ internal spec fn entry_run<K: Owned + Copy, V: Owned + Copy>(
   EntryRun { ..rest, messages: [message] + rest.messages }
 }
 
-// A spec function can't call `Entry.advance` itself, since that may grow a Set.
+// The rest call the real steps on copies, since a spec function can't assume that an edit returns.
+
+internal fn submitted<V: Owned + Copy>(start: Line<V>, operation: Operation<V>) -> Line<V> {
+  var next = copy start
+  next.submit(operation)
+  next
+}
+
+internal fn obeyed<V: Owned + Copy>(
+  start: Line<V>,
+  order: Order<V>,
+) -> (Line<V>, line.Response<V>) {
+  var next = copy start
+  response = next.obey(order)
+  (next, response)
+}
+
+internal fn enqueued<V: Owned + Copy>(
+  start: Entry<V>,
+  from: NodeId,
+  request: Request<V>,
+) -> Entry<V> {
+  var next = copy start
+  next.enqueue(from, request)
+  next
+}
+
+internal fn accepted<V: Owned + Copy>(start: Entry<V>, from: NodeId, reply: Reply<V>) -> Entry<V> {
+  var next = copy start
+  next.accept(from, reply)
+  next
+}
+
 internal fn entry_step<V: Owned + Copy>(start: Entry<V>) -> (Entry<V>, messages.Dispatch<V>)? {
   var next = copy start
   sent = try next.advance()

@@ -49,7 +49,10 @@ pub fn run_node(edit world: World, node: Size, home: NodeId, key: Int) {
   spec whole = line_run((old world).peers[node].line, node, home, key)
   claim world.peers.size == (old world).peers.size and identical(world.home, (old world).home)
   claim every other, peer in world.peers {
-    identical(peer.line, if other == node { whole.end } else { (old world).peers[other].line })
+    identical(
+      peer.line,
+      if other == node { kept(whole.end) } else { (old world).peers[other].line },
+    )
   }
 
   claim every parcel: Parcel {
@@ -82,6 +85,8 @@ pub fn run_node(edit world: World, node: Size, home: NodeId, key: Int) {
 
     _ = world.advance_node(node)
   }
+
+  world.forget(node)
 }
 
 pub fn run_home(edit world: World, home: NodeId, key: Int) {

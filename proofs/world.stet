@@ -4,7 +4,7 @@
 
 part invariant, turns
 
-import /coherence { Completion, entry_run, line_run }
+import /coherence { Completion, entry_run, kept, line_run }
 import /protocol/entry { Entry }
 import /protocol/line { Line, Operation, Outcome }
 import /protocol/messages { Body, Message, NodeId, Order, Refusal, Reply, Request }

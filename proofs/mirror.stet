@@ -1,0 +1,128 @@
+// How a World keeps step with a Cluster, so that what's proved of the one is true of the other.
+
+part of proved
+
+spec fn mirrors_nodes(mirror: World, nodes: [Node<Int, Int>], key: Int, home: NodeId) -> Bool {
+  0 <= home < nodes.size
+    and nodes.size == mirror.peers.size
+    and identical(nodes[home].entry_of(key), mirror.home)
+    and every id, node in nodes {
+      node.id == id
+        and node.home(key) == home
+        and identical(node.line_of(key), mirror.peers[id].line)
+    }
+}
+
+spec fn mirrors_messages(
+  mirror: World,
+  in_flight: [Message<Int, Int>],
+  key: Int,
+  home: NodeId,
+) -> Bool {
+  (every parcel: Parcel { copies_in(in_flight, key, parcel) == mirror.copies(parcel) })
+    and every message in in_flight {
+      message.key != key or message.body is :order(_) or message.to == home
+    }
+}
+
+// Whether the mirror has changed just as the node did in its turn.
+spec fn has_mirrored(
+  before: World,
+  after: World,
+  turn: coherence.Turn<Int, Int>,
+  node: NodeId,
+  home: NodeId,
+) -> Bool {
+  after.peers.size == before.peers.size
+    and identical(after.home, if node == home { turn.entry } else { before.home })
+    and every id, peer in after.peers {
+      identical(peer.line, if id == node { turn.line } else { before.peers[id].line })
+    }
+}
+
+spec fn mirrors_node(mirror: World, node: Node<Int, Int>, key: Int, home: NodeId) -> Bool {
+  0 <= node.id < mirror.peers.size
+    and node.home(key) == home
+    and identical(node.line_of(key), mirror.peers[node.id].line)
+    and (node.id != home or identical(node.entry_of(key), mirror.home))
+}
+
+fn mirror_operation(
+  edit mirror: World,
+  real: ProofOnly<Node<Int, Int>>,
+  node: Size,
+  home: NodeId,
+  key: Int,
+  operation: Operation<Int>,
+) {
+  proved require real.id == node and mirrors_node(mirror, real, key, home)
+  claim terminates
+  claim never panics
+
+  spec turn = real.turn_for_operation(key, operation)
+  claim has_mirrored(old mirror, mirror, turn, node, home)
+  claim every parcel: Parcel {
+    mirror.copies(parcel) == (old mirror).copies(parcel) + copies_in(turn.messages, key, parcel)
+  }
+
+  claim (old mirror).model(node).begin(operation).complete(turn.completed) == mirror.model(node)
+  claim count_writes(turn.completed) == 0 or mirror.has_only_copy(node)
+
+  mirror.submit(node, operation)
+  prove identical(mirror.peers[node].line, coherence.submitted(real.line_of(key), operation))
+  prove every parcel: Parcel { mirror.copies(parcel) == (old mirror).copies(parcel) }
+  prove mirror.model(node) == (old mirror).model(node).begin(operation)
+  run_node(edit mirror, node, home, key)
+}
+
+fn mirror_delivery(
+  edit mirror: World,
+  real: ProofOnly<Node<Int, Int>>,
+  home: NodeId,
+  message: Message<Int, Int>,
+) fails Refusal {
+  proved require real.id == message.to and mirrors_node(mirror, real, message.key, home)
+  proved require mirror.copies(parcel_of(message)) > 0
+    and (message.body is :order(_) or message.to == home)
+  claim terminates
+  claim never panics
+  claim succeeds and real.turn_for_message(message) succeeds
+
+  spec turn = real.turn_for_message(message)
+  claim has_mirrored(old mirror, mirror, turn, message.to, home)
+  claim every parcel: Parcel {
+    mirror.copies(parcel)
+      == (old mirror).copies(parcel)
+        - Int(parcel == parcel_of(message))
+        + copies_in(turn.messages, message.key, parcel)
+  }
+
+  claim (old mirror).model(message.to).complete(turn.completed) == mirror.model(message.to)
+  claim count_writes(turn.completed) == 0 or mirror.has_only_copy(message.to)
+
+  match message.body {
+    :request(request) => {
+      mirror.deliver_request(message.from)
+      prove identical(mirror.home, coherence.enqueued((old mirror).home, message.from, request))
+      run_home(edit mirror, home, message.key)
+    }
+    :reply(reply) => {
+      mirror.deliver_reply(message.from)
+      prove identical(mirror.home, coherence.accepted((old mirror).home, message.from, reply))
+      run_home(edit mirror, home, message.key)
+    }
+    :order(order) => {
+      mirror.deliver_order(message.to)
+      spec (next, response) = coherence.obeyed(real.line_of(message.key), order)
+      prove identical(mirror.peers[message.to].line, next)
+      prove every parcel: Parcel {
+        mirror.copies(parcel)
+          == (old mirror).copies(parcel)
+            - Int(parcel == parcel_of(message))
+            + copies_in(real.messages_for(message.key, response), message.key, parcel)
+      }
+
+      run_node(edit mirror, message.to, home, message.key)
+    }
+  }
+}
