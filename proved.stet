@@ -44,6 +44,14 @@ spec fn Cluster.has_only_copy(self, node: NodeId) -> Bool {
   every id, other in @nodes { id == node or other.access(@watched) == :no_access }
 }
 
+// The messages run out. This starts at 0, an operation adds at most six, and each delivery lowers
+// it.
+spec fn Cluster.budget(self) -> Int {
+  claim result >= 0
+
+  @mirror.budget()
+}
+
 pub fn Cluster.new(
   size: Size,
   take home_of: fn(Int) -> NodeId,
@@ -51,7 +59,7 @@ pub fn Cluster.new(
   watched: Int,
 ) -> Cluster {
   require 0 <= home_of(watched) < size
-  claim result.nodes.size == size and result.watched == watched
+  claim result.nodes.size == size and result.watched == watched and result.budget() == 0
   claim every node in 0..size { result.model(node) == Model { value: initial, pending: [] } }
 
   nodes = List.filled_by(size, id => Node<Int, Int>.new(id, home_of, initial))
@@ -79,6 +87,7 @@ pub fn Cluster.begin(
   }
 
   claim if key != @watched { identical(@mirror, old @mirror) }
+  claim @budget() <= (old self).budget() + 6
 
   effects = start(edit @nodes[node], key, operation)
   if key == @watched {
@@ -123,6 +132,7 @@ pub fn Cluster.deliver(edit self, position: Size) -> List<Completion<Int, Int>> 
   }
 
   claim if key != @watched { identical(@mirror, old @mirror) }
+  claim if key == @watched { @budget() < (old self).budget() }
 
   prove key != @watched or copies_in(@in_flight, @watched, parcel_of(@in_flight[position])) > 0
   prove key != @watched or @mirror.copies(parcel_of(@in_flight[position])) > 0

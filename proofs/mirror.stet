@@ -8,6 +8,7 @@ spec fn mirrors_nodes(mirror: World, nodes: [Node<Int, Int>], key: Int, home: No
     and identical(nodes[home].entry_of(key), mirror.home)
     and every id, node in nodes {
       node.id == id
+        and node.is_settled()
         and node.home(key) == home
         and identical(node.line_of(key), mirror.peers[id].line)
     }
@@ -42,6 +43,7 @@ spec fn has_mirrored(
 
 spec fn mirrors_node(mirror: World, node: Node<Int, Int>, key: Int, home: NodeId) -> Bool {
   0 <= node.id < mirror.peers.size
+    and node.is_settled()
     and node.home(key) == home
     and identical(node.line_of(key), mirror.peers[node.id].line)
     and (node.id != home or identical(node.entry_of(key), mirror.home))
@@ -58,6 +60,7 @@ fn mirror_operation(
   proved require real.id == node and mirrors_node(mirror, real, key, home)
   claim terminates
   claim never panics
+  claim mirror.budget() <= (old mirror).budget() + world.messages_per_operation
 
   spec turn = real.turn_for_operation(key, operation)
   claim has_mirrored(old mirror, mirror, turn, node, home)
@@ -87,6 +90,7 @@ fn mirror_delivery(
   claim terminates
   claim never panics
   claim succeeds and real.turn_for_message(message) succeeds
+  claim mirror.budget() < (old mirror).budget()
 
   spec turn = real.turn_for_message(message)
   claim has_mirrored(old mirror, mirror, turn, message.to, home)

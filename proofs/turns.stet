@@ -45,6 +45,7 @@ pub fn run_node(edit world: World, node: Size, home: NodeId, key: Int) {
   require node < world.peers.size
   claim terminates
   claim never panics
+  claim world.budget() <= (old world).budget()
 
   spec whole = line_run((old world).peers[node].line, node, home, key)
   claim world.peers.size == (old world).peers.size and identical(world.home, (old world).home)
@@ -81,6 +82,7 @@ pub fn run_node(edit world: World, node: Size, home: NodeId, key: Int) {
       == (old world).model(node).complete(whole.completed)
     invariant count_writes(whole.completed) == count_writes(rest.completed)
       or world.has_only_copy(node)
+    invariant world.budget() <= (old world).budget()
     decreases world.peers[node].line.steps_left()
 
     _ = world.advance_node(node)
@@ -92,6 +94,7 @@ pub fn run_node(edit world: World, node: Size, home: NodeId, key: Int) {
 pub fn run_home(edit world: World, home: NodeId, key: Int) {
   claim terminates
   claim never panics
+  claim world.budget() <= (old world).budget()
 
   spec whole = entry_run((old world).home, home, key)
   claim world.peers.size == (old world).peers.size and world.latest == (old world).latest
@@ -112,6 +115,7 @@ pub fn run_home(edit world: World, home: NodeId, key: Int) {
         == (old world).copies(parcel) + copies_in(whole.messages, key, parcel)
     }
 
+    invariant world.budget() <= (old world).budget()
     decreases world.home.steps_left()
 
     world.advance_home()

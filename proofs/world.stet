@@ -2,7 +2,7 @@
 // the messages between them. Its methods are all the things that can happen, and they may be called
 // in any order, so what they claim holds for every run and every order of delivery.
 
-part invariant, turns
+part budget, invariant, turns
 
 import /coherence { Completion, entry_run, kept, line_run }
 import /protocol/entry { Entry }
@@ -41,6 +41,7 @@ pub type World {
 
 pub fn World.new(size: Size, initial: Int) -> World {
   claim result.peers.size == size and result.latest == initial
+  claim result.budget() == 0
 
   World { home: Entry.new(initial), peers: List.filled(size, Peer {}), latest: initial }
 }
@@ -53,6 +54,7 @@ fn send<T: Owned>(edit slot: T?, take message: T) {
 
 pub fn World.submit(edit self, node: Size, operation: Operation<Int>) {
   require node < @peers.size
+  claim @budget() <= (old self).budget() + messages_per_operation
 
   @peers[node].line.submit(operation)
 }
@@ -61,6 +63,7 @@ pub fn World.submit(edit self, node: Size, operation: Operation<Int>) {
 pub fn World.advance_node(edit self, node: Size) -> Outcome<Int>? {
   require node < @peers.size
   claim never panics
+  claim @budget() <= (old self).budget()
 
   // A read returns the latest completed write, and that's also what a write replaces.
   spec oldest = (old @peers)[node].line.operations.first()?.action
@@ -94,12 +97,14 @@ pub fn World.advance_node(edit self, node: Size) -> Outcome<Int>? {
 // A node may forget an object that it has no more use for.
 pub fn World.forget(edit self, node: Size) {
   require node < @peers.size
+  claim @budget() == (old self).budget()
 
   if @peers[node].line.is_unused() { @peers[node].line = Line.new() }
 }
 
 pub fn World.advance_home(edit self) {
   claim never panics
+  claim @budget() <= (old self).budget()
 
   dispatch = @home.advance() else return
   if dispatch.order is :forward_read(_) | :forward_write(_) { @recalled = dispatch.to }
@@ -110,6 +115,7 @@ pub fn World.advance_home(edit self) {
 pub fn World.deliver_request(edit self, node: Size) fails Refusal {
   require node < @peers.size
   claim succeeds and @peers[node].request is none
+  claim if (old @peers)[node].request is not none { @budget() < (old self).budget() }
 
   request = @peers[node].request.take() else return
   @home.enqueue(node, request)
@@ -118,6 +124,7 @@ pub fn World.deliver_request(edit self, node: Size) fails Refusal {
 pub fn World.deliver_reply(edit self, node: Size) fails Refusal {
   require node < @peers.size
   claim succeeds and @peers[node].reply is none
+  claim if (old @peers)[node].reply is not none { @budget() < (old self).budget() }
 
   reply = @peers[node].reply.take() else return
   @home.accept(node, reply)
@@ -127,6 +134,11 @@ pub fn World.deliver_order(edit self, node: Size) fails Refusal {
   require node < @peers.size
   claim succeeds and @peers[node].order is none
   claim never panics
+
+  // A node has to use its grant before it takes the next order. Otherwise two writers could take
+  // the object from each other forever.
+  spec before = (old @peers)[node]
+  claim if before.order is not none and before.line.is_at_rest() { @budget() < (old self).budget() }
 
   order = @peers[node].order.take() else return
   match @peers[node].line.obey(order) {

@@ -30,6 +30,15 @@ pub type Line<V: Owned + Copy> {
   pub readonly wait: Wait? = none,
   pub readonly operations: Deque<Operation<V>> = Deque(),
 }
+  claim if @wait is some(wait) { is_for_oldest(wait, @operations.items()) }
+
+spec fn is_for_oldest<V: Owned>(wait: Wait, operations: [Operation<V>]) -> Bool {
+  operations.size > 0 and match operations[0].action {
+    :read => wait == :to_read
+    :write(_) => wait == :to_write
+    :evict => wait == :to_evict
+  }
+}
 
 pub type Progress<V: Owned> = completed(OperationId, Outcome<V>) | asked(Request<V>)
 
@@ -114,6 +123,8 @@ pub fn Line.advance(edit self) -> Progress<V>? {
 }
 
 fn Line.ask(edit self, wait: Wait, take request: Request<V>) -> Progress<V> {
+  proved require is_for_oldest(wait, @operations.items())
+
   @wait = wait
   :asked(request)
 }

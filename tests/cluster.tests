@@ -11,6 +11,7 @@ pub data Cluster {
   in_flight: List<Message<Int, Text>> = [],
   completed: List<Completion<Int, Text>> = [],
   next_id: OperationId = 0,
+  messages_sent: Int = 0,
   // The model: the operations that haven't completed, oldest first, and the latest completed
   // writes.
   pending: List<Pending> = [],
@@ -54,6 +55,9 @@ pub fn Cluster.begin(edit self, node: NodeId, key: Int, action: Action) -> ignor
 fn Cluster.record(edit self, node: NodeId, key: Int, effects: Effects<Int, Text>) {
   expect effects.messages.all(message => message.from == node and message.key == key)
   @in_flight.extend(effects.messages)
+  @messages_sent += effects.messages.size
+  expect @messages_sent <= 6 * @next_id
+
   for completion in effects.completed {
     expect completion.key == key
     @complete(node, completion)
