@@ -5,7 +5,7 @@
 // for every run and every order of delivery. The claims are about the object `watched`, which may
 // be any one, while other objects are in use too.
 
-import ./coherence { Completion, Effects, Message, Node, NodeId, Refusal }
+import ./coherence { Completion, Effects, Message, Node, NodeId, Refusal, Turn }
 import ./proofs/model { Model }
 import ./proofs/world { Parcel, World, copies_in, count_writes, parcel_of, run_home, run_node }
 import ./protocol/line { Operation }
@@ -88,6 +88,7 @@ pub fn Cluster.begin(
 
   claim if key != @watched { identical(@mirror, old @mirror) }
   claim @budget() <= (old self).budget() + 6
+  claim @mirror.sets_nobody_back(old @mirror)
 
   effects = start(edit @nodes[node], key, operation)
   if key == @watched {
@@ -133,6 +134,14 @@ pub fn Cluster.deliver(edit self, position: Size) -> List<Completion<Int, Int>> 
 
   claim if key != @watched { identical(@mirror, old @mirror) }
   claim if key == @watched { @budget() < (old self).budget() }
+  claim if key == @watched and succeeds {
+    every waiter: NodeId {
+      if (old @mirror).is_waiting(waiter) {
+        (waiter == node and result.size > 0)
+          or @mirror.has_helped(waiter, old @mirror, parcel_of((old @in_flight)[position]))
+      }
+    }
+  }
 
   prove key != @watched or copies_in(@in_flight, @watched, parcel_of(@in_flight[position])) > 0
   prove key != @watched or @mirror.copies(parcel_of(@in_flight[position])) > 0
@@ -144,4 +153,24 @@ pub fn Cluster.deliver(edit self, position: Size) -> List<Completion<Int, Int>> 
 
   @in_flight.extend(effects.messages)
   effects.completed
+}
+
+// A node with a pending operation always awaits a message that's on its way. By the claims above,
+// delivering that completes its oldest operation or shortens its distance, and nothing lengthens
+// it. So if every message is delivered in the end, every operation completes, however busy the
+// others are.
+pub proof fn no_operation_starves(cluster: Cluster, node: Size) {
+  require node < cluster.nodes.size and cluster.model(node).pending.size > 0
+  claim cluster.mirror.is_waiting(node)
+  claim any message in cluster.in_flight {
+    message.key == cluster.watched
+      and cluster.mirror.distance(node).awaits(node, parcel_of(message))
+  }
+
+  prove cluster.nodes[node].line_of(cluster.watched).is_at_rest()
+  prove cluster.nodes[cluster.home].entry_of(cluster.watched).is_at_rest()
+
+  world.waiter_awaits_a_message(cluster.mirror, node)
+  prove cluster.mirror.awaited(node) is some(parcel)
+    and copies_in(cluster.in_flight, cluster.watched, parcel) > 0
 }

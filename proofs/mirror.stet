@@ -30,7 +30,7 @@ spec fn mirrors_messages(
 spec fn has_mirrored(
   before: World,
   after: World,
-  turn: coherence.Turn<Int, Int>,
+  turn: Turn<Int, Int>,
   node: NodeId,
   home: NodeId,
 ) -> Bool {
@@ -61,6 +61,7 @@ fn mirror_operation(
   claim terminates
   claim never panics
   claim mirror.budget() <= (old mirror).budget() + world.messages_per_operation
+  claim mirror.sets_nobody_back(old mirror)
 
   spec turn = real.turn_for_operation(key, operation)
   claim has_mirrored(old mirror, mirror, turn, node, home)
@@ -78,55 +79,118 @@ fn mirror_operation(
   run_node(edit mirror, node, home, key)
 }
 
+// Whether the message is on its way to this node in the mirror too.
+spec fn can_deliver(
+  mirror: World,
+  real: Node<Int, Int>,
+  home: NodeId,
+  message: Message<Int, Int>,
+) -> Bool {
+  real.id == message.to
+    and mirrors_node(mirror, real, message.key, home)
+    and mirror.copies(parcel_of(message)) > 0
+    and (message.body is :order(_) or message.to == home)
+}
+
+spec fn has_delivered(
+  before: World,
+  after: World,
+  turn: Turn<Int, Int>,
+  home: NodeId,
+  message: Message<Int, Int>,
+) -> Bool {
+  node = message.to
+  delivered = parcel_of(message)
+  has_sent = every parcel: Parcel {
+    after.copies(parcel) + Int(parcel == delivered)
+      == before.copies(parcel) + copies_in(turn.messages, message.key, parcel)
+  }
+
+  0 <= node < before.peers.size
+    and has_mirrored(before, after, turn, node, home)
+    and has_sent
+    and before.model(node).complete(turn.completed) == after.model(node)
+    and (count_writes(turn.completed) == 0 or after.has_only_copy(node))
+    and after.budget() < before.budget()
+    and every waiter: NodeId {
+      if before.is_waiting(waiter) {
+        (waiter == node and turn.completed.size > 0) or after.has_helped(waiter, before, delivered)
+      }
+    }
+}
+
 fn mirror_delivery(
   edit mirror: World,
   real: ProofOnly<Node<Int, Int>>,
   home: NodeId,
   message: Message<Int, Int>,
 ) fails Refusal {
-  proved require real.id == message.to and mirrors_node(mirror, real, message.key, home)
-  proved require mirror.copies(parcel_of(message)) > 0
-    and (message.body is :order(_) or message.to == home)
+  proved require can_deliver(mirror, real, home, message)
   claim terminates
   claim never panics
   claim succeeds and real.turn_for_message(message) succeeds
-  claim mirror.budget() < (old mirror).budget()
+  claim has_delivered(old mirror, mirror, real.turn_for_message(message), home, message)
 
-  spec turn = real.turn_for_message(message)
-  claim has_mirrored(old mirror, mirror, turn, message.to, home)
-  claim every parcel: Parcel {
-    mirror.copies(parcel)
+  if message.body is :order(_) {
+    mirror_at_node(edit mirror, real, home, message)
+  } else {
+    mirror_at_home(edit mirror, real, home, message)
+  }
+}
+
+fn mirror_at_home(
+  edit mirror: World,
+  real: ProofOnly<Node<Int, Int>>,
+  home: NodeId,
+  message: Message<Int, Int>,
+) fails Refusal {
+  proved require can_deliver(mirror, real, home, message) and message.body is not :order(_)
+  claim never panics
+  claim succeeds and real.turn_for_message(message) succeeds
+  claim has_delivered(old mirror, mirror, real.turn_for_message(message), home, message)
+
+  if message.body is :request(request) {
+    mirror.deliver_request(message.from)
+    prove identical(mirror.home, coherence.enqueued((old mirror).home, message.from, request))
+  } else if message.body is :reply(reply) {
+    mirror.deliver_reply(message.from)
+    prove identical(mirror.home, coherence.accepted((old mirror).home, message.from, reply))
+  }
+
+  spec received = mirror
+  run_home(edit mirror, home, message.key)
+  proof world.help_is_kept(old mirror, received, mirror, parcel_of(message))
+}
+
+fn mirror_at_node(
+  edit mirror: World,
+  real: ProofOnly<Node<Int, Int>>,
+  home: NodeId,
+  message: Message<Int, Int>,
+) fails Refusal {
+  proved require can_deliver(mirror, real, home, message) and message.body is :order(_)
+  claim never panics
+  claim succeeds and real.turn_for_message(message) succeeds
+  claim has_delivered(old mirror, mirror, real.turn_for_message(message), home, message)
+
+  :order(order) = message.body else return
+  mirror.deliver_order(message.to)
+  spec (next, response) = coherence.obeyed(real.line_of(message.key), order)
+  prove identical(mirror.peers[message.to].line, next) and identical(mirror.home, (old mirror).home)
+  prove mirror.peers.size == (old mirror).peers.size and every id, peer in mirror.peers {
+    id == message.to or identical(peer.line, (old mirror).peers[id].line)
+  }
+
+  prove every parcel: Parcel {
+    mirror.copies(parcel) + Int(parcel == parcel_of(message))
       == (old mirror).copies(parcel)
-        - Int(parcel == parcel_of(message))
-        + copies_in(turn.messages, message.key, parcel)
+        + copies_in(real.messages_for(message.key, response), message.key, parcel)
   }
 
-  claim (old mirror).model(message.to).complete(turn.completed) == mirror.model(message.to)
-  claim count_writes(turn.completed) == 0 or mirror.has_only_copy(message.to)
-
-  match message.body {
-    :request(request) => {
-      mirror.deliver_request(message.from)
-      prove identical(mirror.home, coherence.enqueued((old mirror).home, message.from, request))
-      run_home(edit mirror, home, message.key)
-    }
-    :reply(reply) => {
-      mirror.deliver_reply(message.from)
-      prove identical(mirror.home, coherence.accepted((old mirror).home, message.from, reply))
-      run_home(edit mirror, home, message.key)
-    }
-    :order(order) => {
-      mirror.deliver_order(message.to)
-      spec (next, response) = coherence.obeyed(real.line_of(message.key), order)
-      prove identical(mirror.peers[message.to].line, next)
-      prove every parcel: Parcel {
-        mirror.copies(parcel)
-          == (old mirror).copies(parcel)
-            - Int(parcel == parcel_of(message))
-            + copies_in(real.messages_for(message.key, response), message.key, parcel)
-      }
-
-      run_node(edit mirror, message.to, home, message.key)
-    }
-  }
+  spec received = mirror
+  spec turn = real.line_turn(message.key, next, real.messages_for(message.key, response))
+  prove identical(real.turn_for_message(message), turn)
+  run_node(edit mirror, message.to, home, message.key)
+  prove has_mirrored(old mirror, mirror, turn, message.to, home)
+  proof world.help_is_kept(old mirror, received, mirror, parcel_of(message))
 }

@@ -45,6 +45,7 @@ pub fn run_node(edit world: World, node: Size, home: NodeId, key: Int) {
   require node < world.peers.size
   claim terminates
   claim never panics
+  claim world.sets_nobody_back(old world)
   claim world.budget() <= (old world).budget()
 
   spec whole = line_run((old world).peers[node].line, node, home, key)
@@ -83,9 +84,12 @@ pub fn run_node(edit world: World, node: Size, home: NodeId, key: Int) {
     invariant count_writes(whole.completed) == count_writes(rest.completed)
       or world.has_only_copy(node)
     invariant world.budget() <= (old world).budget()
+    invariant world.sets_nobody_back(old world)
     decreases world.peers[node].line.steps_left()
 
+    spec before = world
     _ = world.advance_node(node)
+    prove world.sets_nobody_back(old world) by { no_setback_in_two_steps(old world, before, world) }
   }
 
   world.forget(node)
@@ -94,6 +98,7 @@ pub fn run_node(edit world: World, node: Size, home: NodeId, key: Int) {
 pub fn run_home(edit world: World, home: NodeId, key: Int) {
   claim terminates
   claim never panics
+  claim world.sets_nobody_back(old world)
   claim world.budget() <= (old world).budget()
 
   spec whole = entry_run((old world).home, home, key)
@@ -116,8 +121,28 @@ pub fn run_home(edit world: World, home: NodeId, key: Int) {
     }
 
     invariant world.budget() <= (old world).budget()
+    invariant world.sets_nobody_back(old world)
     decreases world.home.steps_left()
 
-    world.advance_home()
+    spec before = world
+    step_home(edit world, home, key)
+    prove world.sets_nobody_back(old world) by { no_setback_in_two_steps(old world, before, world) }
   }
+}
+
+fn step_home(edit world: World, home: NodeId, key: Int) {
+  proved require not world.home.is_at_rest()
+  claim world.home.steps_left() < (old world).home.steps_left()
+  claim world.budget() <= (old world).budget() and world.sets_nobody_back(old world)
+  claim world.peers.size == (old world).peers.size and world.latest == (old world).latest
+  claim every node, peer in world.peers { identical(peer.line, (old world).peers[node].line) }
+
+  spec whole = entry_run((old world).home, home, key)
+  claim identical(entry_run(world.home, home, key).end, whole.end)
+  claim every parcel: Parcel {
+    world.copies(parcel) + copies_in(entry_run(world.home, home, key).messages, key, parcel)
+      == (old world).copies(parcel) + copies_in(whole.messages, key, parcel)
+  }
+
+  world.advance_home()
 }

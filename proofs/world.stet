@@ -2,7 +2,7 @@
 // the messages between them. Its methods are all the things that can happen, and they may be called
 // in any order, so what they claim holds for every run and every order of delivery.
 
-part budget, invariant, turns
+part budget, distance, invariant, turns
 
 import /coherence { Completion, entry_run, kept, line_run }
 import /protocol/entry { Entry }
@@ -55,6 +55,7 @@ fn send<T: Owned>(edit slot: T?, take message: T) {
 pub fn World.submit(edit self, node: Size, operation: Operation<Int>) {
   require node < @peers.size
   claim @budget() <= (old self).budget() + messages_per_operation
+  claim @sets_nobody_back(old self)
 
   @peers[node].line.submit(operation)
 }
@@ -64,6 +65,7 @@ pub fn World.advance_node(edit self, node: Size) -> Outcome<Int>? {
   require node < @peers.size
   claim never panics
   claim @budget() <= (old self).budget()
+  claim @sets_nobody_back(old self)
 
   // A read returns the latest completed write, and that's also what a write replaces.
   spec oldest = (old @peers)[node].line.operations.first()?.action
@@ -98,6 +100,7 @@ pub fn World.advance_node(edit self, node: Size) -> Outcome<Int>? {
 pub fn World.forget(edit self, node: Size) {
   require node < @peers.size
   claim @budget() == (old self).budget()
+  claim @sets_nobody_back(old self)
 
   if @peers[node].line.is_unused() { @peers[node].line = Line.new() }
 }
@@ -105,6 +108,7 @@ pub fn World.forget(edit self, node: Size) {
 pub fn World.advance_home(edit self) {
   claim never panics
   claim @budget() <= (old self).budget()
+  claim @sets_nobody_back(old self)
 
   dispatch = @home.advance() else return
   if dispatch.order is :forward_read(_) | :forward_write(_) { @recalled = dispatch.to }
@@ -116,6 +120,13 @@ pub fn World.deliver_request(edit self, node: Size) fails Refusal {
   require node < @peers.size
   claim succeeds and @peers[node].request is none
   claim if (old @peers)[node].request is not none { @budget() < (old self).budget() }
+  claim if (old @peers)[node].request is some(sent) {
+    every waiter: NodeId {
+      if (old self).is_waiting(waiter) {
+        @has_helped(waiter, old self, Parcel { peer: node, body: :request(sent) })
+      }
+    }
+  }
 
   request = @peers[node].request.take() else return
   @home.enqueue(node, request)
@@ -125,6 +136,13 @@ pub fn World.deliver_reply(edit self, node: Size) fails Refusal {
   require node < @peers.size
   claim succeeds and @peers[node].reply is none
   claim if (old @peers)[node].reply is not none { @budget() < (old self).budget() }
+  claim if (old @peers)[node].reply is some(sent) {
+    every waiter: NodeId {
+      if (old self).is_waiting(waiter) {
+        @has_helped(waiter, old self, Parcel { peer: node, body: :reply(sent) })
+      }
+    }
+  }
 
   reply = @peers[node].reply.take() else return
   @home.accept(node, reply)
@@ -139,6 +157,14 @@ pub fn World.deliver_order(edit self, node: Size) fails Refusal {
   // the object from each other forever.
   spec before = (old @peers)[node]
   claim if before.order is not none and before.line.is_at_rest() { @budget() < (old self).budget() }
+  claim if before.is_answered() { can_complete(@peers[node].line) }
+  claim if before.order is some(sent) {
+    every waiter: NodeId {
+      if (old self).is_waiting(waiter) and not (waiter == node and before.is_answered()) {
+        @has_helped(waiter, old self, Parcel { peer: node, body: :order(sent) })
+      }
+    }
+  }
 
   order = @peers[node].order.take() else return
   match @peers[node].line.obey(order) {

@@ -9,11 +9,19 @@ pub type Backlog<V: Owned + Copy> {
   // Each request has exactly one turn.
   claim @turns.size == @requests.size
   claim every node in @turns { @requests.has(node) }
+  claim every node, _ in @requests { @turns.items().has(node) }
   claim every j in 0..@turns.size {
     every i in 0..j { @turns[i] != @turns[j] }
   }
 
 pub fn Backlog.new() -> Backlog<V> { Backlog {} }
+
+// The oldest request's place is 1, and a node that has none is at 0.
+pub spec fn Backlog.place_of(self, node: NodeId) -> Int {
+  claim result >= 0
+
+  if @turns.items().find(node) is some(at) { at + 1 } else { 0 }
+}
 
 // A node waits for each request to be served, so a second one from it is refused.
 pub fn Backlog.push(edit self, node: NodeId, take request: Request<V>) fails Refusal {
@@ -26,6 +34,11 @@ pub fn Backlog.push(edit self, node: NodeId, take request: Request<V>) fails Ref
 
   claim every other: NodeId {
     other == node or identical(@requests.get(other), (old @requests).get(other))
+  }
+
+  // Nobody jumps the queue.
+  claim every other: NodeId {
+    other == node or @place_of(other) == (old self).place_of(other)
   }
 
   if @requests.has(node) { fail :unexpected }
@@ -46,6 +59,9 @@ pub fn Backlog.pop(edit self) -> (NodeId, Request<V>)? {
   } else {
     identical(self, old self)
   }
+
+  // Everybody moves up.
+  claim every other, _ in old @requests { @place_of(other) == (old self).place_of(other) - 1 }
 
   node = try @turns.pop_front()
   prove every i in 0..@turns.size { @turns[i] == (old @turns)[i + 1] and @turns[i] != node }

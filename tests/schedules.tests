@@ -1,5 +1,6 @@
 // Random operations and delivery orders. The cluster checks each call against its model.
 
+import coherence { Message, NodeId }
 import random
 import ./cluster { Action, Cluster }
 
@@ -53,4 +54,36 @@ test "a writer isn't starved by readers that keep coming back" {
   }
 
   expect cluster.outcome(write) is some(:written(_))
+}
+
+fn is_answer(message: Message<Int, Text>) -> Bool {
+  message.body is :order(:grant_read(_) | :share(_) | :grant_write(_) | :upgrade | :evicted)
+}
+
+test "once a request has reached the home, no other node is answered twice before it" (seed: u64) {
+  var rng = random.new(seed)
+  size = 2 + rng.below(5)
+  var cluster = Cluster(size)
+
+  // For each request that the home has, the nodes that have been answered since it arrived.
+  var answered_since = Map<NodeId, Set<NodeId>>()
+  for serial in 0..400 {
+    // Each node asks again as soon as it can.
+    for node in 0..size {
+      while not cluster.pending.any(operation => operation.node == node) {
+        cluster.begin(node, 0, random_action(edit rng, serial))
+      }
+    }
+
+    position = rng.below(cluster.in_flight.size)
+    delivered = copy cluster.in_flight[position]
+    if delivered.body is :request(_) { answered_since[delivered.from] = Set() }
+
+    first_new = cluster.in_flight.size - 1
+    cluster.deliver_at(position)
+    for answer in cluster.in_flight[first_new..].filter(is_answer) {
+      expect answered_since.swap_remove(answer.to) is not none
+      for waiter in answered_since.keys() { expect answered_since[waiter].add(answer.to) }
+    }
+  }
 }
