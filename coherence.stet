@@ -131,6 +131,9 @@ pub fn Node.receive(edit self, take message: Message<K, V>) -> Effects<K, V> fai
   claim never panics
   claim if fails { identical(self, old self) }
   claim if (old self).turn_for_message(message) succeeds { succeeds }
+  claim (fails :wrong_node) == (message.to != @id)
+  claim (fails :wrong_home)
+    == (message.to == @id and message.body is not :order(_) and @home(message.key) != @id)
   claim if succeeds {
     @has_taken((old self).turn_for_message(message), message.key, result)
   }

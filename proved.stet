@@ -52,18 +52,17 @@ spec fn Cluster.budget(self) -> Int {
   @mirror.budget()
 }
 
-pub fn Cluster.new(
-  size: Size,
-  take home_of: fn(Int) -> NodeId,
-  initial: Int,
-  watched: Int,
-) -> Cluster {
-  require 0 <= home_of(watched) < size
-  claim result.nodes.size == size and result.watched == watched and result.budget() == 0
-  claim every node in 0..size { result.model(node) == Model { value: initial, pending: [] } }
+// There's a node for each initial value, and an object starts with that of its home.
+pub fn Cluster.new(initials: [Int], take home_of: fn(Int) -> NodeId, watched: Int) -> Cluster {
+  require 0 <= home_of(watched) < initials.size
+  claim result.nodes.size == initials.size and result.watched == watched and result.budget() == 0
+  claim every node in 0..initials.size {
+    result.model(node) == Model { value: initials[home_of(watched)], pending: [] }
+  }
 
-  nodes = List.filled_by(size, id => Node<Int, Int>.new(id, home_of, initial))
-  Cluster { nodes, watched, home: home_of(watched), mirror: World.new(size, initial) }
+  home = home_of(watched)
+  nodes = List.filled_by(initials.size, id => Node<Int, Int>.new(id, home_of, initials[id]))
+  Cluster { nodes, watched, home, mirror: World.new(initials.size, initials[home]) }
 }
 
 // Begins an operation on any object.
