@@ -183,9 +183,11 @@ fn Node.submit(edit self, key: K, take operation: Operation<V>) -> Effects<K, V>
 }
 
 // Takes the node's operations on an object as far as they can go.
+//
+// This and `run_entry` have a panic in place of a plain `require`, whose guard each importer's
+// release would have to prove again, along with the claims.
 fn Node.run_line(edit self, key: K, edit effects: Effects<K, V>) {
-  require @lines.has(key)
-  proved require effects.completed.is_empty()
+  proved require @lines.has(key) and effects.completed.is_empty()
   claim @has_taken(
     (old self).line_turn(key, (old self).line_of(key), (old effects).messages),
     key,
@@ -195,7 +197,7 @@ fn Node.run_line(edit self, key: K, edit effects: Effects<K, V>) {
   claim @differs_only_at(key, old self)
 
   spec whole = line_run(@lines[key], @id, @home_of(key), key)
-  edit object = @lines[key]
+  edit object = @lines.get(key) else panic("the caller has found or made the line")
   while object.advance() is some(progress) {
     spec rest = line_run(object, @id, @home_of(key), key)
 
@@ -215,13 +217,14 @@ fn Node.run_line(edit self, key: K, edit effects: Effects<K, V>) {
 
 // Serves the requests for an object until there are none, or one has to wait for a reply.
 fn Node.run_entry(edit self, key: K, edit effects: Effects<K, V>) {
-  require @directory.has(key)
-  proved require effects.messages.is_empty() and effects.completed.is_empty()
+  proved require @directory.has(key)
+    and effects.messages.is_empty()
+    and effects.completed.is_empty()
   claim @has_taken((old self).entry_turn(key, (old self).entry_of(key)), key, effects)
   claim @entry_of(key).is_at_rest() and @differs_only_at(key, old self)
 
   spec whole = entry_run(@directory[key], @id, key)
-  edit object = @directory[key]
+  edit object = @directory.get(key) else panic("the caller has found or made the entry")
   while object.advance() is some(sent) {
     spec rest = entry_run(object, @id, key)
 

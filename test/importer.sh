@@ -25,6 +25,9 @@ operation 1: written(0)
 operation 2: read(42)
 END
 
+echo "A release of it, which has to prove the package's guards for the importer's types"
+stet release
+
 echo "The README's example, with Text values"
 readme_example |
   sed 's/<Text, Int>/<Text, Text>/g; s/initial: 0/initial: "none"/; s/value: 42/value: "plenty"/' \
@@ -75,3 +78,5 @@ true
 1 read_write [Name { title: "plan" }]
 Effects { messages: [Message { from: 1, to: 0, key: Name { title: "plan" }, body: request(write_back(Page { lines: ["one"] })) }], completed: [] }
 END
+stet accept
+stet release
