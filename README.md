@@ -72,23 +72,47 @@ still finds the value, and the home knows to drop the late write-back. protocol/
 node's side of an object, and protocol/entry.stet is the home's.
 
 ## What's proved
-proved.stet connects those two sides for one object, with any number of nodes, any operations and
-any order of delivery. The proofs are checked for Int values, which the protocol never looks into.
+proved.stet connects any number of real `Node`s, which begin any operations on any objects, and get
+each message once, in any order. The nodes share one `home_of`, which has to return the id of one of
+them. The proofs are checked for Int keys and values. The protocol only uses a key to look things up,
+and never looks into a value. For each object:
 
-- While one node can write the object, no other can read it or write it.
-- Every read returns the latest completed write, and a write replaces that same value.
+- While one node can write it, no other can read it or write it.
+- Every read returns the latest completed write, or the home's initial value if there's been none,
+  and a write replaces that same value.
 - When a write completes, no other node has a copy that it could read.
-- No eviction or recall changes what later reads return, however the two race.
-- There's no deadlock: when no message or step is left, every operation has completed.
-- A node's operations on the object complete in order, and none completes twice.
-- No message that's delivered once, to the right node, is refused.
+- No eviction or recall changes what later reads return, however the two race, and nor does anything
+  that's done to another object.
+- A node's operations on it complete in order, each with its own id and key, and none twice.
+- Every message is addressed to a node that exists, and none is refused.
+- The messages run out: n operations cause at most 6n in all. When none is left, every operation has
+  completed.
+- No operation starves, however many others are begun. A waiting node always has a message on its
+  way that brings it closer to its answer, and nothing sets it back. That's no limit on time, which
+  depends on your network.
 
-It's also proved, for Int keys and values, that a message which `receive` refuses changes nothing.
+These are proved of a single `Node` too, whatever messages it's given:
+
+- `read`, `write`, `evict` and `receive` always end and never panic, if that's true of your `home_of`
+  and memory doesn't run out. That covers the `panic` calls and the two loops that `stet add` reports.
+- A call changes no other object, and a message that's refused changes nothing.
+- A call takes every step that it can, and returns all of their messages and completions.
+- A node forgets an object just when it has no copy of it and no operation on it. A home never
+  forgets its entry.
+- `cached_keys` has just the objects whose `access` isn't `:no_access`.
+
+To follow the proof, start with proved.stet. In proofs/, model.stet is the plain variable that an
+object has to act like, and calls.stet says what a call of a `Node` does. world.stet proves the rules
+for one object in small steps, and mirror.stet carries them over to the real nodes. budget.stet and
+distance.stet show why operations complete.
 
 ## What's only tested
-- `Node` itself: finding each key's state, addressing the messages, and running each side until it
-  has no step left. The tests check it against a plain model, in every state that one object can
-  reach on two or three nodes with short queues, and in random runs with up to seven nodes and four
-  objects.
-- That the messages come to an end, and that busy readers don't starve a writer.
-- Encoding messages, and runs with 100,000 readers, objects or waiting operations.
+- A cluster with other types of keys and values. With Text values, the tests check it against a plain
+  model, in every state that one object can reach on two or three nodes with short queues, and in
+  random runs with up to seven nodes and four objects.
+- That a node with the right copy completes an operation at once, and keeps its copy until it's
+  evicted or another node needs it.
+- Encoding and printing messages.
+- Runs with 100,000 readers, objects or waiting operations.
+- Use from another project. test/importer.sh adds the package to one, runs the example above and the
+  demo there, and makes a release.
