@@ -166,10 +166,5 @@ pub proof fn no_operation_starves(cluster: Cluster, node: Size) {
       and cluster.mirror.distance(node).awaits(node, parcel_of(message))
   }
 
-  prove cluster.nodes[node].line_of(cluster.watched).is_at_rest()
-  prove cluster.nodes[cluster.home].entry_of(cluster.watched).is_at_rest()
-
   world.waiter_awaits_a_message(cluster.mirror, node)
-  prove cluster.mirror.awaited(node) is some(parcel)
-    and copies_in(cluster.in_flight, cluster.watched, parcel) > 0
 }

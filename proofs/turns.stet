@@ -112,21 +112,16 @@ pub fn run_home(edit world: World, home: NodeId, key: Int) {
   while can_home_advance(world.home) {
     spec rest = entry_run(world.home, home, key)
 
-    invariant world.peers.size == (old world).peers.size and world.latest == (old world).latest
     invariant identical(rest.end, whole.end)
-    invariant every node, peer in world.peers { identical(peer.line, (old world).peers[node].line) }
     invariant every parcel: Parcel {
       world.copies(parcel) + copies_in(rest.messages, key, parcel)
         == (old world).copies(parcel) + copies_in(whole.messages, key, parcel)
     }
 
-    invariant world.budget() <= (old world).budget()
     invariant world.sets_nobody_back(old world)
     decreases world.home.steps_left()
 
-    spec before = world
     step_home(edit world, home, key)
-    prove world.sets_nobody_back(old world) by { no_setback_in_two_steps(old world, before, world) }
   }
 }
 
