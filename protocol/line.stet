@@ -62,6 +62,8 @@ pub fn Line.access(self) -> Access {
 
 // Whether this is as good as a new Line, so that there's no need to keep it.
 pub fn Line.is_unused(self) -> Bool {
+  claim result == (@access() == :no_access and @operations.is_empty())
+
   @held is :nothing and @wait is none and @operations.is_empty()
 }
 
