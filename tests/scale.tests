@@ -1,30 +1,9 @@
 // Large runs, which would take too long if a call's work grew with the number of nodes, objects or
 // waiting operations. They bypass the test cluster, whose checks do grow.
 
-import coherence { Effects, Message, Node, NodeId }
+import ./network { Network }
 
 const many = 100_000
-
-data Network {
-  nodes: List<Node<Int, Int>>,
-  in_flight: Deque<Message<Int, Int>> = Deque(),
-  completed: Int = 0,
-}
-
-fn home_of(_key: Int) -> NodeId { 0 }
-
-fn Network.new(size: Size) -> Network {
-  Network { nodes: List.filled_by(size, id => Node<Int, Int>.new(id, home_of, 0)) }
-}
-
-fn Network.handle(edit self, effects: Effects<Int, Int>) {
-  for message in effects.messages { @in_flight.push_back(message) }
-  @completed += effects.completed.size
-}
-
-fn Network.settle(edit self) {
-  while @in_flight.pop_front() is some(message) { @handle(@nodes[message.to].receive(message)) }
-}
 
 test "one write invalidates a great many readers" {
   var network = Network(many)
