@@ -61,8 +61,9 @@ bytes can't.
   order that it began them, but those on different objects may overtake each other.
 - **Don't treat a read and then a write as one step.** Another node's write may come between them.
 
-A home keeps an entry of about 350 bytes, plus the key and value, for each of its objects that has
-ever been used. Other nodes keep nothing of an object that they've evicted.
+A home keeps an entry for each of its objects that has ever been used, even if it was only read.
+That's 300 to 600 bytes, plus the key, the value and the ids of the nodes that have a copy now. Other
+nodes keep nothing of an object that they've evicted.
 
 ## How it works
 A home serves one request at a time for each object, in the order that they arrive, and waits for
@@ -113,6 +114,7 @@ distance.stet show why operations complete.
 - That a node with the right copy completes an operation at once, and keeps its copy until it's
   evicted or another node needs it.
 - Encoding and printing messages.
-- Runs with 100,000 readers, objects or waiting operations.
+- Runs with 100,000 readers, objects or waiting operations, and that a node frees the memory of a
+  burst once it's over.
 - Use from another project. test/importer.sh adds the package to one, runs the example above and the
   demo there, and makes a release.

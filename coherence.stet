@@ -13,6 +13,7 @@ part proofs/calls
 import ./protocol/entry { Entry }
 import ./protocol/line { Line, Operation }
 import ./protocol/messages
+import ./protocol/peak { Peak }
 import ./protocol/printing { as_part }
 
 pub type NodeId = messages.NodeId
@@ -55,6 +56,7 @@ pub type Node<K: Key + Owned + Copy, V: Owned + Copy> {
   home_of: fn(K) -> NodeId,
   initial: V,
   lines: Map<K, Line<V>> = Map(),
+  lines_peak: Peak = Peak.new(),
   directory: Map<K, Entry<V>> = Map(),
 }
   // No call leaves a step untaken, or keeps anything of a copy that's been evicted.
@@ -212,7 +214,10 @@ fn Node.run_line(edit self, key: K, edit effects: Effects<K, V>) {
     }
   }
 
-  if object.is_unused() { @lines.swap_remove(key) }
+  if object.is_unused() {
+    @lines.swap_remove(key)
+    if @lines_peak.should_shrink(@lines.size) { @lines.shrink_to_fit() }
+  }
 }
 
 // Serves the requests for an object until there are none, or one has to wait for a reply.

@@ -1,10 +1,12 @@
 // The requests for one object that its home hasn't begun to serve, oldest first.
 
 import ./messages { NodeId, Refusal, Request }
+import ./peak { Peak }
 
 pub type Backlog<V: Owned + Copy> {
   turns: Deque<NodeId> = Deque(),
   pub readonly requests: Map<NodeId, Request<V>> = Map(),
+  peak: Peak = Peak.new(),
 }
   // Each request has exactly one turn.
   claim @turns.size == @requests.size
@@ -65,5 +67,11 @@ pub fn Backlog.pop(edit self) -> (NodeId, Request<V>)? {
 
   node = try @turns.pop_front()
   prove every i in 0..@turns.size { @turns[i] == (old @turns)[i + 1] and @turns[i] != node }
-  (node, @requests.swap_remove(node) else panic("each turn has a request"))
+  request = @requests.swap_remove(node) else panic("each turn has a request")
+  if @peak.should_shrink(@turns.size) {
+    @turns.shrink_to_fit()
+    @requests.shrink_to_fit()
+  }
+
+  (node, request)
 }

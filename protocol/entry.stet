@@ -5,6 +5,7 @@
 
 import ./backlog { Backlog }
 import ./messages { Dispatch, NodeId, Order, Refusal, Reply, Request }
+import ./peak { Peak }
 
 pub type State<V: Owned> =
   // The home has the value, and so does each of the readers, if there are any.
@@ -26,6 +27,8 @@ pub type Entry<V: Owned + Copy> {
   // The former readers that haven't acknowledged their invalidation yet.
   pub readonly unacknowledged: Set<NodeId> = Set(),
   pub readonly backlog: Backlog<V> = Backlog.new(),
+  readers_peak: Peak = Peak.new(),
+  unacknowledged_peak: Peak = Peak.new(),
 }
   claim @state is :invalidating(_, _) or @unacknowledged.is_empty()
 
@@ -87,7 +90,7 @@ fn Entry.serve_write(edit self, writer: NodeId) -> Dispatch<V>? {
       // A writer that had a copy when it asked may have lost it since, so the home decides.
       has_copy = @readers.has(writer)
       @state = :invalidating(writer, if has_copy { none } else { some(value) })
-      @readers.swap_remove(writer)
+      @drop_reader(writer)
       @invalidate_or_grant()
     }
     :owned(owner) => @enter(:granting_write(writer), owner, :forward_write(writer))
@@ -102,7 +105,7 @@ fn Entry.serve_eviction(edit self, node: NodeId, take written_back: V?) -> Dispa
     @state = :shared(value)
   }
 
-  @readers.swap_remove(node)
+  @drop_reader(node)
   Dispatch { to: node, order: :evicted }
 }
 
@@ -111,7 +114,7 @@ fn Entry.invalidate_or_grant(edit self) -> Dispatch<V>? {
   :invalidating(writer, missing) = @state else panic("only a write recalls read copies")
   if not @readers.is_empty() {
     reader = @readers.key_at(@readers.size - 1)
-    @readers.swap_remove(reader)
+    @drop_reader(reader)
     @unacknowledged.add(reader)
     return Dispatch { to: reader, order: :invalidate }
   }
@@ -119,6 +122,11 @@ fn Entry.invalidate_or_grant(edit self) -> Dispatch<V>? {
   if not @unacknowledged.is_empty() { return none }
   grant: Order<V> = if missing is some(value) { :grant_write(value) } else { :upgrade }
   @enter(:granting_write(writer), writer, grant)
+}
+
+fn Entry.drop_reader(edit self, node: NodeId) {
+  @readers.swap_remove(node)
+  if @readers_peak.should_shrink(@readers.size) { @readers.shrink_to_fit() }
 }
 
 fn Entry.enter(edit self, take state: State<V>, to: NodeId, take order: Order<V>) -> Dispatch<V> {
@@ -142,6 +150,9 @@ pub fn Entry.accept(edit self, from: NodeId, take reply: Reply<V>) fails Refusal
     }
     (:invalidating(_, _), :invalidated) if @unacknowledged.has(from) => {
       @unacknowledged.swap_remove(from)
+      if @unacknowledged_peak.should_shrink(@unacknowledged.size) {
+        @unacknowledged.shrink_to_fit()
+      }
     }
     (:granting_write(writer), :received) if writer == from => @state = :owned(writer)
     else => fail :unexpected

@@ -1,6 +1,7 @@
 // One node's side of one object: its copy, and the local operations that are waiting for one.
 
 import ./messages { Dispatch, Order, Refusal, Reply, Request }
+import ./peak { Peak }
 import ./printing { as_part }
 
 // The caller's own number for an operation. It's only handed back when the operation completes.
@@ -29,6 +30,7 @@ pub type Line<V: Owned + Copy> {
   pub readonly held: Held<V> = :nothing,
   pub readonly wait: Wait? = none,
   pub readonly operations: Deque<Operation<V>> = Deque(),
+  peak: Peak = Peak.new(),
 }
   claim if @wait is some(wait) { is_for_oldest(wait, @operations.items()) }
 
@@ -121,7 +123,9 @@ pub fn Line.advance(edit self) -> Progress<V>? {
     }
   }
 
-  :completed(@operations.remove(0).id, outcome)
+  completed = @operations.remove(0).id
+  if @peak.should_shrink(@operations.size) { @operations.shrink_to_fit() }
+  :completed(completed, outcome)
 }
 
 fn Line.ask(edit self, wait: Wait, take request: Request<V>) -> Progress<V> {
