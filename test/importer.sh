@@ -42,6 +42,23 @@ sed 's|^import coherence|import local/coherence|' "$package/demo/main.stet" >src
 (cd "$package" && stet run demo/main.stet) >demo.txt
 expect_output <demo.txt
 
+echo "A program that has to be proved not to panic"
+cat >src/main.stet <<'END'
+must not panic
+
+import local/coherence { Node, NodeId }
+
+fn home_of(_key: Text) -> NodeId { 0 }
+
+fn main() {
+  var node = Node<Text, List<u8>>.new(0, home_of, initial: [])
+  for message in node.write(1, "photo", [255]).messages {
+    _ = node.receive(message) catch _ { return }
+  }
+}
+END
+stet release
+
 echo "The rest of the interface, with the importer's own types"
 cat >src/main.stet <<'END'
 import bytes { Bytes }
