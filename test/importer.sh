@@ -42,7 +42,7 @@ sed 's|^import coherence|import local/coherence|' "$package/demo/main.stet" >src
 (cd "$package" && stet run demo/main.stet) >demo.txt
 expect_output <demo.txt
 
-echo "A program that has to be proved not to panic"
+echo "A program that makes every call, and has to be proved not to panic"
 cat >src/main.stet <<'END'
 must not panic
 
@@ -54,6 +54,11 @@ fn main() {
   var node = Node<Text, List<u8>>.new(0, home_of, initial: [])
   for message in node.write(1, "photo", [255]).messages {
     _ = node.receive(message) catch _ { return }
+  }
+
+  _ = node.read(2, "photo")
+  for key in node.cached_keys() {
+    if node.access(key) == :read_write { _ = node.evict(3, key) }
   }
 }
 END
