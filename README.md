@@ -95,7 +95,8 @@ and never looks into a value. For each object:
 These are proved of a single `Node` too, whatever messages it's given:
 
 - `read`, `write`, `evict` and `receive` always end and never panic, if that's true of your `home_of`
-  and memory doesn't run out. That covers the `panic` calls and the two loops that `stet add` reports.
+  and memory doesn't run out. That covers the `panic` call and the two loops that `stet add` reports,
+  and your program can say `must not panic`.
 - A call changes no other object, and a message that's refused changes nothing.
 - A call takes every step that it can, and returns all of their messages and completions.
 - A node forgets an object just when it has no copy of it and no operation on it. A home never
@@ -117,4 +118,4 @@ distance.stet show why operations complete.
 - Runs with 100,000 readers, objects or waiting operations, and that a node frees the memory of a
   burst once it's over.
 - Use from another project. test/importer.sh adds the package to one, runs the example above and the
-  demo there, and makes a release.
+  demo there, and makes releases, one of them under `must not panic`.

@@ -150,7 +150,7 @@ pub fn Node.receive(edit self, take message: Message<K, V>) -> Effects<K, V> fai
   var effects = Effects<K, V> {}
   match take body {
     :request(request) => {
-      @directory.get_or_insert_by(key, () => Entry.new(@initial)).enqueue(from, request)
+      @open_entry(key).enqueue(from, request)
       @run_entry(key, edit effects)
     }
     :reply(reply) => {
@@ -178,16 +178,20 @@ fn Node.submit(edit self, key: K, take operation: Operation<V>) -> Effects<K, V>
   claim @has_addressed(key, result) and @differs_only_at(key, old self)
   claim if (old self).is_settled() { @is_settled() }
 
-  @lines.get_or_insert(key, Line.new()).submit(operation)
+  @open_line(key).submit(operation)
   var effects = Effects<K, V> {}
   @run_line(key, edit effects)
   effects
 }
 
+// A node that keeps no line or no entry for an object acts as if it had a new one.
+fn Node.open_line(edit self, key: K) -> edit Line<V> { @lines.get_or_insert(key, Line.new()) }
+
+fn Node.open_entry(edit self, key: K) -> edit Entry<V> {
+  @directory.get_or_insert_by(key, () => Entry.new(@initial))
+}
+
 // Takes the node's operations on an object as far as they can go.
-//
-// This and `run_entry` have a panic in place of a plain `require`, whose guard each importer's
-// release would have to prove again, along with the claims.
 fn Node.run_line(edit self, key: K, edit effects: Effects<K, V>) {
   proved require @lines.has(key) and effects.completed.is_empty()
   claim @has_taken(
@@ -199,7 +203,7 @@ fn Node.run_line(edit self, key: K, edit effects: Effects<K, V>) {
   claim @differs_only_at(key, old self)
 
   spec whole = line_run(@lines[key], @id, @home_of(key), key)
-  edit object = @lines.get(key) else panic("the caller has found or made the line")
+  edit object = @open_line(key)
   while object.advance() is some(progress) {
     spec rest = line_run(object, @id, @home_of(key), key)
 
@@ -229,7 +233,7 @@ fn Node.run_entry(edit self, key: K, edit effects: Effects<K, V>) {
   claim @entry_of(key).is_at_rest() and @differs_only_at(key, old self)
 
   spec whole = entry_run(@directory[key], @id, key)
-  edit object = @directory.get(key) else panic("the caller has found or made the entry")
+  edit object = @open_entry(key)
   while object.advance() is some(sent) {
     spec rest = entry_run(object, @id, key)
 

@@ -77,14 +77,18 @@ pub fn Entry.advance(edit self) -> Dispatch<V>? {
 }
 
 fn Entry.serve_read(edit self, reader: NodeId) -> Dispatch<V> {
+  require @state is :shared(_) | :owned(_)
+
   match @state {
     :shared(value) => @enter(:granting_read(reader, value), reader, :grant_read(value))
     :owned(owner) => @enter(:recalling(reader, owner), owner, :forward_read(reader))
-    else => panic("a busy home serves no request")
+    else => never
   }
 }
 
 fn Entry.serve_write(edit self, writer: NodeId) -> Dispatch<V>? {
+  require @state is :shared(_) | :owned(_)
+
   match @state {
     :shared(value) => {
       // A writer that had a copy when it asked may have lost it since, so the home decides.
@@ -94,7 +98,7 @@ fn Entry.serve_write(edit self, writer: NodeId) -> Dispatch<V>? {
       @invalidate_or_grant()
     }
     :owned(owner) => @enter(:granting_write(writer), owner, :forward_write(writer))
-    else => panic("a busy home serves no request")
+    else => never
   }
 }
 
@@ -111,7 +115,9 @@ fn Entry.serve_eviction(edit self, node: NodeId, take written_back: V?) -> Dispa
 
 // Recalls one more read copy, or grants the write once every recall has been acknowledged.
 fn Entry.invalidate_or_grant(edit self) -> Dispatch<V>? {
-  :invalidating(writer, missing) = @state else panic("only a write recalls read copies")
+  require @state is :invalidating(_, _)
+
+  :invalidating(writer, missing) = @state else never
   if not @readers.is_empty() {
     reader = @readers.key_at(@readers.size - 1)
     @drop_reader(reader)
