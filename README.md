@@ -98,6 +98,9 @@ These are proved of a single `Node` too, whatever messages it's given:
   and memory doesn't run out. That covers the `panic` call and the two loops that `stet add` reports,
   and your program can say `must not panic`.
 - A call changes no other object, and a message that's refused changes nothing.
+- A node only becomes the writer if it asked to write, and only the writer passes an object on. The
+  writer gives up its copy only by passing it on, or after it has asked to evict it.
+- A home only takes a reply from a node that it's waiting for.
 - A call takes every step that it can, and returns all of their messages and completions.
 - A node forgets an object just when it has no copy of it and no operation on it. A home never
   forgets its entry.

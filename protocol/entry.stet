@@ -144,6 +144,14 @@ fn Entry.enter(edit self, take state: State<V>, to: NodeId, take order: Order<V>
 
 // Takes in a reply to the request that's being served.
 pub fn Entry.accept(edit self, from: NodeId, take reply: Reply<V>) fails Refusal {
+  // No node can answer for another.
+  claim if succeeds {
+    match old @state {
+      :granting_read(node, _) | :recalling(node, _) | :granting_write(node) => from == node
+      else => (old @unacknowledged).has(from)
+    }
+  }
+
   match (@state, reply) {
     (:granting_read(reader, value), :received) if reader == from => {
       @readers.add(reader)

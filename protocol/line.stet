@@ -143,6 +143,21 @@ pub fn Line.obey(edit self, take order: Order<V>) -> Response<V> fails Refusal {
     @held is :nothing
   }
 
+  // These hold for a stray order too, which the proofs about a whole cluster never see.
+  spec was_writer = (old @held) is :exclusive(_)
+  claim if @held is :exclusive(_) { was_writer or old @wait == :to_write }
+  claim if succeeds and result is :to_peer(_) { was_writer }
+  claim if succeeds and was_writer { result is :to_peer(_) or old @wait == :to_evict }
+  claim if succeeds and result is :silence { old @wait == :to_evict }
+
+  // A wait only ends with what it was for.
+  claim @wait == old @wait or match old @wait {
+    some(:to_read) => @held is :shared(_)
+    some(:to_write) => @held is :exclusive(_)
+    some(:to_evict) => @held is :nothing
+    none => false
+  }
+
   match (order, @held, @wait) {
     (:grant_read(value), :nothing, :to_read) => @install(:shared(value), :received)
     (:share(value), :nothing, :to_read) => @install(:shared(value), :received_from_owner(value))
