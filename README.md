@@ -98,6 +98,8 @@ These are proved of a single `Node` too, whatever messages it's given:
   and memory doesn't run out. That covers the `panic` call and the two loops that `stet add` reports,
   and your program can say `must not panic`.
 - A call changes no other object, and a message that's refused changes nothing.
+- A read or a write completes at once, with no message, if `access` allows it and no earlier operation
+  on the object is waiting.
 - A node only becomes the writer if it asked to write, and only the writer passes an object on. The
   writer gives up its copy only by passing it on, or after it has asked to evict it.
 - A home only takes a reply from a node that it's waiting for.
@@ -115,8 +117,7 @@ distance.stet show why operations complete.
 - A cluster with other types of keys and values. With Text values, the tests check it against a plain
   model, in every state that one object can reach on two or three nodes with short queues, and in
   random runs with up to seven nodes and four objects.
-- That a node with the right copy completes an operation at once, and keeps its copy until it's
-  evicted or another node needs it.
+- That a node keeps its copy until it's evicted or another node needs it.
 - Encoding and printing messages.
 - Runs with 100,000 readers, objects or waiting operations, and that a node frees the memory of a
   burst once it's over.

@@ -79,6 +79,9 @@ pub fn Node.read(edit self, id: OperationId, key: K) -> Effects<K, V> {
   claim never panics
   claim @has_taken((old self).turn_for_operation(key, Operation { id, action: :read }), key, result)
   claim @has_addressed(key, result) and @differs_only_at(key, old self)
+  claim if (old self).is_idle(key) and (old self).access(key) != :no_access {
+    @has_hit(key, result, old self)
+  }
 
   @submit(key, Operation { id, action: :read })
 }
@@ -94,6 +97,9 @@ pub fn Node.write(edit self, id: OperationId, key: K, take value: V) -> Effects<
     result,
   )
   claim @has_addressed(key, result) and @differs_only_at(key, old self)
+  claim if (old self).is_idle(key) and (old self).access(key) == :read_write {
+    @has_hit(key, result, old self)
+  }
 
   @submit(key, Operation { id, action: :write(value) })
 }

@@ -54,6 +54,13 @@ internal spec fn Node.has_addressed(self, key: K, effects: Effects<K, V>) -> Boo
   }
 }
 
+spec fn Node.is_idle(self, key: K) -> Bool { @line_of(key).operations.is_empty() }
+
+// Whether a call has completed its operation with the node's own copy, and kept that copy.
+spec fn Node.has_hit(self, key: K, effects: Effects<K, V>, before: Node<K, V>) -> Bool {
+  effects.messages.is_empty() and effects.completed.size == 1 and @access(key) == before.access(key)
+}
+
 internal spec fn Node.turn_for_operation(self, key: K, operation: Operation<V>) -> Turn<K, V> {
   @line_turn(key, submitted(@line_of(key), operation), [])
 }
