@@ -42,6 +42,7 @@ pub fn Cluster.begin(edit self, node: NodeId, key: Int, action: Action) -> ignor
   id = @next_id
   @next_id += 1
   @pending.push(Pending { id, node, key, action })
+  had = @nodes[node].access(key)
   effects = match action {
     :read => @nodes[node].read(id, key)
     :write(value) => @nodes[node].write(id, key, value)
@@ -49,6 +50,7 @@ pub fn Cluster.begin(edit self, node: NodeId, key: Int, action: Action) -> ignor
   }
 
   @record(node, key, effects)
+  @expect_copy_kept(node, key, had)
   id
 }
 
@@ -69,6 +71,21 @@ fn Cluster.record(edit self, node: NodeId, key: Int, effects: Effects<Int, Text>
   // An operation only ever waits for a message about its own object.
   if not @in_flight.any(message => message.key == key) {
     expect not @pending.any(operation => operation.key == key)
+  }
+}
+
+// A node only loses a right because it's evicting, or because another node needs it to.
+fn Cluster.expect_copy_kept(self, node: NodeId, key: Int, had: Access) {
+  has = @nodes[node].access(key)
+  if has == had or had == :no_access or has == :read_write { return }
+
+  waiting = @pending.filter(operation => operation.key == key)
+  others = waiting.filter(operation => operation.node != node)
+  if has == :read_only {
+    expect others.any(operation => operation.action is :read)
+  } else {
+    is_evicting = waiting.first_where(operation => operation.node == node)?.action == :evict
+    expect is_evicting or others.any(operation => operation.action is :write(_))
   }
 }
 
@@ -94,7 +111,9 @@ fn Cluster.complete(edit self, node: NodeId, completion: Completion<Int, Text>) 
 
 pub fn Cluster.deliver_at(edit self, position: Int) {
   message = @in_flight.remove(position)
+  had = @nodes[message.to].access(message.key)
   @record(message.to, message.key, @nodes[message.to].receive(message))
+  @expect_copy_kept(message.to, message.key, had)
 }
 
 // Delivers the oldest message from one node to another.
