@@ -43,7 +43,7 @@ recall.
 | `Node.new(id, home_of, initial)` | Makes a node. The objects whose home it is hold `initial` until they're written. |
 | `read(id, key)` | Completes with `:read(value)`, at once if the node has a copy. |
 | `write(id, key, value)` | Completes with `:written(replaced)`, at once if the node is the writer. |
-| `evict(id, key)` | Completes with `:evicted`, once the copy is gone and its value is safe elsewhere. |
+| `evict(id, key)` | Completes with `:evicted`, once the copy is gone and the node has passed on any value that it wrote. |
 | `receive(message)` | Takes in a message. It fails with a `Refusal` if that's misrouted or doesn't fit the object's state. |
 | `access(key)` | Says whether the node's copy is `:read_write`, `:read_only` or `:no_access`. |
 | `cached_keys()` | Lists the node's copies, so that you can choose what to evict. |
@@ -57,6 +57,8 @@ bytes can't.
 - **Deliver each message exactly once,** including those that a node addresses to itself. Any delay
   and any order will do. Not every repeat can be detected, and one that gets in can break the rules
   below. A lost message or a dead node stalls the objects that it was involved with.
+- **Send a node's messages before you stop it,** even if all its evictions have completed. One of
+  them may hold the only copy of a value.
 - **Wait for a completion where order matters.** A node's operations on one object complete in the
   order that it began them, but those on different objects may overtake each other.
 - **Don't treat a read and then a write as one step.** Another node's write may come between them.

@@ -105,7 +105,8 @@ pub fn Node.write(edit self, id: OperationId, key: K, take value: V) -> Effects<
 }
 
 // Begins to give up the node's copy of an object, after its earlier operations on that object. When
-// this completes, a value that the node wrote is safe at the home or with another node.
+// this completes, a value that the node wrote is at the home, with another node, or in a message
+// that the node has returned, which still has to be delivered.
 pub fn Node.evict(edit self, id: OperationId, key: K) -> Effects<K, V> {
   claim terminates
   claim never panics

@@ -44,6 +44,19 @@ test "a modified value survives an eviction that crosses a reader's recall" {
   expect cluster.fetch(3, key: 0) == "modified"
 }
 
+test "an eviction just after a recall completes while the value is still in a message" {
+  var cluster = Cluster(3)
+  cluster.store(1, key: 0, value: "modified")
+  write = cluster.write(2, key: 0, value: "newer")
+  for (from, to) in [(2, 0), (0, 1)] { cluster.deliver(from, to) }
+  eviction = cluster.evict(1, key: 0)
+  expect cluster.outcome(eviction) == :evicted
+  expect cluster.in_flight.map(message => message.body) == [:order(:grant_write("modified"))]
+
+  cluster.settle()
+  expect cluster.outcome(write) == :written("modified")
+}
+
 test "a late write-back doesn't undo a newer write" {
   var cluster = Cluster(4)
   cluster.store(1, key: 0, value: "older")
