@@ -3,9 +3,17 @@
 ## Open questions
 - **What does "reliably delivered" promise?** It's taken to mean that each message arrives exactly
   once, after any delay and in any order. A transport that can repeat a message has to drop the
-  repeats, and a node that crashes isn't recovered.
+  repeats, and a node that crashes isn't recovered. One repeated request to write is enough to lose
+  the written value and stall the object. The alternative is to number the messages, which changes
+  their encoding.
 - **What does an object hold before its first write?** SPEC.md doesn't say. It holds the initial
   value that its home was made with.
+- **Should a home ever forget an object?** It never does, so reading a million different keys costs
+  it about 450 MB for good, even if none was written. The alternative is to drop the entry of an
+  unwritten object once nobody has a copy. Freeing a written one would need a call that deletes it.
+- **Do messages have to print when the key or value is a bare optional or a list of bytes?** They
+  don't, though they work and encode. A trait of the package's own could print them, but it needs an
+  experimental part of Stet, and callers' generic code that asks for `Shown` would stop compiling.
 
 ## Rules that must always hold
 1. While I can write an object, nobody else can read it or write it.
@@ -22,4 +30,4 @@
 - Evicting an object that the node has no copy of completes at once.
 - A copy that's being evicted counts as `:no_access`, and a read behind it fetches a new one.
 - A writer whose object is read by another node keeps a read copy.
-- A message's sender is taken on trust.
+- A message's sender is taken on trust, so only the cluster's own nodes may be able to send one.

@@ -51,7 +51,7 @@ recall.
 An operation's `id` is any number that you choose, and comes back in its completion. A `Message` can
 be encoded with `json` or `bytes` if your key and value can. Messages, completions and their parts
 can be printed if your key and value can be printed by themselves, which an optional or a list of
-bytes can't.
+bytes can't. To print those, put them in a `data` record.
 
 ## What you have to do
 - **Deliver each message exactly once,** including those that a node addresses to itself. Any delay
@@ -106,8 +106,8 @@ These are proved of a single `Node` too, whatever messages it's given:
   writer gives up its copy only by passing it on, or after it has asked to evict it.
 - A home only takes a reply from a node that it's waiting for.
 - A call takes every step that it can, and returns all of their messages and completions.
-- A node forgets an object just when it has no copy of it and no operation on it. A home never
-  forgets its entry.
+- A node forgets an object just when it has no copy of it and no operation on it, apart from its
+  entry if it's the home.
 - `cached_keys` has just the objects whose `access` isn't `:no_access`.
 
 To follow the proof, start with proved.stet. In proofs/, model.stet is the plain variable that an
