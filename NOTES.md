@@ -1,19 +1,7 @@
 # Notes
 
 ## Open questions
-- **What does "reliably delivered" promise?** It's taken to mean that each message arrives exactly
-  once, after any delay and in any order. A transport that can repeat a message has to drop the
-  repeats, and a node that crashes isn't recovered. One repeated request to write is enough to lose
-  the written value and stall the object. The alternative is to number the messages, which changes
-  their encoding.
-- **What does an object hold before its first write?** SPEC.md doesn't say. It holds the initial
-  value that its home was made with.
-- **Should a home ever forget an object?** It never does, so reading a million different keys costs
-  it about 450 MB for good, even if none was written. The alternative is to drop the entry of an
-  unwritten object once nobody has a copy. Freeing a written one would need a call that deletes it.
-- **Do messages have to print when the key or value is a bare optional or a list of bytes?** They
-  don't, though they work and encode. A trait of the package's own could print them, but it needs an
-  experimental part of Stet, and callers' generic code that asks for `Shown` would stop compiling.
+None.
 
 ## Rules that must always hold
 1. While I can write an object, nobody else can read it or write it.
@@ -21,8 +9,22 @@
 3. My write doesn't complete until every other copy has been invalidated.
 4. A value that I wrote isn't lost when I evict it, even if it's being recalled just then.
 5. If the messages are delivered, each of my operations completes, and only once.
+6. An object that nobody has written, has a copy of or is asking for takes no memory on any node.
+7. Forgetting an object never changes what my operation returns: a written value is never lost, and
+   a write still waits for every other copy.
 
 ## Other rules
+The owner has settled these:
+- "Reliably delivered" means that each message arrives exactly once, after any delay and in any
+  order. Dropping repeats is the transport's job, and a node that crashes isn't recovered.
+- An object that has never been written holds the initial value that its home was made with.
+- Messages needn't print when the key or the value is a bare optional or a list of bytes.
+- A home forgets an object, and frees its room, in the call that makes all of these true: no node has
+  ever been granted the right to write it, the home knows of no copy, and no request for it is
+  waiting or being served. It's then just like an object that was never used.
+- An object that has been written is kept for good, even if what was written is the initial value.
+
+These were our own choices:
 - An operation takes effect during the call that returns its completion. A read's value is the latest
   at that moment, and may be replaced while the caller holds it.
 - Operation ids aren't checked, so two operations with the same id both complete with it.
