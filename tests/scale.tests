@@ -10,7 +10,7 @@ test "one write invalidates a great many readers" {
   for id in 0..many { network.handle(network.nodes[id].read(id, key: 0)) }
   network.handle(network.nodes[1].write(many, key: 0, value: 7))
   network.settle()
-  expect network.completed == many + 1
+  expect network.completed.size == many + 1
   expect network.nodes.count(node => node.access(0) != :no_access) == 1
 }
 
@@ -22,7 +22,7 @@ test "a node writes and evicts a great many objects" {
   }
 
   network.settle()
-  expect network.completed == 2 * many and network.nodes[1].cached_keys().is_empty()
+  expect network.completed.size == 2 * many and network.nodes[1].cached_keys().is_empty()
 }
 
 test "a great many operations wait for one object" {
@@ -32,6 +32,6 @@ test "a great many operations wait for one object" {
   }
 
   network.settle()
-  expect network.completed == many
+  expect network.completed.size == many
   expect network.nodes[1].read(many, key: 0).completed[0].outcome == :read(many - 1)
 }
