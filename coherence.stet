@@ -250,6 +250,8 @@ fn Node.run_entry(edit self, key: K, edit effects: Effects<K, V>) {
 
     effects.send(@id, sent.to, key, :order(sent.order))
   }
+
+  if object.is_unused() { @directory.swap_remove(key) }
 }
 
 fn Effects.send<K: Owned + Copy, V: Owned>(

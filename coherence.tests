@@ -1,6 +1,7 @@
 // The tests that look inside a Node. Those that only use its interface are in tests/.
 
 import ./tests/cluster { Action, Cluster }
+import ./tests/network { Network }
 
 fn only_home(_key: Int) -> NodeId { 0 }
 
@@ -18,6 +19,43 @@ test "a node keeps nothing of a copy that it has evicted" {
   expect node.lines.is_empty()
 }
 
+test "a home forgets an unwritten object in the call that takes in its last reader's eviction" {
+  var network = Network(3)
+  for reader in [1, 2] { network.fetch(reader, key: 0) }
+  network.discard(1, key: 0)
+  network.handle(network.nodes[2].evict(0, key: 0))
+  expect network.nodes[0].directory.has(0)
+  network.deliver_at(0)
+  expect network.nodes[0].directory.is_empty()
+}
+
+test "a home forgets an object whose eviction overtook the reader's confirmation" {
+  var network = Network(2)
+  network.handle(network.nodes[1].read(0, key: 0))
+  network.handle(network.nodes[1].evict(1, key: 0))
+  for position in [0, 0, 1] { network.deliver_at(position) }
+  expect network.in_flight.map(message => message.body) == [:reply(:received)]
+  expect network.nodes[0].directory.has(0)
+  network.deliver_at(0)
+  expect network.nodes[0].directory.is_empty()
+}
+
+test "a home keeps an object that was written with the initial value" {
+  var network = Network(2)
+  expect network.store(1, key: 0, value: 7) == :written(7)
+  network.discard(1, key: 0)
+  expect network.nodes[0].directory.has(0)
+}
+
+test "a stray reply about a forgotten object is refused, and doesn't bring it back" {
+  var network = Network(2)
+  network.fetch(1, key: 0)
+  network.discard(1, key: 0)
+  stray = Message<Int, Int> { from: 1, to: 0, key: 0, body: :reply(:invalidated) }
+  expect network.nodes[0].receive(stray) fails :unexpected
+  expect network.nodes[0].directory.is_empty() and network.nodes[0].lines.is_empty()
+}
+
 // Describes all of a node's state that can affect what happens next, which operation ids can't.
 fn describe_node(node: Node<Int, Text>) -> Text {
   lines = node.lines.map((_, each) => {
@@ -27,7 +65,8 @@ fn describe_node(node: Node<Int, Text>) -> Text {
   entries = node.directory.map((_, each) => {
     var backlog = copy each.backlog, requests = List<(NodeId, Request<Text>)>()
     while backlog.pop() is some(request) { requests.push(request) }
-    "{(each.state, each.readers.keys().sorted(), each.unacknowledged.keys().sorted(), requests)}"
+    copies = (each.readers.keys().sorted(), each.unacknowledged.keys().sorted())
+    "{(each.state, each.has_granted_write, copies, requests)}"
   })
 
   "{lines} {entries}"
@@ -36,6 +75,16 @@ fn describe_node(node: Node<Int, Text>) -> Text {
 fn describe(state: Cluster) -> Text {
   in_flight = state.in_flight.map(message => "{message}").sorted()
   "{state.nodes.map(describe_node)} {in_flight} {state.latest.get(0) else cluster.initial}"
+}
+
+// An object that nobody has a copy of or is asking for is only kept if it's been written, and then
+// only by its home.
+fn expect_nothing_needless(state: Cluster) {
+  if not state.pending.is_empty() or state.access(0).any(each => each != :no_access) { return }
+  for node in state.nodes {
+    expect node.lines.is_empty()
+    expect node.directory.has(0) == (node.id == 0 and state.written.has(0))
+  }
 }
 
 // Visits every state that one object can reach, however long the run, while no node has more than
@@ -62,6 +111,7 @@ fn explore(size: Size, depth: Int) -> Int {
     }
 
     for edit next in successors {
+      expect_nothing_needless(next)
       next.completed.clear()
       if seen.add(describe(next)) { unexplored.push(next) }
     }

@@ -27,12 +27,22 @@ pub type Entry<V: Owned + Copy> {
   // The former readers that haven't acknowledged their invalidation yet.
   pub readonly unacknowledged: Set<NodeId> = Set(),
   pub readonly backlog: Backlog<V> = Backlog.new(),
+  // Whether a node has ever been granted the right to write. Values can't be compared to find out.
+  pub readonly has_granted_write: Bool = false,
   readers_peak: Peak = Peak.new(),
   unacknowledged_peak: Peak = Peak.new(),
 }
   claim @state is :invalidating(_, _) or @unacknowledged.is_empty()
 
 pub fn Entry.new(take value: V) -> Entry<V> { Entry { state: :shared(value) } }
+
+// Whether this is as good as a new Entry, so that there's no need to keep it.
+pub fn Entry.is_unused(self) -> Bool {
+  not @has_granted_write
+    and @state is :shared(_)
+    and @readers.is_empty()
+    and @backlog.requests.is_empty()
+}
 
 pub fn Entry.enqueue(edit self, from: NodeId, take request: Request<V>) fails Refusal {
   @backlog.push(from, request)
@@ -127,6 +137,7 @@ fn Entry.invalidate_or_grant(edit self) -> Dispatch<V>? {
 
   if not @unacknowledged.is_empty() { return none }
   grant: Order<V> = if missing is some(value) { :grant_write(value) } else { :upgrade }
+  @has_granted_write = true
   @enter(:granting_write(writer), writer, grant)
 }
 

@@ -16,6 +16,7 @@ pub data Cluster {
   // writes.
   pending: List<Pending> = [],
   latest: Map<Int, Text> = Map(),
+  written: Set<Int> = Set(),
 }
 
 pub const initial = "initial"
@@ -102,6 +103,7 @@ fn Cluster.complete(edit self, node: NodeId, completion: Completion<Int, Text>) 
       expect completion.outcome == :written(value)
       expect @nodes.all(other => other.id == node or other.access(key) == :no_access)
       @latest[key] = new_value
+      @written.add(key)
     }
     :evict => expect completion.outcome == :evicted
   }

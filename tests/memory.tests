@@ -13,6 +13,24 @@ fn bytes_held(node: Node<Int, Int>) -> Int {
   bytes
 }
 
+fn expect_as_small_as_new(network: Network) {
+  when_new = bytes_held(Network(1).nodes[0])
+  for node in network.nodes { expect bytes_held(node) <= when_new + 4000 }
+}
+
+const many = 100_000
+
+test "reading and evicting a great many objects in turn leaves nothing behind" {
+  var network = Network(2)
+  reader = each(1, 0)
+  for key in 0..many {
+    expect network.fetch(reader, key) == :read(7)
+    network.discard(reader, key)
+  }
+
+  expect_as_small_as_new(network)
+}
+
 test "a home's entry is small again once an object's many readers are gone" {
   var network = Network(200)
   for key in 0..64 {
