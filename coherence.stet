@@ -58,6 +58,7 @@ pub type Node<K: Key + Owned + Copy, V: Owned + Copy> {
   lines: Map<K, Line<V>> = Map(),
   lines_peak: Peak = Peak.new(),
   directory: Map<K, Entry<V>> = Map(),
+  directory_peak: Peak = Peak.new(),
 }
   // No call leaves a step untaken, or keeps anything of a copy that's been evicted.
   claim every pub method {
@@ -251,7 +252,10 @@ fn Node.run_entry(edit self, key: K, edit effects: Effects<K, V>) {
     effects.send(@id, sent.to, key, :order(sent.order))
   }
 
-  if object.is_unused() { @directory.swap_remove(key) }
+  if object.is_unused() {
+    @directory.swap_remove(key)
+    if @directory_peak.should_shrink(@directory.size) { @directory.shrink_to_fit() }
+  }
 }
 
 fn Effects.send<K: Owned + Copy, V: Owned>(

@@ -1,11 +1,12 @@
 // How much memory a node holds on to.
 
-import coherence { Node }
+import coherence { Node, Refusal }
 import random
 import sim
+import tasks
 import ./network { Network }
 
-// A copy takes as much as its original, spare room included.
+// Weighs a copy. That has the original's hash tables unless they're empty, but no other spare room.
 fn bytes_held(node: Node<Int, Int>) -> Int {
   var kept: Node<Int, Int>? = none
   bytes = sim.bytes_allocated(() => { kept = copy node })
@@ -13,22 +14,64 @@ fn bytes_held(node: Node<Int, Int>) -> Int {
   bytes
 }
 
-fn expect_as_small_as_new(network: Network) {
-  when_new = bytes_held(Network(1).nodes[0])
-  for node in network.nodes { expect bytes_held(node) <= when_new + 4000 }
+// Whether the nodes that `run` leaves hold at most `bytes` between them, spare room included. They
+// do if all the rest of a memory limit can still be reserved.
+fn fits_in(bytes: Int, run: concurrent fn() -> Network fails Refusal) -> Bool {
+  memory = 512 << 20
+  tasks.isolated(limits: tasks.Limits { memory }, () => {
+    nodes = nodes_of(run())
+    var ballast = List<u8>()
+    ballast.reserve(memory - bytes)
+    nodes.size > ballast.size  // This keeps both alive until now.
+  }) catch tasks.StopReport(_) {
+    false
+  }
 }
 
+fn nodes_of(take network: Network) -> List<Node<Int, Int>> { take network.nodes }
+
+// Three new nodes and the measuring itself take about half of this.
+const next_to_nothing = 9000
 const many = 100_000
 
-test "reading and evicting a great many objects in turn leaves nothing behind" {
-  var network = Network(2)
-  reader = each(1, 0)
-  for key in 0..many {
-    expect network.fetch(reader, key) == :read(7)
-    network.discard(reader, key)
-  }
+test "new nodes hold next to nothing, and those with a few dozen copies hold more" {
+  sim.allow_panics(1)
+  expect fits_in(next_to_nothing, () => Network(3))
+  expect not fits_in(next_to_nothing, () => {
+    var network = Network(3)
+    for key in 0..24 { network.fetch(1, key) }
+    network
+  })
+}
 
-  expect_as_small_as_new(network)
+test "reading and evicting a great many objects in turn leaves nothing behind" {
+  reader = each(1, 0)
+  expect fits_in(next_to_nothing, () => {
+    var network = Network(2)
+    for key in 0..many {
+      expect network.fetch(reader, key) == :read(7)
+      network.discard(reader, key)
+    }
+
+    network
+  })
+}
+
+test "the room goes back once a great many objects that were read together are evicted" {
+  expect fits_in(next_to_nothing, () => {
+    var network = Network(3)
+    for reader in [1, 2] {
+      for key in 0..many { expect network.fetch(reader, key) == :read(7) }
+    }
+
+    for reader in [1, 2] {
+      for key in 0..many { network.discard(reader, key) }
+    }
+
+    var later = copy network
+    expect later.fetch(2, key: 0) == :read(7)
+    network
+  })
 }
 
 test "a home's entry is small again once an object's many readers are gone" {
