@@ -254,7 +254,11 @@ fn Node.run_entry(edit self, key: K, edit effects: Effects<K, V>) {
 
   if object.is_unused() {
     @directory.swap_remove(key)
-    if @directory_peak.should_shrink(@directory.size) { @directory.shrink_to_fit() }
+
+    // Written objects stay for good, so the directory may never lose most of its entries.
+    if @directory_peak.should_shrink(@directory.size, quarters_left: 3) {
+      @directory.shrink_to_fit()
+    }
   }
 }
 

@@ -4,12 +4,14 @@
 // The most items that a removal has left in a collection since its spare room was last freed.
 pub type Peak { size: Int = 0 }
 
+pub type Quarters = Int where 1 <= it <= 3
+
 pub fn Peak.new() -> Peak { Peak {} }
 
 // Takes note of the size after a removal, and says whether to free the spare room. Waiting until
-// three quarters of the items have gone keeps the average cost of a removal constant.
-pub fn Peak.should_shrink(edit self, size: Int) -> Bool {
-  has_fallen = size < @size / 4
+// only a share of the items is left keeps the average cost of a removal constant.
+pub fn Peak.should_shrink(edit self, size: Int, quarters_left: Quarters = 1) -> Bool {
+  has_fallen = size < @size / 4 * quarters_left
   if has_fallen or size > @size { @size = size }
   has_fallen
 }

@@ -74,6 +74,34 @@ test "the room goes back once a great many objects that were read together are e
   })
 }
 
+test "the room goes back even if the home has written objects to keep" (seed: u64) {
+  var rng = random.new(seed)
+  written = rng.below(300)
+  bursts = List.filled_by(3, _ => rng.below(5 * written + 20))
+
+  // A written object takes 100 bytes, and a slot of 350. A map that has just doubled, and then lost
+  // almost a quarter of its entries, has 8 slots for every 3.
+  expect fits_in(next_to_nothing + written * (100 + 350 * 8 / 3), () => {
+    var network = Network(2)
+    for key in 0..written {
+      network.store(1, key, value: key)
+      network.discard(1, key)
+    }
+
+    for burst in bursts {
+      for key in written..written + burst { expect network.fetch(1, key) == :read(7) }
+      for key in written..written + burst { network.discard(1, key) }
+    }
+
+    for key in 0..written {
+      expect network.fetch(1, key) == :read(key)
+      network.discard(1, key)
+    }
+
+    network
+  })
+}
+
 test "a home's entry is small again once an object's many readers are gone" {
   var network = Network(200)
   for key in 0..64 {
