@@ -60,7 +60,8 @@ pub type Node<K: Key + Owned + Copy, V: Owned + Copy> {
   directory: Map<K, Entry<V>> = Map(),
   directory_peak: Peak = Peak.new(),
 }
-  // No call leaves a step untaken, or keeps anything of a copy that's been evicted.
+  // No call leaves a step untaken, or keeps anything of a copy that's been evicted, or of an
+  // unwritten object that nobody is using.
   claim every pub method {
     if (old self).is_settled() { @is_settled() }
   }
@@ -151,6 +152,11 @@ pub fn Node.receive(edit self, take message: Message<K, V>) -> Effects<K, V> fai
   claim if succeeds { @has_addressed(message.key, result) }
   claim @differs_only_at(message.key, old self)
 
+  // Not even a stray message makes a home forget an object that may have been written.
+  claim if (old self).entry_of(message.key).has_granted_write {
+    @directory.has(message.key) and @entry_of(message.key).has_granted_write
+  }
+
   Message { from, to, key, body } = take message
   if to != @id { fail :wrong_node }
   if body is not :order(_) and @home_of(key) != @id { fail :wrong_home }
@@ -239,6 +245,7 @@ fn Node.run_entry(edit self, key: K, edit effects: Effects<K, V>) {
     and effects.completed.is_empty()
   claim @has_taken((old self).entry_turn(key, (old self).entry_of(key)), key, effects)
   claim @entry_of(key).is_at_rest() and @differs_only_at(key, old self)
+  claim @directory.has(key) == not may_forget(@entry_of(key))
 
   spec whole = entry_run(@directory[key], @id, key)
   edit object = @open_entry(key)

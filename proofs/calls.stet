@@ -17,6 +17,8 @@ internal spec fn Node.entry_of(self, key: K) -> Entry<V> {
   @directory.get(key) else Entry.new(@initial)
 }
 
+internal spec fn Node.initial_value(self) -> V { @initial }
+
 internal spec fn Node.home(self, key: K) -> NodeId { @home_of(key) }
 
 // Whether a call that returned `effects` has done to the object just what `turn` says.
@@ -27,12 +29,14 @@ internal spec fn Node.has_taken(self, turn: Turn<K, V>, key: K, effects: Effects
     and identical(effects.completed, turn.completed)
 }
 
-// Whether no object has a step left, and the node keeps no line that it has no use for.
+// Whether no object has a step left, and the node keeps no line or entry that it has no use for.
 internal spec fn Node.is_settled(self) -> Bool {
   every key: K {
     @line_of(key).is_at_rest()
       and @entry_of(key).is_at_rest()
       and @lines.has(key) == not @line_of(key).is_unused()
+      and @directory.has(key) == not may_forget(@entry_of(key))
+      and (@home(key) == @id or not @directory.has(key))
   }
 }
 
@@ -106,9 +110,26 @@ internal spec fn kept<V: Owned + Copy>(end: Line<V>) -> Line<V> {
   }
 }
 
+// No node has ever been granted the right to write, the home knows of no node that has a copy, and
+// no request is waiting or being served.
+internal spec fn may_forget<V: Owned + Copy>(object: Entry<V>) -> Bool {
+  knows_of_copy = object.state is :owned(_) or object.readers.size + object.unacknowledged.size > 0
+  has_request = object.backlog.requests.size > 0 or object.state is not :shared(_) | :owned(_)
+  not object.has_granted_write and not knows_of_copy and not has_request
+}
+
+internal spec fn kept_entry<V: Owned + Copy>(end: Entry<V>, initial: V) -> Entry<V> {
+  if may_forget(end) { Entry.new(initial) } else { end }
+}
+
 internal spec fn Node.entry_turn(self, key: K, start: Entry<V>) -> Turn<K, V> {
   run = entry_run(start, @id, key)
-  Turn { line: @line_of(key), entry: run.end, messages: run.messages, completed: [] }
+  Turn {
+    line: @line_of(key),
+    entry: kept_entry(run.end, @initial),
+    messages: run.messages,
+    completed: [],
+  }
 }
 
 // Where a side ends up once it has no step left, and all that its steps give.
@@ -157,6 +178,8 @@ internal spec fn entry_run<K: Key + Owned + Copy, V: Owned + Copy>(
   claim every sent in result.messages {
     sent.from == home and sent.key == key and sent.body is :order(_)
   }
+
+  claim if start.has_granted_write { result.end.has_granted_write }
 
   (next, sent) = entry_step(start) else return EntryRun { end: start }
   rest = entry_run(next, home, key)

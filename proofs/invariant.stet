@@ -38,6 +38,10 @@ spec fn is_home_sound(home: Entry<Int>, size: Int, latest: Int, recalled: NodeId
     and every node, _ in home.backlog.requests { is_node(node, size) }
 }
 
+spec fn has_writer(home: Entry<Int>) -> Bool {
+  home.state is :granting_write(_) | :owned(_) | :recalling(_, _)
+}
+
 spec fn is_node(node: NodeId, size: Int) -> Bool { 0 <= node < size }
 
 // A node's copy and its messages agree with the role that the home gives it.

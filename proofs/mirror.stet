@@ -6,6 +6,7 @@ spec fn mirrors_nodes(mirror: World, nodes: [Node<Int, Int>], key: Int, home: No
   0 <= home < nodes.size
     and nodes.size == mirror.peers.size
     and identical(nodes[home].entry_of(key), mirror.home)
+    and nodes[home].initial_value() == mirror.initial
     and every id, node in nodes {
       node.id == id
         and node.is_settled()
@@ -35,6 +36,7 @@ spec fn has_mirrored(
   home: NodeId,
 ) -> Bool {
   after.peers.size == before.peers.size
+    and after.initial == before.initial
     and identical(after.home, if node == home { turn.entry } else { before.home })
     and every id, peer in after.peers {
       identical(peer.line, if id == node { turn.line } else { before.peers[id].line })
@@ -47,6 +49,7 @@ spec fn mirrors_node(mirror: World, node: Node<Int, Int>, key: Int, home: NodeId
     and node.home(key) == home
     and identical(node.line_of(key), mirror.peers[node.id].line)
     and (node.id != home or identical(node.entry_of(key), mirror.home))
+    and (node.id != home or node.initial_value() == mirror.initial)
 }
 
 fn mirror_operation(

@@ -103,7 +103,7 @@ pub fn run_home(edit world: World, home: NodeId, key: Int) {
 
   spec whole = entry_run((old world).home, home, key)
   claim world.peers.size == (old world).peers.size and world.latest == (old world).latest
-  claim identical(world.home, whole.end)
+  claim identical(world.home, kept_entry(whole.end, world.initial))
   claim every node, peer in world.peers { identical(peer.line, (old world).peers[node].line) }
   claim every parcel: Parcel {
     world.copies(parcel) == (old world).copies(parcel) + copies_in(whole.messages, key, parcel)
@@ -123,6 +123,8 @@ pub fn run_home(edit world: World, home: NodeId, key: Int) {
 
     step_home(edit world, home, key)
   }
+
+  world.forget_at_home()
 }
 
 fn step_home(edit world: World, home: NodeId, key: Int) {

@@ -4,7 +4,7 @@
 
 part budget, distance, invariant, turns
 
-import /coherence { Completion, entry_run, kept, line_run }
+import /coherence { Completion, entry_run, kept, kept_entry, line_run }
 import /protocol/entry { Entry }
 import /protocol/line { Line, Operation, Outcome }
 import /protocol/messages { Body, Message, NodeId, Order, Refusal, Reply, Request }
@@ -22,6 +22,7 @@ pub data Peer {
 pub type World {
   pub readonly home: Entry<Int>,
   pub readonly peers: List<Peer>,
+  pub readonly initial: Int,
   // The value of the latest completed write.
   pub readonly latest: Int,
   // The owner that a forwarded request is on its way to.
@@ -35,15 +36,17 @@ pub type World {
   }
   // Only a node's own operation changes what the object holds. No eviction or recall does.
   claim every method except [advance_node] { @latest == old @latest }
+  claim every method { @initial == old @initial }
   // The invariant that the other claims follow from.
+  claim @home.has_granted_write or (@latest == @initial and not has_writer(@home))
   claim is_home_sound(@home, @peers.size, @latest, @recalled)
   claim every node, peer in @peers { is_peer_sound(@home, node, peer, @latest, @recalled) }
 
 pub fn World.new(size: Size, initial: Int) -> World {
-  claim result.peers.size == size and result.latest == initial
+  claim result.peers.size == size and result.latest == initial and result.initial == initial
   claim result.budget() == 0
 
-  World { home: Entry.new(initial), peers: List.filled(size, Peer {}), latest: initial }
+  World { home: Entry.new(initial), peers: List.filled(size, Peer {}), initial, latest: initial }
 }
 
 fn send<T: Owned>(edit slot: T?, take message: T) {
@@ -103,6 +106,14 @@ pub fn World.forget(edit self, node: Size) {
   claim @sets_nobody_back(old self)
 
   if @peers[node].line.is_unused() { @peers[node].line = Line.new() }
+}
+
+// So may the home, and it then begins again from the initial value.
+pub fn World.forget_at_home(edit self) {
+  claim @budget() == (old self).budget()
+  claim @sets_nobody_back(old self)
+
+  if @home.is_unused() { @home = Entry.new(@initial) }
 }
 
 pub fn World.advance_home(edit self) {
