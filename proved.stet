@@ -56,6 +56,7 @@ spec fn Cluster.budget(self) -> Int {
 pub fn Cluster.new(initials: [Int], take home_of: fn(Int) -> NodeId, watched: Int) -> Cluster {
   require 0 <= home_of(watched) < initials.size
   claim result.nodes.size == initials.size and result.watched == watched and result.budget() == 0
+  claim not result.mirror.has_begun_write
   claim every node in 0..initials.size {
     result.model(node) == Model { value: initials[home_of(watched)], pending: [] }
   }
@@ -88,6 +89,8 @@ pub fn Cluster.begin(
   claim if key != @watched { identical(@mirror, old @mirror) }
   claim @budget() <= (old self).budget() + 6
   claim @mirror.sets_nobody_back(old @mirror)
+  claim @mirror.has_begun_write
+    == ((old @mirror).has_begun_write or (key == @watched and operation.action is :write(_)))
 
   effects = start(edit @nodes[node], key, operation)
   if key == @watched {
@@ -132,6 +135,7 @@ pub fn Cluster.deliver(edit self, position: Size) -> List<Completion<Int, Int>> 
   }
 
   claim if key != @watched { identical(@mirror, old @mirror) }
+  claim @mirror.has_begun_write == (old @mirror).has_begun_write
   claim if key == @watched { @budget() < (old self).budget() }
   claim if key == @watched and succeeds {
     every waiter: NodeId {
@@ -167,4 +171,14 @@ pub proof fn no_operation_starves(cluster: Cluster, node: Size) {
   }
 
   world.waiter_awaits_a_message(cluster.mirror, node)
+}
+
+// No node keeps anything of an object that nobody has written, has a copy of or is asking for.
+pub proof fn unused_object_is_forgotten(cluster: Cluster) {
+  require not cluster.mirror.has_begun_write
+  require every id, node in cluster.nodes {
+    node.access(cluster.watched) == :no_access and cluster.model(id).pending.is_empty()
+  }
+
+  claim every node in cluster.nodes { not node.remembers(cluster.watched) }
 }

@@ -17,6 +17,8 @@ internal spec fn Node.entry_of(self, key: K) -> Entry<V> {
   @directory.get(key) else Entry.new(@initial)
 }
 
+internal spec fn Node.remembers(self, key: K) -> Bool { @lines.has(key) or @directory.has(key) }
+
 internal spec fn Node.initial_value(self) -> V { @initial }
 
 internal spec fn Node.home(self, key: K) -> NodeId { @home_of(key) }

@@ -42,6 +42,12 @@ spec fn has_writer(home: Entry<Int>) -> Bool {
   home.state is :granting_write(_) | :owned(_) | :recalling(_, _)
 }
 
+spec fn is_only_read(home: Entry<Int>, peers: [Peer]) -> Bool {
+  not home.has_granted_write and every peer in peers {
+    every operation in peer.line.operations.items() { operation.action is not :write(_) }
+  }
+}
+
 spec fn is_node(node: NodeId, size: Int) -> Bool { 0 <= node < size }
 
 // A node's copy and its messages agree with the role that the home gives it.

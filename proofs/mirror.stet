@@ -65,6 +65,7 @@ fn mirror_operation(
   claim never panics
   claim mirror.budget() <= (old mirror).budget() + world.messages_per_operation
   claim mirror.sets_nobody_back(old mirror)
+  claim mirror.has_begun_write == ((old mirror).has_begun_write or operation.action is :write(_))
 
   spec turn = real.turn_for_operation(key, operation)
   claim has_mirrored(old mirror, mirror, turn, node, home)
@@ -112,6 +113,7 @@ spec fn has_delivered(
   0 <= node < before.peers.size
     and has_mirrored(before, after, turn, node, home)
     and has_sent
+    and after.has_begun_write == before.has_begun_write
     and before.model(node).complete(turn.completed) == after.model(node)
     and (count_writes(turn.completed) == 0 or after.has_only_copy(node))
     and after.budget() < before.budget()

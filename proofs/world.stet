@@ -25,6 +25,7 @@ pub type World {
   pub readonly initial: Int,
   // The value of the latest completed write.
   pub readonly latest: Int,
+  pub readonly has_begun_write: Bool = false,
   // The owner that a forwarded request is on its way to.
   recalled: NodeId? = none,
 }
@@ -37,7 +38,9 @@ pub type World {
   // Only a node's own operation changes what the object holds. No eviction or recall does.
   claim every method except [advance_node] { @latest == old @latest }
   claim every method { @initial == old @initial }
+  claim every method except [submit] { @has_begun_write == old @has_begun_write }
   // The invariant that the other claims follow from.
+  claim @has_begun_write or is_only_read(@home, @peers)
   claim @home.has_granted_write or (@latest == @initial and not has_writer(@home))
   claim is_home_sound(@home, @peers.size, @latest, @recalled)
   claim every node, peer in @peers { is_peer_sound(@home, node, peer, @latest, @recalled) }
@@ -60,6 +63,7 @@ pub fn World.submit(edit self, node: Size, operation: Operation<Int>) {
   claim @budget() <= (old self).budget() + messages_per_operation
   claim @sets_nobody_back(old self)
 
+  if operation.action is :write(_) { @has_begun_write = true }
   @peers[node].line.submit(operation)
 }
 

@@ -33,6 +33,7 @@ pub type Entry<V: Owned + Copy> {
   unacknowledged_peak: Peak = Peak.new(),
 }
   claim @state is :invalidating(_, _) or @unacknowledged.is_empty()
+  claim every pub method except [advance] { @has_granted_write == old @has_granted_write }
 
 pub fn Entry.new(take value: V) -> Entry<V> { Entry { state: :shared(value) } }
 
@@ -70,6 +71,10 @@ pub fn Entry.advance(edit self) -> Dispatch<V>? {
   } else {
     @steps_left() < (old self).steps_left()
   }
+
+  // An object's first writer always gets its right from the home.
+  spec grants_write = result is some(sent) and sent.order is :grant_write(_) | :upgrade
+  claim @has_granted_write == (old @has_granted_write or grants_write)
 
   match @state {
     :shared(_) | :owned(_) => {
