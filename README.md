@@ -63,9 +63,18 @@ bytes can't. To print those, put them in a `data` record.
   order that it began them, but those on different objects may overtake each other.
 - **Don't treat a read and then a write as one step.** Another node's write may come between them.
 
-A home keeps an entry for each of its objects that has ever been used, even if it was only read.
-That's 300 to 600 bytes, plus the key, the value and the ids of the nodes that have a copy now. Other
-nodes keep nothing of an object that they've evicted.
+## What a node keeps
+A home keeps an entry for an object while it knows of a copy, or has a request for it that's waiting
+or being served. Once any node has been granted the right to write the object, the entry stays for
+good, even if what was written is the initial value. Otherwise the home forgets the object in the
+call that ends its last use, and it's then just like one that was never used. So a key that turns
+out not to exist costs nothing once its readers have evicted it. Other nodes keep nothing of an
+object that they've evicted.
+
+An entry takes 300 to 600 bytes, plus the key, the value and the ids of the nodes that have a copy
+now. The table of entries frees its spare room each time a quarter of them have gone. With that room
+counted, a home has up to about a kilobyte for each entry that it keeps, however many it once had,
+and at most a few kilobytes if it keeps none.
 
 ## How it works
 A home serves one request at a time for each object, in the order that they arrive, and waits for
@@ -86,6 +95,8 @@ and never looks into a value. For each object:
 - When a write completes, no other node has a copy that it could read.
 - No eviction or recall changes what later reads return, however the two race, and nor does anything
   that's done to another object.
+- If no node has ever begun to write it, and none has a copy or an operation waiting, then no node
+  keeps a record of it, not even its home. The other rules here hold however often it's forgotten.
 - A node's operations on it complete in order, each with its own id and key, and none twice.
 - Every message is addressed to a node that exists, and none is refused.
 - The messages run out: n operations cause at most 6n in all. When none is left, every operation has
@@ -108,6 +119,8 @@ These are proved of a single `Node` too, whatever messages it's given:
 - A call takes every step that it can, and returns all of their messages and completions.
 - A node forgets an object just when it has no copy of it and no operation on it, apart from its
   entry if it's the home.
+- A home has an entry for an object just when it has ever granted the right to write it, knows of a
+  copy, or has a request that's waiting or being served. No other node has one.
 - `cached_keys` has just the objects whose `access` isn't `:no_access`.
 
 To follow the proof, start with proved.stet. In proofs/, model.stet is the plain variable that an
@@ -121,7 +134,8 @@ distance.stet show why operations complete.
   random runs with up to seven nodes and four objects.
 - That a node keeps its copy until it's evicted or another node needs it.
 - Encoding and printing messages.
-- Runs with 100,000 readers, objects or waiting operations, and that a node frees the memory of a
-  burst once it's over.
+- Runs with 100,000 readers, objects or waiting operations.
+- How many bytes a node holds, and that it frees the room of a burst once that's over. The proofs only
+  say which objects it has a record of.
 - Use from another project. test/importer.sh adds the package to one, runs the example above and the
   demo there, and makes releases, one of them under `must not panic`.
