@@ -66,14 +66,14 @@ pub fn Cluster.new(initials: [Int], take home_of: fn(Int) -> NodeId, watched: In
   Cluster { nodes, watched, home, mirror: World.new(initials.size, initials[home]) }
 }
 
-// Begins an operation on any object.
+// Begins a read, a write or an eviction of any object.
 pub fn Cluster.begin(
   edit self,
   node: Size,
   key: Int,
   operation: Operation<Int>,
 ) -> List<Completion<Int, Int>> {
-  require node < @nodes.size
+  require node < @nodes.size and operation.action is not :hold
   claim terminates
   claim never panics
   claim every done in result { done.key == key }
@@ -102,6 +102,7 @@ pub fn Cluster.begin(
 }
 
 fn start(edit node: Node<Int, Int>, key: Int, operation: Operation<Int>) -> Effects<Int, Int> {
+  require operation.action is not :hold
   claim node.has_taken((old node).turn_for_operation(key, operation), key, result)
   claim node.differs_only_at(key, old node)
 
@@ -109,6 +110,7 @@ fn start(edit node: Node<Int, Int>, key: Int, operation: Operation<Int>) -> Effe
     :read => node.read(operation.id, key)
     :write(value) => node.write(operation.id, key, value)
     :evict => node.evict(operation.id, key)
+    :hold => never
   }
 }
 

@@ -15,6 +15,7 @@ fn Cluster.handle(edit self, node: NodeId, take effects: Effects<Text, Text>) {
       :read(value) => "  node {node} read {value}"
       :written(replaced) => "  node {node} wrote over {replaced}"
       :evicted => "  node {node} evicted its copy"
+      :held(value) => "  node {node} holds {value}"
     })
   }
 }

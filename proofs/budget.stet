@@ -41,5 +41,6 @@ pub spec fn can_complete(line: Line<Int>) -> Bool {
     :read => line.held is not :nothing
     :write(_) => line.held is :exclusive(_)
     :evict => line.held is :nothing
+    :hold => line.lock != :open
   }
 }

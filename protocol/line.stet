@@ -1,15 +1,15 @@
 // One node's side of one object: its copy, and the local operations that are waiting for one.
 
-import ./messages { Dispatch, Order, Refusal, Reply, Request }
+import ./messages { Dispatch, NodeId, Order, Refusal, Reply, Request }
 import ./peak { Peak }
 import ./printing { as_part }
 
 // The caller's own number for an operation. It's only handed back when the operation completes.
 pub type OperationId = Int
 
-pub type Action<V: Owned> = read | write(V) | evict
+pub type Action<V: Owned> = read | write(V) | evict | hold
 pub data Operation<V: Owned> { id: OperationId, action: Action<V> }
-pub type Outcome<V: Owned> = read(V) | written(replaced: V) | evicted
+pub type Outcome<V: Owned> = read(V) | written(replaced: V) | evicted | held(V)
 
 Outcome<V: Shown + Owned + Copy> is Shown {
   fn text(self) -> Text {
@@ -17,6 +17,7 @@ Outcome<V: Shown + Owned + Copy> is Shown {
       :read(value) => "read({as_part(value)})"
       :written(replaced) => "written({as_part(replaced)})"
       :evicted => "evicted"
+      :held(value) => "held({as_part(value)})"
     }
   }
 }
@@ -26,18 +27,32 @@ pub type Held<V: Owned> = nothing | shared(V) | exclusive(V)
 // What the node has asked the home for, and is still waiting for.
 pub type Wait = to_read | to_write | to_evict
 
+// A hold locks each of its objects as it gathers them, and completes once it has them all. It stays
+// the oldest operation on each until it's committed, which keeps the node's later ones waiting.
+pub type Lock = open | gathering | completed
+
+// The home's order to let another node read or write a locked object, which waits for the commit.
+pub type Recall = for_reader(NodeId) | for_writer(NodeId)
+
 pub type Line<V: Owned + Copy> {
   pub readonly held: Held<V> = :nothing,
   pub readonly wait: Wait? = none,
   pub readonly operations: Deque<Operation<V>> = Deque(),
+  pub readonly lock: Lock = :open,
+  pub readonly deferred: Recall? = none,
   peak: Peak = Peak.new(),
 }
   claim if @wait is some(wait) { is_for_oldest(wait, @operations.items()) }
+  claim if @lock == :open {
+    @deferred is none
+  } else {
+    @held is :exclusive(_) and @wait is none and @operations.first()?.action is some(:hold)
+  }
 
 spec fn is_for_oldest<V: Owned>(wait: Wait, operations: [Operation<V>]) -> Bool {
   operations.size > 0 and match operations[0].action {
     :read => wait == :to_read
-    :write(_) => wait == :to_write
+    :write(_) | :hold => wait == :to_write
     :evict => wait == :to_evict
   }
 }
@@ -75,8 +90,16 @@ pub fn Line.submit(edit self, take operation: Operation<V>) {
   @operations.push_back(operation)
 }
 
-// Whether there's nothing to do until another operation or order arrives.
-pub spec fn Line.is_at_rest(self) -> Bool { @wait is not none or @operations.is_empty() }
+// The id of the oldest operation, if that's a hold.
+pub fn Line.current_hold(self) -> OperationId? {
+  oldest = try @operations.first()
+  if oldest.action is :hold { oldest.id } else { none }
+}
+
+// Whether `advance` has nothing to do until another operation, an order or a commit arrives.
+pub spec fn Line.is_at_rest(self) -> Bool {
+  @wait is not none or @operations.is_empty() or @current_hold() is not none
+}
 
 // An upper limit on how often `advance` can do something before an operation or order arrives.
 pub spec fn Line.steps_left(self) -> Int {
@@ -84,7 +107,7 @@ pub spec fn Line.steps_left(self) -> Int {
 }
 
 // Completes the oldest operation, or asks the home for what it lacks. Returns none if there's
-// nothing to do until another operation or order arrives.
+// nothing to do, or if that's a hold, whose steps depend on its other objects.
 pub fn Line.advance(edit self) -> Progress<V>? {
   // Operations complete in the order that they were submitted, and each only once.
   spec waiting = (old @operations).items()
@@ -121,11 +144,52 @@ pub fn Line.advance(edit self) -> Progress<V>? {
       :shared(_) => return @ask(:to_evict, :release)
       :exclusive(value) => return @ask(:to_evict, :write_back(value))
     }
+    :hold => return none
   }
 
-  completed = @operations.remove(0).id
-  if @peak.should_shrink(@operations.size) { @operations.shrink_to_fit() }
+  completed = operation.id
+  @drop_oldest()
   :completed(completed, outcome)
+}
+
+fn Line.drop_oldest(edit self) {
+  proved require @wait is none and @lock == :open
+
+  @operations.pop_front()
+  if @peak.should_shrink(@operations.size) { @operations.shrink_to_fit() }
+}
+
+// Locks the object for the current hold, if the node is the writer. Otherwise the grant will lock
+// it, and this returns true if the caller has to ask the home for that.
+pub fn Line.gather(edit self) -> Bool {
+  if @current_hold() is none or @lock != :open or @wait is not none { return false }
+  if @held is :exclusive(_) { @lock = :gathering } else { @wait = :to_write }
+  @lock == :open
+}
+
+// Completes the hold that has gathered the object, and returns the value. It only does so once.
+pub fn Line.complete_hold(edit self) -> V? {
+  (:gathering, :exclusive(value)) = (@lock, @held) else return none
+  @lock = :completed
+  some(value)
+}
+
+pub fn Line.is_held_by(self, id: OperationId) -> Bool {
+  @lock == :completed and @current_hold() == id
+}
+
+// Ends the completed hold with a write. A recall that was waiting for that is answered here, before
+// any of the node's own operations can go on.
+pub fn Line.commit(edit self, take value: V) -> Response<V> {
+  proved require @lock == :completed
+
+  recall = @deferred.take()
+  @lock = :open
+  @drop_oldest()
+  match recall {
+    some(waiting) => @pass_on(waiting, value)
+    none => @yield_to(:exclusive(value), :silence)
+  }
 }
 
 fn Line.ask(edit self, wait: Wait, take request: Request<V>) -> Progress<V> {
@@ -136,10 +200,16 @@ fn Line.ask(edit self, wait: Wait, take request: Request<V>) -> Progress<V> {
 }
 
 // Carries out an order. A recall is answered at once, even if the node is waiting for a request of
-// its own, since the home may not serve that request until it has the answer.
+// its own, since the home may not serve that request until it has the answer. Only a lock makes
+// it wait, and a node has no request for an object that it has locked.
 pub fn Line.obey(edit self, take order: Order<V>) -> Response<V> fails Refusal {
   claim identical(@operations, old @operations)
-  claim if succeeds and (old order) is :invalidate | :forward_write(_) | :evicted {
+
+  // No order takes a locked object away.
+  spec was_locked = old @lock != :open
+  claim if was_locked {
+    @lock == old @lock and identical(@held, old @held) and (fails or result is :silence)
+  } else if succeeds and (old order) is :invalidate | :forward_write(_) | :evicted {
     @held is :nothing
   }
 
@@ -147,8 +217,11 @@ pub fn Line.obey(edit self, take order: Order<V>) -> Response<V> fails Refusal {
   spec was_writer = (old @held) is :exclusive(_)
   claim if @held is :exclusive(_) { was_writer or old @wait == :to_write }
   claim if succeeds and result is :to_peer(_) { was_writer }
-  claim if succeeds and was_writer { result is :to_peer(_) or old @wait == :to_evict }
-  claim if succeeds and result is :silence { old @wait == :to_evict }
+  claim if succeeds and was_writer {
+    result is :to_peer(_) or old @wait == :to_evict or was_locked
+  }
+
+  claim if succeeds and result is :silence { old @wait == :to_evict or @deferred is not none }
 
   // A wait only ends with what it was for.
   claim @wait == old @wait or match old @wait {
@@ -162,15 +235,13 @@ pub fn Line.obey(edit self, take order: Order<V>) -> Response<V> fails Refusal {
     (:grant_read(value), :nothing, :to_read) => @install(:shared(value), :received)
     (:share(value), :nothing, :to_read) => @install(:shared(value), :received_from_owner(value))
     (:grant_write(value), :nothing, :to_write) | (:upgrade, :shared(value), :to_write) => {
-      @install(:exclusive(value), :received)
+      response = @install(:exclusive(value), :received)
+      if @current_hold() is not none { @lock = :gathering }
+      response
     }
     (:invalidate, :shared(_), _) => @yield_to(:nothing, :to_home(:invalidated))
-    (:forward_read(to), :exclusive(value), _) => {
-      @yield_to(:shared(value), :to_peer(Dispatch { to, order: :share(value) }))
-    }
-    (:forward_write(to), :exclusive(value), _) => {
-      @yield_to(:nothing, :to_peer(Dispatch { to, order: :grant_write(value) }))
-    }
+    (:forward_read(to), :exclusive(value), _) => @recall(:for_reader(to), value)
+    (:forward_write(to), :exclusive(value), _) => @recall(:for_writer(to), value)
     (:evicted, _, :to_evict) => {
       @held = :nothing
       @wait = none
@@ -180,13 +251,35 @@ pub fn Line.obey(edit self, take order: Order<V>) -> Response<V> fails Refusal {
   }
 }
 
+fn Line.recall(edit self, recall: Recall, take value: V) -> Response<V> fails Refusal {
+  if @lock == :open { return @pass_on(recall, value) }
+
+  // The home serves one request at a time, so a second recall can only be a stray.
+  if @deferred is not none { fail :unexpected }
+  @deferred = recall
+  :silence
+}
+
+fn Line.pass_on(edit self, recall: Recall, take value: V) -> Response<V> {
+  proved require @lock == :open
+
+  match recall {
+    :for_reader(to) => @yield_to(:shared(value), :to_peer(Dispatch { to, order: :share(value) }))
+    :for_writer(to) => @yield_to(:nothing, :to_peer(Dispatch { to, order: :grant_write(value) }))
+  }
+}
+
 fn Line.install(edit self, take granted: Held<V>, take reply: Reply<V>) -> Response<V> {
+  proved require @lock == :open
+
   @held = granted
   @wait = none
   :to_home(reply)
 }
 
 fn Line.yield_to(edit self, take kept: Held<V>, take response: Response<V>) -> Response<V> {
+  proved require @lock == :open
+
   @held = kept
   response
 }

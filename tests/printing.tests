@@ -27,6 +27,7 @@ test outcome_text {
   :read("[a]")     => `read("[a]")`
   :written("a\nb") => `written("a\nb")`
   :evicted         => "evicted"
+  :held("a")       => `held("a")`
 }
 
 expect "{Outcome<List<List<Int>>>.read([[1], []])}" == "read([[1], []])"
