@@ -11,6 +11,7 @@ must only panic explicitly
 part proofs/calls
 
 import ./protocol/entry { Entry }
+import ./protocol/hold { Hold }
 import ./protocol/line { Line, Operation }
 import ./protocol/messages
 import ./protocol/peak { Peak }
@@ -22,6 +23,8 @@ pub type Outcome<V: Owned> = line.Outcome<V>
 pub type Access = line.Access
 pub type Message<K: Owned, V: Owned> = messages.Message<K, V>
 pub type Refusal = messages.Refusal
+pub type HoldRefusal = hold.HoldRefusal
+pub type CommitRefusal = hold.CommitRefusal
 
 // The parts of a message, which only a caller with its own wire format has to look at.
 pub type Body<V: Owned> = messages.Body<V>
@@ -59,6 +62,8 @@ pub type Node<K: Key + Owned + Copy, V: Owned + Copy> {
   lines_peak: Peak = Peak.new(),
   directory: Map<K, Entry<V>> = Map(),
   directory_peak: Peak = Peak.new(),
+  holds: Map<OperationId, Hold<K>> = Map(),
+  holds_peak: Peak = Peak.new(),
 }
   // No call leaves a step untaken, or keeps anything of a copy that's been evicted, or of an
   // unwritten object that nobody is using.
@@ -122,6 +127,43 @@ pub fn Node.evict(edit self, id: OperationId, key: K) -> Effects<K, V> {
   @submit(key, Operation { id, action: :evict })
 }
 
+// Begins a hold of some objects. Once the node is the writer of them all, and its earlier
+// operations on them are over, one call returns a completion for each key, in this order. Nobody
+// else can use the objects from then until `commit`, so commit it without first waiting for another
+// operation.
+pub fn Node.hold<K: Key + Owned + Copy + Ordered, V: Owned + Copy>(
+  edit self,
+  id: OperationId,
+  keys: [K],
+) -> Effects<K, V> fails HoldRefusal {
+  begun = Hold.new(keys)
+  if @holds.has(id) { fail :id_in_use }
+
+  @holds[id] = begun
+  for key in keys { @open_line(key).submit(Operation { id, action: :hold }) }
+  var effects = Effects<K, V> {}
+  @run_hold(id, edit effects)
+  effects
+}
+
+// Writes a value for each key of a completed hold, in the same order, and ends the hold. It has no
+// completion of its own, and returns those of whatever can now go on.
+pub fn Node.commit(edit self, id: OperationId, take values: List<V>) -> Effects<K, V>
+    fails CommitRefusal {
+  ended = @holds.get(id) else fail :not_held
+  if not ended.keys.all(key => @lines.get(key)?.is_held_by(id) == true) { fail :not_held }
+  if values.size != ended.keys.size { fail :wrong_value_count }
+
+  keys = copy ended.keys
+  @holds.swap_remove(id)
+  if @holds_peak.should_shrink(@holds.size) { @holds.shrink_to_fit() }
+
+  var effects = Effects<K, V> {}
+  for at, value in take values { effects.append(@release(keys[at], value)) }
+  for key in keys { @resume_hold(key, edit effects) }
+  effects
+}
+
 // Lists the objects that the node can read without asking, which are those that it could evict.
 pub fn Node.cached_keys(self) -> List<K> {
   claim every key: K { result.has(key) == (@access(key) != :no_access) }
@@ -174,13 +216,10 @@ pub fn Node.receive(edit self, take message: Message<K, V>) -> Effects<K, V> fai
     }
     :order(order) => {
       edit object = @lines.get(key) else fail :unexpected
-      match object.obey(order) {
-        :to_home(reply) => effects.send(@id, @home_of(key), key, :reply(reply))
-        :to_peer(sent) => effects.send(@id, sent.to, key, :order(sent.order))
-        :silence => {}
-      }
-
+      response = object.obey(order)
+      @respond(key, response, edit effects)
       @run_line(key, edit effects)
+      @resume_hold(key, edit effects)
     }
   }
 
@@ -196,6 +235,23 @@ fn Node.submit(edit self, key: K, take operation: Operation<V>) -> Effects<K, V>
   var effects = Effects<K, V> {}
   @run_line(key, edit effects)
   effects
+}
+
+// Commits a hold's value for one of its objects.
+fn Node.release(edit self, key: K, take value: V) -> Effects<K, V> {
+  response = @open_line(key).commit(value)
+  var effects = Effects<K, V> {}
+  @respond(key, response, edit effects)
+  @run_line(key, edit effects)
+  effects
+}
+
+fn Node.respond(self, key: K, take response: line.Response<V>, edit effects: Effects<K, V>) {
+  match take response {
+    :to_home(reply) => effects.send(@id, @home_of(key), key, :reply(reply))
+    :to_peer(sent) => effects.send(@id, sent.to, key, :order(sent.order))
+    :silence => {}
+  }
 }
 
 // A node that keeps no line or no entry for an object acts as if it had a new one.
@@ -238,6 +294,29 @@ fn Node.run_line(edit self, key: K, edit effects: Effects<K, V>) {
   }
 }
 
+// Lets a hold go on, if one is now the oldest operation on an object.
+fn Node.resume_hold(edit self, key: K, edit effects: Effects<K, V>) {
+  // This saves a program without holds from looking the key up again.
+  if @holds.is_empty() { return }
+  if @lines.get(key)?.current_hold() is some(id) { @run_hold(id, edit effects) }
+}
+
+// Takes a hold as far as it can go, unless it has already completed.
+fn Node.run_hold(edit self, id: OperationId, edit effects: Effects<K, V>) {
+  edit running = @holds.get(id) else return
+  if running.has_all() { return }
+  if running.advance(id, edit @lines) is some(key) {
+    effects.send(@id, @home_of(key), key, :request(:write))
+  }
+
+  if not running.has_all() { return }
+  for key in running.keys {
+    if edit @lines.get(key) is some(object) and object.complete_hold() is some(value) {
+      effects.completed.push(Completion { id, key, outcome: :held(value) })
+    }
+  }
+}
+
 // Serves the requests for an object until there are none, or one has to wait for a reply.
 fn Node.run_entry(edit self, key: K, edit effects: Effects<K, V>) {
   proved require @directory.has(key)
@@ -277,4 +356,9 @@ fn Effects.send<K: Owned + Copy, V: Owned>(
   take body: Body<V>,
 ) {
   @messages.push(Message { from, to, key, body })
+}
+
+fn Effects.append(edit self, take more: Effects<K, V>) {
+  @messages.append(more.messages)
+  @completed.append(more.completed)
 }

@@ -1,0 +1,69 @@
+// A hold that a node has begun and not committed, and how it gathers its objects.
+//
+// Two rules keep holds from deadlocking. A hold locks nothing until it's the oldest operation on
+// every one of its objects, so one that has a lock never waits for its own node. It then locks them
+// in ascending order of key, so whoever it waits for is working on a greater key than any it has.
+
+import ./line { Line, OperationId }
+
+pub type HoldRefusal = no_keys | repeated_key | id_in_use
+pub type CommitRefusal = not_held | wrong_value_count
+
+HoldRefusal is Shown {
+  fn text(self) -> Text {
+    match self {
+      :no_keys => "the hold has no keys"
+      :repeated_key => "the hold names a key twice"
+      :id_in_use => "the node has begun a hold with this id, and hasn't committed it"
+    }
+  }
+}
+
+CommitRefusal is Shown {
+  fn text(self) -> Text {
+    match self {
+      :not_held => "the node has no completed, uncommitted hold with this id"
+      :wrong_value_count => "the commit needs one value for each of the hold's keys"
+    }
+  }
+}
+
+pub type Hold<K: Key + Owned + Copy> {
+  // In the caller's order.
+  pub readonly keys: List<K>,
+  pub readonly sorted: List<K>,
+  // How many of the sorted keys it has found to have no earlier operation, and how many it has
+  // locked. It goes on from these, so that its work in all is linear in the number of keys.
+  pub readonly reached: Size = 0,
+  pub readonly locked: Size = 0,
+}
+
+pub fn Hold.new<K: Key + Owned + Copy + Ordered>(keys: [K]) -> Hold<K> fails HoldRefusal {
+  if keys.is_empty() { fail :no_keys }
+  if Set.of(keys).size != keys.size { fail :repeated_key }
+  Hold { keys, sorted: keys.sorted() }
+}
+
+pub fn Hold.has_all(self) -> Bool { @locked == @sorted.size }
+
+// Gathers objects until the hold has them all, or has to wait. Returns the key of one that the
+// caller has to ask the home for.
+pub fn Hold.advance<K: Key + Owned + Copy, V: Owned + Copy>(
+  edit self,
+  id: OperationId,
+  edit lines: Map<K, Line<V>>,
+) -> K? {
+  while @reached < @sorted.size {
+    if lines.get(@sorted[@reached])?.current_hold() != id { return none }
+    @reached += 1
+  }
+
+  while @locked < @sorted.size {
+    edit object = try lines.get(@sorted[@locked])
+    if object.gather() { return some(@sorted[@locked]) }
+    if object.lock == :open { return none }
+    @locked += 1
+  }
+
+  none
+}
