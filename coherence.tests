@@ -58,18 +58,25 @@ test "a stray reply about a forgotten object is refused, and doesn't bring it ba
 
 // Describes all of a node's state that can affect what happens next, which operation ids can't.
 fn describe_node(node: Node<Int, Text>) -> Text {
-  lines = node.lines.map((_, each) => {
-    "{(each.held, each.wait, each.operations.map(operation => operation.action))}"
+  lines = node.lines.map((key, each) => {
+    operations = each.operations.map(operation => describe_operation(node, operation))
+    "{(key, each.held, each.wait, each.lock, each.deferred, operations)}"
   })
 
-  entries = node.directory.map((_, each) => {
+  entries = node.directory.map((key, each) => {
     var backlog = copy each.backlog, requests = List<(NodeId, Request<Text>)>()
     while backlog.pop() is some(request) { requests.push(request) }
     copies = (each.readers.keys().sorted(), each.unacknowledged.keys().sorted())
-    "{(each.state, each.has_granted_write, copies, requests)}"
+    "{(key, each.state, each.has_granted_write, copies, requests)}"
   })
 
-  "{lines} {entries}"
+  "{lines.sorted()} {entries.sorted()}"
+}
+
+fn describe_operation(node: Node<Int, Text>, operation: Operation<Text>) -> Text {
+  if operation.action != :hold { return "{operation.action}" }
+  begun = node.holds[operation.id]
+  "{(begun.keys, begun.reached, begun.locked)}"
 }
 
 fn describe(state: Cluster) -> Text {
@@ -87,20 +94,36 @@ fn expect_nothing_needless(state: Cluster) {
   }
 }
 
-// Visits every state that one object can reach, however long the run, while no node has more than
-// `depth` operations waiting. The cluster checks each step. Returns the number of states.
-fn explore(size: Size, depth: Int) -> Int {
-  // Two values are enough to tell the latest write from any earlier one.
-  actions: List<Action> = [:read, :write(cluster.initial), :write("other"), :evict]
-  var unexplored: List<Cluster> = [Cluster(size)], seen = Set<Text>()
-  while unexplored.pop() is some(state) {
-    var successors = List<Cluster>()
-    for position in 0..state.in_flight.size {
+// Two values are enough to tell the latest write from any earlier one.
+const values: List<Text> = [cluster.initial, "other"]
+const plain_actions: List<Action> = [:read, :write(values[0]), :write(values[1]), :evict]
+
+// The states that one delivery or one commit leads to.
+fn successors_of(state: Cluster, committed: [Text]) -> List<Cluster> {
+  var successors = List<Cluster>()
+  for position in 0..state.in_flight.size {
+    var next = copy state
+    next.deliver_at(position)
+    successors.push(next)
+  }
+
+  for id in state.held {
+    for value in committed {
       var next = copy state
-      next.deliver_at(position)
+      next.commit(id, List.filled(state.holds[id].keys.size, value))
       successors.push(next)
     }
+  }
 
+  successors
+}
+
+// Visits every state that one object can reach, however long the run, while no node has more than
+// `depth` operations waiting. The cluster checks each step. Returns the number of states.
+fn explore(size: Size, depth: Int, actions: [Action]) -> Int {
+  var unexplored: List<Cluster> = [Cluster(size)], seen = Set<Text>()
+  while unexplored.pop() is some(state) {
+    var successors = successors_of(state, values)
     for node in 0..size {
       if state.pending.count(operation => operation.node == node) == depth { continue }
       for action in actions {
@@ -123,10 +146,33 @@ fn explore(size: Size, depth: Int) -> Int {
 // The counts only show that the search wasn't cut short.
 test "the rules hold in every state of three nodes that each wait for one operation" {
   set_time_limit(120s)
-  expect explore(size: 3, depth: 1) > 100_000
+  expect explore(size: 3, depth: 1, plain_actions) > 100_000
 }
 
 test "the rules hold in every state of two nodes that each wait for up to two operations" {
   set_time_limit(120s)
-  expect explore(size: 2, depth: 2) > 50_000
+  expect explore(size: 2, depth: 2, plain_actions) > 50_000
+}
+
+test "the rules hold in every state of two such nodes that also hold the object" {
+  set_time_limit(120s)
+  expect explore(size: 2, depth: 2, plain_actions + [:hold]) > 100_000
+}
+
+test "no three holds of three objects deadlock on two nodes, in any order" {
+  set_time_limit(120s)
+  overlapping: List<List<Int>> = [[0, 1], [2, 0], [1, 2], [2, 1, 0]]
+  var start = Cluster(2)
+  for node in [0, 0, 1] { start.hold(node, each(overlapping)) }
+
+  var unexplored: List<Cluster> = [start], seen = Set<Text>()
+  while unexplored.pop() is some(state) {
+    successors = successors_of(state, ["with {state.holds.size} left"])
+    if successors.is_empty() { expect state.nodes.all(node => node.holds.is_empty()) }
+    for next in successors {
+      if seen.add(describe(next)) { unexplored.push(next) }
+    }
+  }
+
+  expect seen.size > 50
 }

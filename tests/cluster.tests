@@ -3,8 +3,9 @@
 
 import coherence { Access, Completion, Effects, Message, Node, NodeId, OperationId, Outcome }
 
-pub type Action = read | write(Text) | evict
+pub type Action = read | write(Text) | evict | hold
 pub data Pending { id: OperationId, node: NodeId, key: Int, action: Action }
+pub data Hold { node: NodeId, keys: List<Int> }
 
 pub data Cluster {
   nodes: List<Node<Int, Text>>,
@@ -12,11 +13,15 @@ pub data Cluster {
   completed: List<Completion<Int, Text>> = [],
   next_id: OperationId = 0,
   messages_sent: Int = 0,
+  messages_allowed: Int = 0,
   // The model: the operations that haven't completed, oldest first, and the latest completed
-  // writes.
+  // writes. A hold is pending on each of its objects until it's committed.
   pending: List<Pending> = [],
   latest: Map<Int, Text> = Map(),
   written: Set<Int> = Set(),
+  holds: Map<OperationId, Hold> = Map(),
+  // The holds that have completed and aren't committed yet.
+  held: List<OperationId> = [],
 }
 
 pub const initial = "initial"
@@ -41,37 +46,93 @@ pub fn Cluster.evict(edit self, node: NodeId, key: Int) -> ignorable OperationId
 
 pub fn Cluster.begin(edit self, node: NodeId, key: Int, action: Action) -> ignorable OperationId {
   id = @next_id
-  @next_id += 1
-  @pending.push(Pending { id, node, key, action })
   had = @nodes[node].access(key)
   effects = match action {
     :read => @nodes[node].read(id, key)
     :write(value) => @nodes[node].write(id, key, value)
     :evict => @nodes[node].evict(id, key)
+    :hold => return @hold(node, [key])
   }
 
-  @record(node, key, effects)
+  @add_pending(node, [key], action)
+  @record(node, [key], effects)
   @expect_copy_kept(node, key, had)
   id
 }
 
-fn Cluster.record(edit self, node: NodeId, key: Int, effects: Effects<Int, Text>) {
-  expect effects.messages.all(message => message.from == node and message.key == key)
+pub fn Cluster.hold(edit self, node: NodeId, keys: [Int]) -> ignorable OperationId {
+  id = @next_id
+  @holds[id] = Hold { node, keys }
+  @add_pending(node, keys, :hold)
+  @record(node, keys, @nodes[node].hold(id, keys))
+  id
+}
+
+fn Cluster.add_pending(edit self, node: NodeId, keys: [Int], action: Action) {
+  for key in keys { @pending.push(Pending { id: @next_id, node, key, action }) }
+  @next_id += 1
+  @messages_allowed += 6 * keys.size
+}
+
+pub fn Cluster.commit(edit self, id: OperationId, values: List<Text>) {
+  @held.remove(@held.find(id) else panic("hold {id} hasn't completed"))
+  Hold { node, keys } = @holds.swap_remove(id) else panic("hold {id} wasn't begun")
+  for at, key in keys {
+    @pending.remove(@oldest(node, key))
+    @set_latest(node, key, values[at])
+  }
+
+  had = keys.map(key => @nodes[node].access(key))
+  @record(node, keys, @nodes[node].commit(id, values))
+  for at, key in keys { @expect_copy_kept(node, key, had[at]) }
+}
+
+fn Cluster.record(edit self, node: NodeId, keys: [Int], effects: Effects<Int, Text>) {
+  // A call is about its own objects, and those of the node's holds.
+  var touched = Set.of(keys)
+  for _, hold in @holds {
+    if hold.node == node { touched.extend(hold.keys) }
+  }
+
+  expect effects.messages.all(message => message.from == node and touched.has(message.key))
   @in_flight.extend(effects.messages)
   @messages_sent += effects.messages.size
-  expect @messages_sent <= 6 * @next_id
+  expect @messages_sent <= @messages_allowed
 
   for completion in effects.completed {
-    expect completion.key == key
+    expect touched.has(completion.key)
     @complete(node, completion)
   }
 
-  access = @access(key)
-  if access.has(:read_write) { expect access.count(each => each != :no_access) == 1 }
+  @record_holds(effects.completed)
+  for key in touched {
+    access = @access(key)
+    if access.has(:read_write) { expect access.count(each => each != :no_access) == 1 }
 
-  // An operation only ever waits for a message about its own object.
-  if not @in_flight.any(message => message.key == key) {
-    expect not @pending.any(operation => operation.key == key)
+    // An operation only ever waits for a message about its own object, or for a hold of it.
+    if not @in_flight.any(message => message.key == key)
+        and not @holds.any((_, hold) => hold.keys.has(key)) {
+      expect not @pending.any(operation => operation.key == key)
+    }
+  }
+
+  // Holds never deadlock.
+  if @in_flight.is_empty() and @held.is_empty() { expect @pending.is_empty() }
+}
+
+// A hold completes in one call, as soon as its node is the writer of all its objects and has no
+// earlier operation on them. That then stays so.
+fn Cluster.record_holds(edit self, completed: [Completion<Int, Text>]) {
+  for id, hold in @holds {
+    keys = completed.filter(completion => completion.id == id).map(completion => completion.key)
+    if not keys.is_empty() {
+      expect keys == hold.keys and not @held.has(id)
+      @held.push(id)
+    }
+
+    expect @held.has(id) == hold.keys.all(key => {
+      @nodes[hold.node].access(key) == :read_write and @pending[@oldest(hold.node, key)].id == id
+    })
   }
 }
 
@@ -86,35 +147,48 @@ fn Cluster.expect_copy_kept(self, node: NodeId, key: Int, had: Access) {
     expect others.any(operation => operation.action is :read)
   } else {
     is_evicting = waiting.first_where(operation => operation.node == node)?.action == :evict
-    expect is_evicting or others.any(operation => operation.action is :write(_))
+    expect is_evicting or others.any(operation => operation.action is :write(_) | :hold)
   }
+}
+
+// The position of a node's oldest pending operation on an object.
+fn Cluster.oldest(self, node: NodeId, key: Int) -> Int {
+  position = @pending.find_where(operation => operation.node == node and operation.key == key)
+  position else panic("node {node} has no operation on {key}")
 }
 
 fn Cluster.complete(edit self, node: NodeId, completion: Completion<Int, Text>) {
   key = completion.key
-  oldest = @pending.find_where(operation => operation.node == node and operation.key == key)
-  operation = @pending.remove(oldest else panic("operation {completion.id} wasn't pending"))
+  oldest = @oldest(node, key)
+  operation = copy @pending[oldest]
   expect completion.id == operation.id
+  if operation.action != :hold { @pending.remove(oldest) }
+  if operation.action != :evict { expect not @held.any(id => @holds[id].keys.has(key)) }
 
   value = copy @latest.get_or_insert(key, initial)
   match operation.action {
     :read => expect completion.outcome == :read(value)
     :write(new_value) => {
       expect completion.outcome == :written(value)
-      expect @nodes.all(other => other.id == node or other.access(key) == :no_access)
-      @latest[key] = new_value
-      @written.add(key)
+      @set_latest(node, key, new_value)
     }
     :evict => expect completion.outcome == :evicted
+    :hold => expect completion.outcome == :held(value)
   }
 
   @completed.push(completion)
 }
 
+fn Cluster.set_latest(edit self, node: NodeId, key: Int, value: Str) {
+  expect @nodes.all(other => other.id == node or other.access(key) == :no_access)
+  @latest[key] = value
+  @written.add(key)
+}
+
 pub fn Cluster.deliver_at(edit self, position: Int) {
   message = @in_flight.remove(position)
   had = @nodes[message.to].access(message.key)
-  @record(message.to, message.key, @nodes[message.to].receive(message))
+  @record(message.to, [message.key], @nodes[message.to].receive(message))
   @expect_copy_kept(message.to, message.key, had)
 }
 

@@ -41,6 +41,64 @@ test "the rules hold for any mix of operations, in any order of delivery" (seed:
   for key, value in copy cluster.latest { expect cluster.fetch(0, key) == value }
 }
 
+fn random_keys(edit rng: random.Rng, keys: Int) -> List<Int> {
+  var chosen = List.filled_by(keys, key => key)
+  rng.shuffle(edit chosen)
+  chosen.truncate(1 + rng.below(min(keys, 3)))
+  chosen
+}
+
+// Delivers a message or commits a completed hold. Returns false if there's neither.
+fn step_at_random(edit cluster: Cluster, edit rng: random.Rng) -> ignorable Bool {
+  choices = cluster.held.size + cluster.in_flight.size
+  if choices == 0 { return false }
+  choice = rng.below(choices)
+  if cluster.held.get(choice) is some(id) {
+    cluster.commit(id, cluster.holds[id].keys.map(key => "value {key} of hold {id}"))
+  } else {
+    cluster.deliver_at(choice - cluster.held.size)
+  }
+
+  true
+}
+
+test "the rules hold with holds mixed in, in any order of deliveries and commits" (seed: u64) {
+  var rng = random.new(seed)
+  size = 1 + rng.below(5)
+  keys = 1 + rng.below(6)
+  percent_operations = 5 + rng.below(30)
+  percent_holds = [10, 50, 100][rng.below(3)]
+  var cluster = Cluster(size)
+  for serial in 0..300 {
+    if rng.below(100) >= percent_operations and step_at_random(edit cluster, edit rng) { continue }
+    if rng.below(100) < percent_holds {
+      cluster.hold(rng.below(size), random_keys(edit rng, keys))
+    } else {
+      cluster.begin(rng.below(size), rng.below(keys), random_action(edit rng, serial))
+    }
+  }
+
+  while step_at_random(edit cluster, edit rng) {}
+  expect cluster.pending.is_empty()
+  for key, value in copy cluster.latest { expect cluster.fetch(0, key) == value }
+}
+
+test "a hold of several objects isn't starved by nodes that keep holding each one" (seed: u64) {
+  var rng = random.new(seed), cluster = Cluster(4)
+  for key in 0..3 { cluster.store(key, key, "busy") }
+  wide = cluster.hold(3, [2, 0, 1])
+  for _ in 0..1000 {
+    for key in 0..3 {
+      while cluster.holds.count((_, hold) => hold.node == key) < 2 { cluster.hold(key, [key]) }
+    }
+
+    step_at_random(edit cluster, edit rng)
+    if cluster.held.has(wide) { break }
+  }
+
+  expect cluster.held.has(wide)
+}
+
 test "a writer isn't starved by readers that keep coming back" {
   var cluster = Cluster(5)
   for reader in 1..4 { cluster.fetch(reader, key: 0) }
