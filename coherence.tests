@@ -47,6 +47,16 @@ test "a home keeps an object that was written with the initial value" {
   expect network.nodes[0].directory.has(0)
 }
 
+test "a home keeps an object whose commit gave back the initial value" {
+  var network = Network(2)
+  network.handle(network.nodes[1].hold(1, [0]))
+  network.settle()
+  network.handle(network.nodes[1].commit(1, [7]))
+  network.discard(1, key: 0)
+  expect network.nodes[0].directory.has(0)
+  expect network.nodes[1].holds.is_empty() and network.nodes[1].lines.is_empty()
+}
+
 test "a stray reply about a forgotten object is refused, and doesn't bring it back" {
   var network = Network(2)
   network.fetch(1, key: 0)

@@ -102,6 +102,28 @@ test "the room goes back even if the home has written objects to keep" (seed: u6
   })
 }
 
+test "a node keeps nothing of its committed holds, however many or large they were" {
+  (holds, keys) = each((many, 1), (1, many))
+  expect fits_in(next_to_nothing, () => {
+    var network = Network(2)
+    for id in 0..holds {
+      begun = network.nodes[1].hold(id, List.filled_by(keys, key => key)) catch e { panic("{e}") }
+      network.handle(begun)
+    }
+
+    network.settle()
+    for id in 0..holds {
+      network.handle(network.nodes[1].commit(id, List.filled(keys, id)) catch e { panic("{e}") })
+    }
+
+    for key in 0..keys { network.discard(1, key) }
+
+    // The home has to keep what was written.
+    network.nodes.remove(0)
+    network
+  })
+}
+
 test "a home's entry is small again once an object's many readers are gone" {
   var network = Network(200)
   for key in 0..64 {

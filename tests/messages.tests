@@ -104,3 +104,20 @@ test "no message makes a node panic" (received: List<(Bool, coherence.Body<Text>
     expect effects.completed.all(completion => completion.id == 1)
   }
 }
+
+test "no message takes a held object away" (received: List<(Bool, coherence.Body<Text>)>) {
+  var cluster = Cluster(2)
+  id = cluster.hold(0, [0, 1])
+  cluster.settle()
+  for (is_from_peer, body) in received {
+    from = if is_from_peer { 1 } else { 0 }
+    effects = cluster.nodes[0].receive(Message { from, to: 0, key: 0, body }) catch refusal {
+      expect refusal == :unexpected
+      continue
+    }
+
+    expect effects.completed.is_empty() and cluster.nodes[0].access(0) == :read_write
+  }
+
+  expect cluster.nodes[0].commit(id, ["new", "new"]).completed.is_empty()
+}

@@ -1,6 +1,7 @@
 // Large runs, which would take too long if a call's work grew with the number of nodes, objects or
 // waiting operations. They bypass the test cluster, whose checks do grow.
 
+import ./bank { Bank }
 import ./network { Network }
 
 const many = 100_000
@@ -34,4 +35,43 @@ test "a great many operations wait for one object" {
   network.settle()
   expect network.completed.size == many
   expect network.nodes[1].read(many, key: 0).completed[0].outcome == :read(many - 1)
+}
+
+fn many_keys() -> List<Text> { List.filled_by(many, number => "key {number}") }
+
+test "one hold has a great many objects" {
+  var bank = Bank()
+  keys = many_keys()
+  completed = bank.finish(bank.nodes[1].hold(1, keys))
+  expect completed.map(completion => completion.key) == keys
+  expect completed.all(completion => completion.outcome == :held(100))
+  bank.finish(bank.nodes[1].commit(1, List.filled(many, 1)))
+  for key in keys { expect bank.fetch(2, key) == 1 }
+}
+
+test "a great many holds wait for one object" {
+  var bank = Bank()
+  for id in 1..many { bank.handle(bank.nodes[3].hold(id, ["a"])) }
+  var completed = bank.finish(bank.nodes[3].hold(many, ["a"]))
+  while completed.pop() is some(completion) {
+    :held(value) = completion.outcome else panic("not a hold")
+    completed.append(bank.finish(bank.nodes[3].commit(completion.id, [value + 1])))
+  }
+
+  expect bank.fetch(2, "a") == 100_100
+}
+
+test "a large hold waits for an operation on each object, and others then wait for it" {
+  var bank = Bank()
+  keys = many_keys().sorted()
+  for key in keys { bank.handle(bank.nodes[1].read(0, key)) }
+  expect bank.finish(bank.nodes[1].hold(many, keys)).size == 2 * many
+  for id, key in keys {
+    bank.handle(bank.nodes[1].hold(id, [key]))
+    expect bank.finish(bank.nodes[2].read(id, key)).is_empty()
+  }
+
+  completed = bank.finish(bank.nodes[1].commit(many, List.filled(many, 1)))
+  expect completed.count(completion => completion.outcome == :read(1)) == many
+  expect completed.count(completion => completion.outcome == :held(1)) == many
 }
