@@ -178,10 +178,11 @@ pub fn Line.is_held_by(self, id: OperationId) -> Bool {
   @lock == :completed and @current_hold() == id
 }
 
-// Ends the completed hold with a write. A recall that was waiting for that is answered here, before
-// any of the node's own operations can go on.
+// Ends the completed hold, if there is one, with a write. A recall that was waiting for that is
+// answered here, before any of the node's own operations can go on.
 pub fn Line.commit(edit self, take value: V) -> Response<V> {
-  proved require @lock == :completed
+  // A `proved require` here would have every importer's release prove parts of this package again.
+  if @lock != :completed { return :silence }
 
   recall = @deferred.take()
   @lock = :open
@@ -193,7 +194,7 @@ pub fn Line.commit(edit self, take value: V) -> Response<V> {
 }
 
 fn Line.ask(edit self, wait: Wait, take request: Request<V>) -> Progress<V> {
-  proved require is_for_oldest(wait, @operations.items())
+  proved require is_for_oldest(wait, @operations.items()) and @lock == :open
 
   @wait = wait
   :asked(request)
