@@ -3,9 +3,9 @@ A directory protocol that lets nodes keep local copies of shared values without 
 outdated one. An object has either one writer or any number of readers. Its home node grants read
 copies, recalls them before a write, and forwards requests to whichever node owns the object.
 
-The package does no input or output. You pass in reads, writes, evictions and messages, and each
-call returns the messages to send and the operations that have completed. Keys and values are your
-own types.
+The package does no input or output. You pass in reads, writes, evictions, holds and messages, and
+each call returns the messages to send and the operations that have completed. Keys and values are
+your own types.
 
 Add it with `stet add PATH_TO_THIS_FOLDER local/coherence`, and then:
 
@@ -44,14 +44,63 @@ recall.
 | `read(id, key)` | Completes with `:read(value)`, at once if the node has a copy. |
 | `write(id, key, value)` | Completes with `:written(replaced)`, at once if the node is the writer. |
 | `evict(id, key)` | Completes with `:evicted`, once the copy is gone and the node has passed on any value that it wrote. |
+| `hold(id, keys)` | Completes with `:held(value)` for each key, in one call and in that order, once the node is the writer of them all. It fails with a `HoldRefusal`: `:no_keys`, `:repeated_key` or `:id_in_use`. |
+| `commit(id, values)` | Writes a value for each key of a completed hold, and ends it. It has no completion of its own. It fails with a `CommitRefusal`: `:not_held` or `:wrong_value_count`. |
 | `receive(message)` | Takes in a message. It fails with a `Refusal` if that's misrouted or doesn't fit the object's state. |
 | `access(key)` | Says whether the node's copy is `:read_write`, `:read_only` or `:no_access`. |
 | `cached_keys()` | Lists the node's copies, so that you can choose what to evict. |
 
-An operation's `id` is any number that you choose, and comes back in its completion. A `Message` can
-be encoded with `json` or `bytes` if your key and value can. Messages, completions and their parts
-can be printed if your key and value can be printed by themselves, which an optional or a list of
-bytes can't. To print those, put them in a `data` record.
+A call that's refused changes nothing. An operation's `id` is any number that you choose, and comes
+back in its completion. Only a node's uncommitted holds need different ones.
+
+A `Message` can be encoded with `json` or `bytes` if your key and value can. Messages, completions
+and their parts can be printed if your key and value can be printed by themselves, which an optional
+or a list of bytes can't. To print those, put them in a `data` record.
+
+## Changing objects as one step
+To change a value that depends on its old one, or several objects together, hold them and then
+commit. This moves 30 from one account to another:
+
+```stet
+import local/coherence { Effects, Node, NodeId, Outcome }
+
+fn home_of(key: Text) -> NodeId { key.size % 3 }
+
+// Delivers every message, and returns the outcomes of the operations that complete.
+fn run(edit nodes: List<Node<Text, Int>>, take first: Effects<Text, Int>) -> List<Outcome<Int>> {
+  var pending: List<Effects<Text, Int>> = [first], outcomes = List<Outcome<Int>>()
+  while pending.pop() is some(effects) {
+    for done in effects.completed { outcomes.push(done.outcome) }
+    for message in effects.messages { pending.push(nodes[message.to].receive(message)) }
+  }
+
+  outcomes
+}
+
+fn main() {
+  var nodes = List.filled_by(3, id => Node<Text, Int>.new(id, home_of, initial: 100))
+
+  hold = nodes[1].hold(id: 1, keys: ["savings", "rent"])
+  if run(edit nodes, hold) is [:held(savings), :held(rent)] {
+    commit = nodes[1].commit(id: 1, values: [savings - 30, rent + 30])
+    _ = run(edit nodes, commit)
+  }
+
+  for key in ["savings", "rent"] {
+    read = nodes[2].read(id: 2, key)
+    Console.print("{key}: {run(edit nodes, read)}")  // savings: [read(70)], rent: [read(130)]
+  }
+}
+```
+
+From a hold's completion to its commit, other nodes' reads, writes and holds of its objects wait, and
+so do all the node's own later operations on them. At the commit, another node's request goes first
+if the home's recall for it has been delivered. To leave an object as it was, give back its value,
+which still counts as a write.
+
+`hold` needs keys that can be sorted, so a record has to say `is Ordered`. A hold gathers its objects
+one at a time, in that order, so it takes a round of messages for each one that the node isn't the
+writer of. Meanwhile others may wait for those that it has.
 
 ## What you have to do
 - **Deliver each message exactly once,** including those that a node addresses to itself. Any delay
@@ -62,6 +111,10 @@ bytes can't. To print those, put them in a `data` record.
 - **Wait for a completion where order matters.** A node's operations on one object complete in the
   order that it began them, but those on different objects may overtake each other.
 - **Don't treat a read and then a write as one step.** Another node's write may come between them.
+  Use a hold for that.
+- **Commit each completed hold without first waiting for another operation.** That's all that holds
+  ask of you. They then never deadlock, however their keys overlap or are ordered, and however many
+  each node has begun.
 
 ## What a node keeps
 A home keeps an entry for an object while it knows of a copy, or has a request for it that's waiting
@@ -69,7 +122,7 @@ or being served. Once any node has been granted the right to write the object, t
 good, even if what was written is the initial value. Otherwise the home forgets the object in the
 call that ends its last use, and it's then just like one that was never used. So a key that turns
 out not to exist costs nothing once its readers have evicted it. Other nodes keep nothing of an
-object that they've evicted.
+object that they've evicted, and no node keeps anything of a hold that it has committed.
 
 An entry takes 300 to 600 bytes, plus the key, the value and the ids of the nodes that have a copy
 now. The table of entries frees its spare room each time a quarter of them have gone. With that room

@@ -16,10 +16,13 @@ expect_output() {
   diff -u - printed.txt
 }
 
-readme_example() { sed -n '/^```stet$/,/^```$/p' "$package/README.md" | grep -v '^```'; }
+# Prints the README's example with this number.
+readme_example() {
+  awk -v wanted="$1" '/^```/ { fences++; next } fences == 2 * wanted - 1' "$package/README.md"
+}
 
 echo "The README's example"
-readme_example >src/main.stet
+readme_example 1 >src/main.stet
 expect_output <<'END'
 operation 1: written(0)
 operation 2: read(42)
@@ -29,12 +32,43 @@ echo "A release of it, which has to prove the package's guards for the importer'
 stet release
 
 echo "The README's example, with Text values"
-readme_example |
+readme_example 1 |
   sed 's/<Text, Int>/<Text, Text>/g; s/initial: 0/initial: "none"/; s/value: 42/value: "plenty"/' \
     >src/main.stet
 expect_output <<'END'
 operation 1: written("none")
 operation 2: read("plenty")
+END
+
+echo "The README's transfer"
+readme_example 2 >src/main.stet
+expect_output <<'END'
+savings: [read(70)]
+rent: [read(130)]
+END
+
+echo "A hold with a record for a key, and values that can't be compared"
+cat >src/main.stet <<'END'
+import local/coherence { Node, NodeId }
+
+data Name { title: Text }
+Name is Ordered
+
+fn home_of(_key: Name) -> NodeId { 0 }
+
+fn main() {
+  var node = Node<Name, Path>.new(0, home_of, initial: "draft.txt")
+  var in_flight = node.hold(1, [Name { title: "plan" }]).messages
+  _ = node.hold(2, []) catch refusal { Console.print("{refusal}") }
+  _ = node.commit(1, ["final.txt"]) catch refusal { Console.print("{refusal}") }
+  while in_flight.pop() is some(message) { in_flight.append(node.receive(message).messages) }
+  Console.print("{node.commit(1, ["final.txt"]).messages.size}")
+}
+END
+expect_output <<'END'
+the hold has no keys
+the node has no completed, uncommitted hold with this id
+0
 END
 
 echo "The demo, which prints what it does inside the package"
@@ -57,6 +91,8 @@ fn main() {
   }
 
   _ = node.read(2, "photo")
+  _ = node.hold(4, ["photo", "caption"]) catch _ { return }
+  _ = node.commit(4, [[1], [2]]) catch _ { return }
   for key in node.cached_keys() {
     if node.access(key) == :read_write { _ = node.evict(3, key) }
   }
