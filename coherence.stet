@@ -8,10 +8,10 @@ pub module
 
 must only panic explicitly
 
-part proofs/calls
+part proofs/calls, proofs/gathering
 
 import ./protocol/entry { Entry }
-import ./protocol/hold { Hold }
+import ./protocol/hold { Hold, line_in }
 import ./protocol/line { Line, Operation }
 import ./protocol/messages
 import ./protocol/peak { Peak }
@@ -136,12 +136,24 @@ pub fn Node.hold<K: Key + Owned + Copy + Ordered, V: Owned + Copy>(
   id: OperationId,
   keys: [K],
 ) -> Effects<K, V> fails HoldRefusal {
+  claim terminates
+  claim never panics
+  claim if fails { identical(self, old self) }
+  claim (fails :no_keys) == keys.is_empty()
+  claim (fails :repeated_key) == not keys.all_distinct(key => key)
+  claim succeeds == (keys.size > 0 and keys.all_distinct(key => key) and not (old @holds).has(id))
+  claim @is_same_node(old self)
+  claim if succeeds {
+    every key: K {
+      @has_continued((old self).turn_for_hold(id, keys, key), key, result)
+    }
+  }
+
   begun = Hold.new(keys)
   if @holds.has(id) { fail :id_in_use }
 
   @holds[id] = begun
-  for key in keys { @open_line(key).submit(Operation { id, action: :hold }) }
-  var effects = Effects<K, V> {}
+  var effects = @submit_all(id, keys)
   @run_hold(id, edit effects)
   effects
 }
@@ -150,6 +162,20 @@ pub fn Node.hold<K: Key + Owned + Copy + Ordered, V: Owned + Copy>(
 // completion of its own, and returns those of whatever can now go on.
 pub fn Node.commit(edit self, id: OperationId, take values: List<V>) -> Effects<K, V>
     fails CommitRefusal {
+  claim terminates
+  claim never panics
+  claim if fails { identical(self, old self) }
+
+  spec held = (old self).keys_of(id)
+  claim (fails :not_held) == not (old self).is_holding(id)
+  claim succeeds == ((old self).is_holding(id) and values.size == held.size)
+  claim @is_same_node(old self)
+  claim if succeeds {
+    every key: K {
+      @has_continued((old self).turn_for_commit(held, values, key), key, result)
+    }
+  }
+
   ended = @holds.get(id) else fail :not_held
   if not ended.keys.all(key => @lines.get(key)?.is_held_by(id) == true) { fail :not_held }
   if values.size != ended.keys.size { fail :wrong_value_count }
@@ -158,9 +184,8 @@ pub fn Node.commit(edit self, id: OperationId, take values: List<V>) -> Effects<
   @holds.swap_remove(id)
   if @holds_peak.should_shrink(@holds.size) { @holds.shrink_to_fit() }
 
-  var effects = Effects<K, V> {}
-  for at, value in take values { effects.append(@release(keys[at], value)) }
-  for key in keys { @resume_hold(key, edit effects) }
+  var effects = @release_all(keys, values)
+  @resume_holds(keys, edit effects)
   effects
 }
 
@@ -187,12 +212,22 @@ pub fn Node.receive(edit self, take message: Message<K, V>) -> Effects<K, V> fai
   claim (fails :wrong_node) == (message.to != @id)
   claim (fails :wrong_home)
     == (message.to == @id and message.body is not :order(_) and @home(message.key) != @id)
-  claim if succeeds {
-    @has_taken((old self).turn_for_message(message), message.key, result)
+  claim @is_same_node(old self)
+
+  // Only an order that leaves a hold as the object's oldest operation can lead to more than a turn.
+  spec turn = (old self).turn_for_message(old message)
+  claim if succeeds and (message.body is not :order(_) or turn.line.current_hold() is none) {
+    @has_taken(turn, message.key, result)
+      and @has_addressed(message.key, result)
+      and @differs_only_at(message.key, old self)
   }
 
-  claim if succeeds { @has_addressed(message.key, result) }
-  claim @differs_only_at(message.key, old self)
+  claim if succeeds { @has_continued(turn, message.key, result) }
+  claim if succeeds {
+    every other: K {
+      other == message.key or @has_continued((old self).empty_turn(other), other, result)
+    }
+  }
 
   // Not even a stray message makes a home forget an object that may have been written.
   claim if (old self).entry_of(message.key).has_granted_write {
@@ -215,10 +250,8 @@ pub fn Node.receive(edit self, take message: Message<K, V>) -> Effects<K, V> fai
       @run_entry(key, edit effects)
     }
     :order(order) => {
-      edit object = @lines.get(key) else fail :unexpected
-      response = object.obey(order)
-      @respond(key, response, edit effects)
-      @run_line(key, edit effects)
+      effects = @obey(key, order)
+      proof is_all_about(effects, key)
       @resume_hold(key, edit effects)
     }
   }
@@ -237,21 +270,104 @@ fn Node.submit(edit self, key: K, take operation: Operation<V>) -> Effects<K, V>
   effects
 }
 
-// Commits a hold's value for one of its objects.
-fn Node.release(edit self, key: K, take value: V) -> Effects<K, V> {
-  response = @open_line(key).commit(value)
+fn Node.obey(edit self, key: K, take order: Order<V>) -> Effects<K, V> fails Refusal {
+  claim if fails { identical(self, old self) }
+  claim succeeds == ((old self).turn_for_order(key, order) succeeds)
+  claim if succeeds {
+    @has_taken((old self).turn_for_order(key, order), key, result)
+  }
+
+  claim if succeeds {
+    @has_addressed(key, result) and @differs_only_at(key, old self)
+  }
+
+  claim if (old self).is_settled() { @is_settled() }
+
+  edit object = @lines.get(key) else fail :unexpected
+  response = object.obey(order)
+  @respond(key, response)
+}
+
+// Gives a hold its place on each of its objects.
+fn Node.submit_all(edit self, id: OperationId, keys: [K]) -> Effects<K, V> {
+  proved require keys.all_distinct(key => key)
+  claim @is_same_node(old self) and identical(@holds, old @holds)
+  claim if (old self).is_settled() { @is_settled() }
+  claim every key: K {
+    @has_included((old self).turn_for_hold(id, keys, key), key, result)
+  }
+
   var effects = Effects<K, V> {}
-  @respond(key, response, edit effects)
-  @run_line(key, edit effects)
+  for at, next in keys {
+    invariant @is_same_node(old self) and identical(@holds, old @holds)
+    invariant if (old self).is_settled() { @is_settled() }
+    invariant every key: K {
+      @has_included((old self).turn_for_hold(id, keys[..at], key), key, effects)
+    }
+
+    more = @submit(next, Operation { id, action: :hold })
+    proof is_all_about(more, next)
+    effects.append(more)
+  }
+
   effects
 }
 
-fn Node.respond(self, key: K, take response: line.Response<V>, edit effects: Effects<K, V>) {
+fn Node.release_all(edit self, keys: [K], take values: List<V>) -> Effects<K, V> {
+  require values.size == keys.size
+  proved require keys.all_distinct(key => key)
+  claim @is_same_node(old self) and identical(@holds, old @holds)
+  claim if (old self).is_settled() { @is_settled() }
+  claim every key: K {
+    @has_included((old self).turn_for_commit(keys, values, key), key, result)
+  }
+
+  var effects = Effects<K, V> {}
+  for at, value in take values {
+    invariant @is_same_node(old self) and identical(@holds, old @holds)
+    invariant if (old self).is_settled() { @is_settled() }
+    invariant every key: K {
+      @has_included((old self).turn_for_commit(keys, (old values)[..at], key), key, effects)
+    }
+
+    more = @release(keys[at], value)
+    proof is_all_about(more, keys[at])
+    effects.append(more)
+  }
+
+  effects
+}
+
+// Commits a hold's value for one of its objects.
+fn Node.release(edit self, key: K, take value: V) -> Effects<K, V> {
+  claim @has_taken((old self).turn_for_release(key, value), key, result)
+  claim @has_addressed(key, result) and @differs_only_at(key, old self)
+  claim if (old self).is_settled() { @is_settled() }
+
+  response = @open_line(key).commit(value)
+  @respond(key, response)
+}
+
+// Sends a line's response to an order or a commit, and then lets its operations go on.
+fn Node.respond(edit self, key: K, take response: line.Response<V>) -> Effects<K, V> {
+  proved require @lines.has(key)
+  claim @has_taken(
+    (old self).line_turn(key, (old self).line_of(key), @messages_for(key, response)),
+    key,
+    result,
+  )
+  claim @has_addressed(key, result) and @differs_only_at(key, old self)
+  claim @line_of(key).is_at_rest() and @lines.has(key) == not @line_of(key).is_unused()
+
+  var effects = Effects<K, V> {}
   match take response {
     :to_home(reply) => effects.send(@id, @home_of(key), key, :reply(reply))
     :to_peer(sent) => effects.send(@id, sent.to, key, :order(sent.order))
     :silence => {}
   }
+
+  @run_line(key, edit effects)
+  effects
 }
 
 // A node that keeps no line or no entry for an object acts as if it had a new one.
@@ -294,8 +410,24 @@ fn Node.run_line(edit self, key: K, edit effects: Effects<K, V>) {
   }
 }
 
+fn Node.resume_holds(edit self, keys: [K], edit effects: Effects<K, V>) {
+  claim @has_only_gathered(effects, old self, old effects)
+
+  for key in keys {
+    invariant @has_only_gathered(effects, old self, old effects)
+
+    @resume_hold(key, edit effects)
+  }
+}
+
 // Lets a hold go on, if one is now the oldest operation on an object.
 fn Node.resume_hold(edit self, key: K, edit effects: Effects<K, V>) {
+  claim @has_only_gathered(effects, old self, old effects)
+  claim if (old self).is_settled() { @is_settled() }
+  claim if (old self).line_of(key).current_hold() is none {
+    identical(self, old self) and identical(effects, old effects)
+  }
+
   // This saves a program without holds from looking the key up again.
   if @holds.is_empty() { return }
   if @lines.get(key)?.current_hold() is some(id) { @run_hold(id, edit effects) }
@@ -303,18 +435,34 @@ fn Node.resume_hold(edit self, key: K, edit effects: Effects<K, V>) {
 
 // Takes a hold as far as it can go, unless it has already completed.
 fn Node.run_hold(edit self, id: OperationId, edit effects: Effects<K, V>) {
+  claim @has_only_gathered(effects, old self, old effects)
+
   edit running = @holds.get(id) else return
   if running.has_all() { return }
   if running.advance(id, edit @lines) is some(key) {
     effects.send(@id, @home_of(key), key, :request(:write))
+  } else if running.has_all() {
+    effects.completed.append(complete_all(id, running.keys, edit @lines))
   }
+}
 
-  if not running.has_all() { return }
-  for key in running.keys {
-    if edit @lines.get(key) is some(object) and object.complete_hold() is some(value) {
-      effects.completed.push(Completion { id, key, outcome: :held(value) })
+fn complete_all<K: Key + Owned + Copy, V: Owned + Copy>(
+  id: OperationId,
+  keys: [K],
+  edit lines: Map<K, Line<V>>,
+) -> List<Completion<K, V>> {
+  claim has_completed(old lines, lines, result)
+
+  var completed = List<Completion<K, V>>()
+  for key in keys {
+    invariant has_completed(old lines, lines, completed)
+
+    if edit lines.get(key) is some(object) and object.complete_hold(id) is some(value) {
+      completed.push(Completion { id, key, outcome: :held(value) })
     }
   }
+
+  completed
 }
 
 // Serves the requests for an object until there are none, or one has to wait for a reply.
@@ -359,6 +507,9 @@ fn Effects.send<K: Owned + Copy, V: Owned>(
 }
 
 fn Effects.append(edit self, take more: Effects<K, V>) {
+  claim identical(@messages, old @messages + more.messages)
+  claim identical(@completed, old @completed + more.completed)
+
   @messages.append(more.messages)
   @completed.append(more.completed)
 }

@@ -1,13 +1,18 @@
 // This file is only here for its proofs, and the package's users can't import it.
 //
-// A Cluster is any number of real Nodes, and the messages that their calls have returned. Its two
+// A Cluster is any number of real Nodes, and the messages that their calls have returned. Its four
 // methods are all that a user can do, and they may be called in any order, so what they claim holds
 // for every run and every order of delivery. The claims are about the object `watched`, which may
 // be any one, while other objects are in use too.
 
-import ./coherence { Completion, Effects, Message, Node, NodeId, Refusal, Turn }
+import ./coherence {
+  CommitRefusal, Completion, Effects, HoldRefusal, Message, Node, NodeId, OperationId, Refusal,
+  Turn, completed_on, messages_about,
+}
 import ./proofs/model { Model }
-import ./proofs/world { Parcel, World, copies_in, count_writes, parcel_of, run_home, run_node }
+import ./proofs/world {
+  Parcel, World, copies_in, count_writes, parcel_of, run_hold, run_home, run_node,
+}
 import ./protocol/line { Operation }
 
 part proofs/mirror
@@ -33,7 +38,7 @@ pub type Cluster {
     @watched == old @watched and @nodes.size == (old @nodes).size
   }
 
-// The latest completed write, and the operations that a node has begun and not completed.
+// The latest completed write or commit, the holder, and a node's pending operations.
 spec fn Cluster.model(self, node: NodeId) -> Model {
   require 0 <= node < @nodes.size
 
@@ -44,8 +49,8 @@ spec fn Cluster.has_only_copy(self, node: NodeId) -> Bool {
   every id, other in @nodes { id == node or other.access(@watched) == :no_access }
 }
 
-// The messages run out. This starts at 0, an operation adds at most six, and each delivery lowers
-// it.
+// The messages run out. This starts at 0, an operation on the object adds at most six, and each
+// delivery lowers it.
 spec fn Cluster.budget(self) -> Int {
   claim result >= 0
 
@@ -58,7 +63,8 @@ pub fn Cluster.new(initials: [Int], take home_of: fn(Int) -> NodeId, watched: In
   claim result.nodes.size == initials.size and result.watched == watched and result.budget() == 0
   claim not result.mirror.has_begun_write
   claim every node in 0..initials.size {
-    result.model(node) == Model { value: initials[home_of(watched)], pending: [] }
+    result.model(node)
+      == Model { node, value: initials[home_of(watched)], holder: none, pending: [] }
   }
 
   home = home_of(watched)
@@ -114,6 +120,114 @@ fn start(edit node: Node<Int, Int>, key: Int, operation: Operation<Int>) -> Effe
   }
 }
 
+// Begins a hold of any objects.
+pub fn Cluster.hold(
+  edit self,
+  node: Size,
+  id: OperationId,
+  keys: [Int],
+) -> List<Completion<Int, Int>> fails HoldRefusal {
+  require node < @nodes.size
+  claim terminates
+  claim never panics
+
+  spec was = (old self).model(node)
+  spec begun = if keys.has(old @watched) { was.begin(Operation { id, action: :hold }) } else { was }
+  claim if succeeds {
+    begun.complete(completed_on(result, @watched)) == @model(node)
+  } else {
+    identical(@mirror, old @mirror)
+  }
+
+  claim if succeeds and count_writes(completed_on(result, @watched)) > 0 { @has_only_copy(node) }
+  claim every other in 0..@nodes.size {
+    other == node or @model(other).pending == (old self).model(other).pending
+  }
+
+  claim @budget() <= (old self).budget() + 6 * Int(keys.has(@watched))
+  claim @mirror.sets_nobody_back(old @mirror)
+  claim if succeeds {
+    @mirror.has_begun_write == ((old @mirror).has_begun_write or keys.has(@watched))
+  }
+
+  spec turn = @nodes[node].turn_for_hold(id, keys, @watched)
+  effects = @nodes[node].hold(id, keys)
+  if keys.has(@watched) {
+    operation = Operation<Int> { id, action: :hold }
+    mirror_operation(edit @mirror, proof_only((old @nodes)[node]), node, @home, @watched, operation)
+  }
+
+  spec between = @mirror
+  run_hold(edit @mirror, node, @home, @watched, @nodes[node].copy_line(@watched))
+  proof effects_add_up(@nodes[node], @watched, turn, begun, effects)
+  proof world.no_setback_in_two_steps(old @mirror, between, @mirror)
+  prove mirrors_nodes(@mirror, @nodes, @watched, @home)
+  @in_flight.extend(effects.messages)
+  effects.completed
+}
+
+// Commits a hold. Whichever of its objects is watched, that has its new value by the end of this
+// call, so they all change in one step.
+pub fn Cluster.commit(
+  edit self,
+  node: Size,
+  id: OperationId,
+  values: [Int],
+) -> List<Completion<Int, Int>> fails CommitRefusal {
+  require node < @nodes.size
+  claim terminates
+  claim never panics
+
+  spec held = (old @nodes)[node].keys_of(id)
+  spec was = (old self).model(node)
+  spec ended = if held.find(old @watched) is some(at) and values.get(at) is some(value) {
+    was.commit(id, value)
+  } else {
+    some(was)
+  }
+
+  claim if succeeds {
+    values.size == held.size and ended?.complete(completed_on(result, @watched)) == @model(node)
+  } else {
+    identical(@mirror, old @mirror)
+  }
+
+  claim if succeeds and count_writes(completed_on(result, @watched)) > 0 { @has_only_copy(node) }
+  claim every other in 0..@nodes.size {
+    other == node or @model(other).pending == (old self).model(other).pending
+  }
+
+  claim @budget() <= (old self).budget()
+  claim @mirror.sets_nobody_back(old @mirror)
+  claim @mirror.has_begun_write == (old @mirror).has_begun_write
+
+  // A recall never has to wait for a second commit.
+  claim if succeeds and held.has(@watched) { not @mirror.awaits_a_commit() }
+
+  keys = @nodes[node].keys_of(id)
+  spec turn = @nodes[node].turn_for_commit(keys, values, @watched)
+  effects = @nodes[node].commit(id, values)
+  if keys.find(@watched) is some(at) {
+    mirror_commit(
+      edit @mirror,
+      proof_only((old @nodes)[node]),
+      node,
+      @home,
+      @watched,
+      id,
+      values[at],
+    )
+  }
+
+  spec between = @mirror
+  run_hold(edit @mirror, node, @home, @watched, @nodes[node].copy_line(@watched))
+  proof effects_add_up(@nodes[node], @watched, turn, ended else was, effects)
+  proof world.no_setback_in_two_steps(old @mirror, between, @mirror)
+  prove mirrors_nodes(@mirror, @nodes, @watched, @home)
+  @in_flight.extend(effects.messages)
+  effects.completed
+}
+
 // Delivers any one of the messages that are on their way.
 pub fn Cluster.deliver(edit self, position: Size) -> List<Completion<Int, Int>> fails Refusal {
   require position < @in_flight.size
@@ -123,26 +237,35 @@ pub fn Cluster.deliver(edit self, position: Size) -> List<Completion<Int, Int>> 
 
   spec key = (old @in_flight)[position].key
   spec node = (old @in_flight)[position].to
+  claim if key == @watched { succeeds and 0 <= node < @nodes.size }
   claim if succeeds {
-    every done in result { done.key == key }
+    (old self).model(node).complete(completed_on(result, @watched)) == @model(node)
   }
 
-  claim if key == @watched {
-    succeeds and 0 <= node < @nodes.size and (old self).model(node).complete(result) == @model(node)
-  }
-
-  claim if key == @watched and succeeds and count_writes(result) > 0 { @has_only_copy(node) }
+  claim if succeeds and count_writes(completed_on(result, @watched)) > 0 { @has_only_copy(node) }
   claim every other in 0..@nodes.size {
     other == node or @model(other).pending == (old self).model(other).pending
   }
 
-  claim if key != @watched { identical(@mirror, old @mirror) }
+  // A message about another object can only let a hold of this one go on.
+  claim if key != @watched {
+    @mirror.latest == (old @mirror).latest
+      and @budget() <= (old self).budget()
+      and @mirror.sets_nobody_back(old @mirror)
+  }
+
+  claim if key != @watched
+      and (fails or (old @nodes)[node].line_of(@watched).current_hold() is none) {
+    identical(@mirror, old @mirror)
+  }
+
   claim @mirror.has_begun_write == (old @mirror).has_begun_write
   claim if key == @watched { @budget() < (old self).budget() }
   claim if key == @watched and succeeds {
     every waiter: NodeId {
       if (old @mirror).is_waiting(waiter) {
-        (waiter == node and result.size > 0)
+        (waiter == node
+            and (completed_on(result, key).size > 0 or @nodes[node].line_of(key).lock != :open))
           or @mirror.has_helped(waiter, old @mirror, parcel_of((old @in_flight)[position]))
       }
     }
@@ -156,16 +279,29 @@ pub fn Cluster.deliver(edit self, position: Size) -> List<Completion<Int, Int>> 
     mirror_delivery(edit @mirror, proof_only((old @nodes)[message.to]), @home, message)
   }
 
+  spec real = (old @nodes)[node]
+  spec turn = if key == @watched {
+    real.turn_for_message(message)
+  } else {
+    real.empty_turn(@watched)
+  }
+
+  spec between = @mirror
+  run_hold(edit @mirror, message.to, @home, @watched, @nodes[message.to].copy_line(@watched))
+  proof effects_add_up(@nodes[node], @watched, turn, (old self).model(node), effects)
+  proof world.help_is_kept(old @mirror, between, @mirror, parcel_of(message))
   @in_flight.extend(effects.messages)
   effects.completed
 }
 
-// A node with a pending operation always awaits a message that's on its way. By the claims above,
-// delivering that completes its oldest operation or shortens its distance, and nothing lengthens
-// it. So if every message is delivered in the end, every operation completes, however busy the
-// others are.
+// A node with a pending operation always awaits a message that's on its way, unless a hold has to
+// take a step first. By the claims above, delivering that completes its oldest operation, locks the
+// object for it or shortens its distance, and nothing lengthens it. So no other node can keep it
+// from its answer, however busy that is.
 pub proof fn no_operation_starves(cluster: Cluster, node: Size) {
   require node < cluster.nodes.size and cluster.model(node).pending.size > 0
+  require cluster.model(node).pending[0].action is not :hold or cluster.mirror.is_waiting(node)
+  require not cluster.mirror.awaits_a_commit()
   claim cluster.mirror.is_waiting(node)
   claim any message in cluster.in_flight {
     message.key == cluster.watched
@@ -173,6 +309,12 @@ pub proof fn no_operation_starves(cluster: Cluster, node: Size) {
   }
 
   world.waiter_awaits_a_message(cluster.mirror, node)
+}
+
+// From a hold's completion to its commit, its node stays the writer, and nobody else has a copy.
+pub proof fn holder_has_only_copy(cluster: Cluster, node: Size) {
+  require node < cluster.nodes.size and cluster.model(node).holder == node
+  claim cluster.nodes[node].access(cluster.watched) == :read_write and cluster.has_only_copy(node)
 }
 
 // No node keeps anything of an object that nobody has written, has a copy of or is asking for.

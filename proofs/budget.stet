@@ -23,6 +23,7 @@ spec fn Peer.budget(self) -> Int {
   to_invalidate = if @line.held is :nothing { 0 } else { 2 }
   messages_per_operation * unmet
     - spent
+    - Int(@line.deferred is not none)
     + to_invalidate
     + Int(@request is not none)
     + Int(@reply is not none)

@@ -11,7 +11,9 @@ internal spec data Turn<K: Owned, V: Owned + Copy> {
   completed: List<Completion<K, V>>,
 }
 
-internal spec fn Node.line_of(self, key: K) -> Line<V> { @lines.get(key) else Line.new() }
+internal spec fn Node.line_of(self, key: K) -> Line<V> { line_in(@lines, key) }
+
+internal fn Node.copy_line(self, key: K) -> Line<V> { @lines.get(key) else Line.new() }
 
 internal spec fn Node.entry_of(self, key: K) -> Entry<V> {
   @directory.get(key) else Entry.new(@initial)
@@ -42,15 +44,16 @@ internal spec fn Node.is_settled(self) -> Bool {
   }
 }
 
+internal spec fn Node.is_same_node(self, before: Node<K, V>) -> Bool {
+  @id == before.id and identical(@home_of, before.home_of) and identical(@initial, before.initial)
+}
+
 internal spec fn Node.differs_only_at(self, key: K, before: Node<K, V>) -> Bool {
-  @id == before.id
-    and identical(@home_of, before.home_of)
-    and identical(@initial, before.initial)
-    and every other: K {
-      other == key
-        or (identical(@lines.get(other), before.lines.get(other))
-          and identical(@directory.get(other), before.directory.get(other)))
-    }
+  @is_same_node(before) and identical(@holds, before.holds) and every other: K {
+    other == key
+      or (identical(@lines.get(other), before.lines.get(other))
+        and identical(@directory.get(other), before.directory.get(other)))
+  }
 }
 
 // Whether all that a call returns is about its own object, and its requests and replies go home.
@@ -78,11 +81,18 @@ internal spec fn Node.turn_for_message(self, message: Message<K, V>) -> Turn<K, 
     :request(_) | :reply(_) if @home(key) != @id => fail :wrong_home
     :request(request) => @entry_turn(key, enqueued(@entry_of(key), message.from, request))
     :reply(reply) => @entry_turn(key, accepted(@entry_of(key), message.from, reply))
-    :order(order) => {
-      (next, response) = obeyed(@line_of(key), order)
-      @line_turn(key, next, @messages_for(key, response))
-    }
+    :order(order) => @turn_for_order(key, order)
   }
+}
+
+spec fn Node.turn_for_order(self, key: K, order: Order<V>) -> Turn<K, V> fails Refusal {
+  (next, response) = obeyed(@line_of(key), order)
+  @line_turn(key, next, @messages_for(key, response))
+}
+
+internal spec fn Node.turn_for_release(self, key: K, value: V) -> Turn<K, V> {
+  (next, response) = committed(@line_of(key), value)
+  @line_turn(key, next, @messages_for(key, response))
 }
 
 internal spec fn Node.messages_for(self, key: K, response: line.Response<V>) -> [Message<K, V>] {
@@ -155,6 +165,7 @@ internal spec fn line_run<K: Key + Owned + Copy, V: Owned + Copy>(
   decreases start.steps_left()
   claim every sent in result.messages { sent.from == node and sent.to == home and sent.key == key }
   claim every done in result.completed { done.key == key }
+  claim result.end.lock == start.lock and result.end.deferred == start.deferred
 
   var next = start
   progress = next.advance() else return LineRun { end: start }
@@ -203,6 +214,12 @@ internal fn obeyed<V: Owned + Copy>(
 ) -> (Line<V>, line.Response<V>) {
   var next = copy start
   response = next.obey(order)
+  (next, response)
+}
+
+internal fn committed<V: Owned + Copy>(start: Line<V>, value: V) -> (Line<V>, line.Response<V>) {
+  var next = copy start
+  response = next.commit(value)
   (next, response)
 }
 

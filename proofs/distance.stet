@@ -1,5 +1,6 @@
 // Why no operation starves: a waiting node never gets further from its answer, whatever the others
-// begin, and there's always a message on its way that will bring it closer.
+// begin, and there's always a message on its way that will bring it closer, unless a hold has put
+// off the home's recall. The commit then sends one.
 
 part of world
 
@@ -60,7 +61,7 @@ spec fn World.service_left(self) -> Int {
 spec fn Peer.service_left(self) -> Int {
   claim result >= 0
 
-  Int(@reply is not none) + match @order {
+  Int(@reply is not none) + 2 * Int(@line.deferred is not none) + match @order {
     none | some(:evicted) => 0
     some(:forward_read(_) | :forward_write(_)) => 3
     else => 2
@@ -88,7 +89,7 @@ pub spec fn World.has_helped(self, node: NodeId, before: World, parcel: Parcel) 
       or (@distance(node) == was and not was.awaits(node, parcel)))
 }
 
-proof fn no_setback_in_two_steps(first: World, second: World, third: World) {
+pub proof fn no_setback_in_two_steps(first: World, second: World, third: World) {
   require second.sets_nobody_back(first) and third.sets_nobody_back(second)
   claim third.sets_nobody_back(first)
 }
@@ -102,8 +103,12 @@ pub proof fn help_is_kept(first: World, second: World, third: World, parcel: Par
   }
 }
 
+pub spec fn World.awaits_a_commit(self) -> Bool {
+  any peer in @peers { peer.line.deferred is not none }
+}
+
 pub proof fn waiter_awaits_a_message(world: World, node: NodeId) {
-  require world.is_waiting(node) and world.home.is_at_rest()
+  require world.is_waiting(node) and world.home.is_at_rest() and not world.awaits_a_commit()
   claim world.awaited(node) is some(parcel)
     and world.copies(parcel) > 0
     and world.distance(node).awaits(node, parcel)
@@ -128,6 +133,7 @@ pub spec fn World.awaited(self, node: NodeId) -> Parcel? {
 
 proof fn busy_home_awaits_a_message(world: World) {
   require world.home.is_at_rest() and world.home.state is not :shared(_) | :owned(_)
+  require not world.awaits_a_commit()
   claim any peer in world.peers { peer.service_left() > 0 }
 
   spec busy = world.recalled else match world.home.state {

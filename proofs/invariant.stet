@@ -44,7 +44,7 @@ spec fn has_writer(home: Entry<Int>) -> Bool {
 
 spec fn is_only_read(home: Entry<Int>, peers: [Peer]) -> Bool {
   not home.has_granted_write and every peer in peers {
-    every operation in peer.line.operations.items() { operation.action is not :write(_) }
+    every operation in peer.line.operations.items() { operation.action is not :write(_) | :hold }
   }
 }
 
@@ -60,7 +60,14 @@ spec fn is_peer_sound(
 ) -> Bool {
   held = peer.line.held
   wait = peer.line.wait
-  order = peer.order
+
+  // A recall that has to wait for a commit is as good as one that's still on its way.
+  order: Order<Int>? = match peer.line.deferred {
+    some(:for_reader(to)) => :forward_read(to)
+    some(:for_writer(to)) => :forward_write(to)
+    none => peer.order
+  }
+
   reply = peer.reply
   is_quiet = order is none and reply is none
   has_nothing = held is :nothing
@@ -126,5 +133,7 @@ spec fn is_peer_sound(
     }
   }
 
-  fits_role and (peer.request is none or queued is none)
+  fits_role
+    and (peer.request is none or queued is none)
+    and (peer.order is none or peer.line.deferred is none)
 }

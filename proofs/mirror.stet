@@ -65,7 +65,8 @@ fn mirror_operation(
   claim never panics
   claim mirror.budget() <= (old mirror).budget() + world.messages_per_operation
   claim mirror.sets_nobody_back(old mirror)
-  claim mirror.has_begun_write == ((old mirror).has_begun_write or operation.action is :write(_))
+  claim mirror.has_begun_write
+    == ((old mirror).has_begun_write or operation.action is :write(_) | :hold)
 
   spec turn = real.turn_for_operation(key, operation)
   claim has_mirrored(old mirror, mirror, turn, node, home)
@@ -81,6 +82,51 @@ fn mirror_operation(
   prove every parcel: Parcel { mirror.copies(parcel) == (old mirror).copies(parcel) }
   prove mirror.model(node) == (old mirror).model(node).begin(operation)
   run_node(edit mirror, node, home, key)
+}
+
+fn mirror_commit(
+  edit mirror: World,
+  real: ProofOnly<Node<Int, Int>>,
+  node: Size,
+  home: NodeId,
+  key: Int,
+  id: OperationId,
+  value: Int,
+) {
+  proved require real.id == node and mirrors_node(mirror, real, key, home)
+  proved require real.line_of(key).is_held_by(id)
+  claim terminates
+  claim never panics
+  claim mirror.budget() <= (old mirror).budget()
+  claim mirror.sets_nobody_back(old mirror)
+  claim mirror.has_begun_write == (old mirror).has_begun_write and not mirror.awaits_a_commit()
+
+  spec turn = real.turn_for_release(key, value)
+  claim has_mirrored(old mirror, mirror, turn, node, home)
+  claim every parcel: Parcel {
+    mirror.copies(parcel) == (old mirror).copies(parcel) + copies_in(turn.messages, key, parcel)
+  }
+
+  claim (old mirror).model(node).commit(id, value)?.complete(turn.completed) == mirror.model(node)
+  claim count_writes(turn.completed) == 0 or mirror.has_only_copy(node)
+
+  mirror.commit(node, value)
+  spec (next, response) = coherence.committed(real.line_of(key), value)
+  prove identical(mirror.peers[node].line, next) and identical(mirror.home, (old mirror).home)
+  prove mirror.peers.size == (old mirror).peers.size and every other, peer in mirror.peers {
+    other == node or identical(peer.line, (old mirror).peers[other].line)
+  }
+
+  prove every parcel: Parcel {
+    mirror.copies(parcel)
+      == (old mirror).copies(parcel) + copies_in(real.messages_for(key, response), key, parcel)
+  }
+
+  prove (old mirror).model(node).commit(id, value) == mirror.model(node)
+  spec released = mirror
+  prove identical(turn, real.line_turn(key, next, real.messages_for(key, response)))
+  run_node(edit mirror, node, home, key)
+  proof world.no_setback_in_two_steps(old mirror, released, mirror)
 }
 
 // Whether the message is on its way to this node in the mirror too.
@@ -119,7 +165,8 @@ spec fn has_delivered(
     and after.budget() < before.budget()
     and every waiter: NodeId {
       if before.is_waiting(waiter) {
-        (waiter == node and turn.completed.size > 0) or after.has_helped(waiter, before, delivered)
+        (waiter == node and (turn.completed.size > 0 or turn.line.lock != :open))
+          or after.has_helped(waiter, before, delivered)
       }
     }
 }
@@ -198,4 +245,49 @@ fn mirror_at_node(
   run_node(edit mirror, message.to, home, message.key)
   prove has_mirrored(old mirror, mirror, turn, message.to, home)
   proof world.help_is_kept(old mirror, received, mirror, parcel_of(message))
+}
+
+// An object's share of a call's effects is that of its turn, and then that of a hold's steps.
+proof fn effects_add_up(
+  real: Node<Int, Int>,
+  key: Int,
+  turn: Turn<Int, Int>,
+  start: Model,
+  effects: Effects<Int, Int>,
+) {
+  require real.has_continued(turn, key, effects)
+  require every sent in turn.messages { sent.body is :order(_) or sent.to == real.home(key) }
+
+  spec asked = coherence.hold_messages(turn.line, real.line_of(key), real.id, real.home(key), key)
+  claim every parcel: Parcel {
+    copies_in(effects.messages, key, parcel)
+      == copies_in(turn.messages, key, parcel) + copies_in(asked, key, parcel)
+  }
+
+  claim every sent in effects.messages {
+    sent.key != key or sent.body is :order(_) or sent.to == real.home(key)
+  }
+
+  spec completed = completed_on(effects.completed, key)
+  spec held = coherence.hold_completions(turn.line, real.line_of(key), key)
+  claim start.complete(completed) == start.complete(turn.completed)?.complete(held)
+  claim count_writes(completed) == count_writes(turn.completed)
+  claim completed.size >= turn.completed.size
+
+  prove every parcel: Parcel {
+    copies_in(effects.messages, key, parcel)
+      == copies_in(messages_about(effects.messages, key), key, parcel)
+  } by {
+    only_its_own_count(effects.messages, key, parcel)
+  }
+
+  prove every sent in messages_about(effects.messages, key) {
+    sent.body is :order(_) or sent.to == real.home(key)
+  }
+
+  model.completes_in_two_parts(start, turn.completed, held)
+}
+
+proof fn only_its_own_count(messages: [Message<Int, Int>], key: Int, parcel: Parcel) {
+  claim copies_in(messages, key, parcel) == copies_in(messages_about(messages, key), key, parcel)
 }

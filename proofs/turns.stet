@@ -30,7 +30,7 @@ pub spec fn copies_in(messages: [Message<Int, Int>], key: Int, parcel: Parcel) -
 pub spec fn World.model(self, node: NodeId) -> Model {
   require 0 <= node < @peers.size
 
-  Model { value: @latest, pending: @peers[node].line.operations.items() }
+  Model { node, value: @latest, holder: @holder, pending: @peers[node].line.operations.items() }
 }
 
 pub spec fn World.has_only_copy(self, node: NodeId) -> Bool {
@@ -93,6 +93,40 @@ pub fn run_node(edit world: World, node: Size, home: NodeId, key: Int) {
   }
 
   world.forget(node)
+}
+
+// Takes the steps of a hold that have brought the real node's line to `end`.
+pub fn run_hold(edit world: World, node: Size, home: NodeId, key: Int, end: Line<Int>) {
+  require node < world.peers.size
+  proved require end.follows(world.peers[node].line)
+  claim never panics
+  claim world.sets_nobody_back(old world)
+  claim world.budget() <= (old world).budget()
+
+  spec start = (old world).peers[node].line
+  claim world.peers.size == (old world).peers.size and identical(world.home, (old world).home)
+  claim if start.current_hold() is none { identical(world, old world) }
+  claim world.latest == (old world).latest
+  claim world.initial == (old world).initial
+    and world.has_begun_write == (old world).has_begun_write
+  claim every other, peer in world.peers {
+    identical(peer.line, if other == node { end } else { (old world).peers[other].line })
+  }
+
+  claim every parcel: Parcel {
+    world.copies(parcel)
+      == (old world).copies(parcel)
+        + copies_in(hold_messages(start, end, node, home, key), key, parcel)
+  }
+
+  claim (old world).model(node).complete(hold_completions(start, end, key)) == world.model(node)
+
+  if end.wait is not none or end.lock != :open { world.gather(node) }
+  spec gathered = world
+  if end.lock == :completed {
+    _ = world.complete_hold(node)
+    proof no_setback_in_two_steps(old world, gathered, world)
+  }
 }
 
 pub fn run_home(edit world: World, home: NodeId, key: Int) {

@@ -4,9 +4,11 @@
 
 part budget, distance, invariant, turns
 
-import /coherence { Completion, entry_run, kept, kept_entry, line_run }
+import /coherence {
+  Completion, entry_run, hold_completions, hold_messages, kept, kept_entry, line_run,
+}
 import /protocol/entry { Entry }
-import /protocol/line { Line, Operation, Outcome }
+import /protocol/line { Line, Operation, Outcome, Response }
 import /protocol/messages { Body, Message, NodeId, Order, Refusal, Reply, Request }
 import ./model { Model }
 
@@ -25,6 +27,9 @@ pub type World {
   pub readonly initial: Int,
   // The value of the latest completed write.
   pub readonly latest: Int,
+  // The node whose hold has completed, and isn't committed yet.
+  pub readonly holder: NodeId? = none,
+  // A hold counts as a write.
   pub readonly has_begun_write: Bool = false,
   // The owner that a forwarded request is on its way to.
   recalled: NodeId? = none,
@@ -36,18 +41,23 @@ pub type World {
     }
   }
   // Only a node's own operation changes what the object holds. No eviction or recall does.
-  claim every method except [advance_node] { @latest == old @latest }
+  claim every method except [advance_node, commit] { @latest == old @latest }
+  claim every method except [complete_hold, commit] { @holder == old @holder }
   claim every method { @initial == old @initial }
   claim every method except [submit] { @has_begun_write == old @has_begun_write }
   // The invariant that the other claims follow from.
   claim @has_begun_write or is_only_read(@home, @peers)
   claim @home.has_granted_write or (@latest == @initial and not has_writer(@home))
+  claim if @holder is some(node) {
+    is_node(node, @peers.size) and @peers[node].line.lock == :completed
+  }
+  claim every node, peer in @peers { peer.line.lock != :completed or @holder == node }
   claim is_home_sound(@home, @peers.size, @latest, @recalled)
   claim every node, peer in @peers { is_peer_sound(@home, node, peer, @latest, @recalled) }
 
 pub fn World.new(size: Size, initial: Int) -> World {
   claim result.peers.size == size and result.latest == initial and result.initial == initial
-  claim result.budget() == 0
+  claim result.budget() == 0 and result.holder is none
 
   World { home: Entry.new(initial), peers: List.filled(size, Peer {}), initial, latest: initial }
 }
@@ -63,7 +73,7 @@ pub fn World.submit(edit self, node: Size, operation: Operation<Int>) {
   claim @budget() <= (old self).budget() + messages_per_operation
   claim @sets_nobody_back(old self)
 
-  if operation.action is :write(_) { @has_begun_write = true }
+  if operation.action is :write(_) | :hold { @has_begun_write = true }
   @peers[node].line.submit(operation)
 }
 
@@ -84,6 +94,9 @@ pub fn World.advance_node(edit self, node: Size) -> Outcome<Int>? {
     else => false
   }
 
+  // Nobody reads or writes an object that's held.
+  claim if result is some(:read(_) | :written(_)) { @holder is none }
+
   // When a write completes, no other node has a copy that it could read.
   claim if result is some(:written(_)) {
     every other, peer in @peers { other == node or peer.line.access() == :no_access }
@@ -100,6 +113,42 @@ pub fn World.advance_node(edit self, node: Size) -> Outcome<Int>? {
       if action is some(:write(value)) { @latest = value }
       outcome
     }
+  }
+}
+
+// When a hold takes this step and the next depends on its other objects, so here it's at any time.
+pub fn World.gather(edit self, node: Size) {
+  require node < @peers.size
+  claim @budget() <= (old self).budget()
+  claim @sets_nobody_back(old self)
+
+  edit peer = @peers[node]
+  if peer.line.gather() { send(edit peer.request, :write) }
+}
+
+pub fn World.complete_hold(edit self, node: Size) -> Int? {
+  require node < @peers.size
+  claim @budget() == (old self).budget()
+  claim @sets_nobody_back(old self)
+  claim if result is some(value) { value == @latest and (old @holder) is none }
+
+  id = try @peers[node].line.current_hold()
+  value = try @peers[node].line.complete_hold(id)
+  @holder = node
+  value
+}
+
+pub fn World.commit(edit self, node: Size, value: Int) {
+  require node < @peers.size and @holder == node
+  claim @latest == value and @holder is none and not @awaits_a_commit()
+  claim @budget() <= (old self).budget()
+  claim @sets_nobody_back(old self)
+
+  @latest = value
+  @holder = none
+  if @peers[node].line.commit(value) is :to_peer(dispatch) {
+    send(edit @peers[dispatch.to].order, dispatch.order)
+    @recalled = none
   }
 }
 
@@ -192,21 +241,31 @@ pub fn World.deliver_order(edit self, node: Size) fails Refusal {
   }
 }
 
-// There's no deadlock. If no message is on its way, and neither the home nor a node has a step left
-// to take, then every operation has completed.
+// If no message is on its way or waiting for a commit, and neither the home nor a node has a step
+// left to take, then every operation has completed, up to any hold that has yet to ask for the
+// object or to be committed.
 pub proof fn no_operation_is_stranded(world: World) {
   require every peer in world.peers {
     peer.order is none and peer.request is none and peer.reply is none
   }
 
-  require not can_home_advance(world.home)
+  require not world.awaits_a_commit() and not can_home_advance(world.home)
   require every peer in world.peers { not can_node_advance(peer.line) }
 
-  claim every peer in world.peers { peer.line.operations.is_empty() }
+  claim every peer in world.peers {
+    peer.line.operations.is_empty()
+      or (peer.line.current_hold() is not none and peer.line.wait is none)
+  }
 
   // A busy home would be waiting for a message that's on its way to or from some node.
   spec home = world.home
   prove if world.recalled is some(owner) { world.peers[owner].order is not none }
+  prove every node in home.unacknowledged {
+    is_peer_sound(home, node, world.peers[node], world.latest, world.recalled)
+      and world.peers[node].line.deferred is none
+  }
+
+  prove home.unacknowledged.is_empty() or not home.unacknowledged.has(home.unacknowledged.key_at(0))
   prove home.unacknowledged.is_empty()
   prove match home.state {
     :granting_read(node, _) | :recalling(node, _) | :granting_write(node) => {

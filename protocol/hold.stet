@@ -37,14 +37,36 @@ pub type Hold<K: Key + Owned + Copy> {
   pub readonly reached: Size = 0,
   pub readonly locked: Size = 0,
 }
+  claim @keys.size > 0 and @keys.all_distinct(key => key)
 
 pub fn Hold.new<K: Key + Owned + Copy + Ordered>(keys: [K]) -> Hold<K> fails HoldRefusal {
+  claim (fails :no_keys) == keys.is_empty()
+  claim (fails :repeated_key) == not keys.all_distinct(key => key)
+  claim never (fails :id_in_use)
+  claim if succeeds {
+    result.keys == keys and result.reached == 0 and result.locked == 0
+  }
+
   if keys.is_empty() { fail :no_keys }
   if Set.of(keys).size != keys.size { fail :repeated_key }
   Hold { keys, sorted: keys.sorted() }
 }
 
 pub fn Hold.has_all(self) -> Bool { @locked == @sorted.size }
+
+pub spec fn line_in<K: Key + Owned + Copy, V: Owned + Copy>(
+  lines: Map<K, Line<V>>,
+  key: K,
+) -> Line<V> {
+  lines.get(key) else Line.new()
+}
+
+// Whether a line has at most been locked or asked for.
+spec fn has_gathered<V: Owned + Copy>(before: Line<V>, after: Line<V>, has_asked: Bool) -> Bool {
+  after.follows(before)
+    and (after.lock == :completed) == (before.lock == :completed)
+    and (after.wait != before.wait) == has_asked
+}
 
 // Gathers objects until the hold has them all, or has to wait. Returns the key of one that the
 // caller has to ask the home for.
@@ -53,12 +75,23 @@ pub fn Hold.advance<K: Key + Owned + Copy, V: Owned + Copy>(
   id: OperationId,
   edit lines: Map<K, Line<V>>,
 ) -> K? {
+  claim identical(@keys, old @keys) and identical(@sorted, old @sorted)
+  claim every key: K {
+    lines.has(key) == (old lines).has(key)
+      and has_gathered(line_in(old lines, key), line_in(lines, key), result == some(key))
+  }
+
   while @reached < @sorted.size {
     if lines.get(@sorted[@reached])?.current_hold() != id { return none }
     @reached += 1
   }
 
   while @locked < @sorted.size {
+    invariant every key: K {
+      lines.has(key) == (old lines).has(key)
+        and has_gathered(line_in(old lines, key), line_in(lines, key), false)
+    }
+
     edit object = try lines.get(@sorted[@locked])
     if object.gather() { return some(@sorted[@locked]) }
     if object.lock == :open { return none }

@@ -159,16 +159,36 @@ fn Line.drop_oldest(edit self) {
   if @peak.should_shrink(@operations.size) { @operations.shrink_to_fit() }
 }
 
+// Whether the line is as it was, but for any steps of `gather` and `complete_hold`.
+pub spec fn Line.follows(self, before: Line<V>) -> Bool {
+  has_stepped = @current_hold() is not none and before.wait is none and match (before.lock, @lock) {
+    (:open, :open) => @wait == :to_write and @held is not :exclusive(_)
+    (:open, _) | (:gathering, :completed) => @wait is none and @held is :exclusive(_)
+    else => false
+  }
+
+  identical(@held, before.held)
+    and identical(@operations, before.operations)
+    and @deferred == before.deferred
+    and identical(@peak, before.peak)
+    and (has_stepped or (@wait == before.wait and @lock == before.lock))
+}
+
 // Locks the object for the current hold, if the node is the writer. Otherwise the grant will lock
 // it, and this returns true if the caller has to ask the home for that.
 pub fn Line.gather(edit self) -> Bool {
+  claim @follows(old self) and result == (@wait != old @wait)
+
   if @current_hold() is none or @lock != :open or @wait is not none { return false }
   if @held is :exclusive(_) { @lock = :gathering } else { @wait = :to_write }
   @lock == :open
 }
 
-// Completes the hold that has gathered the object, and returns the value. It only does so once.
-pub fn Line.complete_hold(edit self) -> V? {
+// Completes a hold if it has gathered the object, and returns the value. It only does so once.
+pub fn Line.complete_hold(edit self, id: OperationId) -> V? {
+  claim @follows(old self)
+
+  if @current_hold() != id { return none }
   (:gathering, :exclusive(value)) = (@lock, @held) else return none
   @lock = :completed
   some(value)

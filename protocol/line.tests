@@ -5,7 +5,7 @@ fn gathered_line() -> Line<Int> {
   expect line.advance() is none
   expect line.gather()
   expect not line.gather()
-  expect line.complete_hold() is none
+  expect line.complete_hold(1) is none
   expect line.obey(:grant_write(100)) == :to_home(:received)
   line
 }
@@ -14,8 +14,8 @@ test "a hold completes once, and later operations wait for its commit" {
   var line = gathered_line()
   line.submit(Operation { id: 2, action: :read })
   expect not line.is_held_by(1)
-  expect line.complete_hold() == 100
-  expect line.complete_hold() is none
+  expect line.complete_hold(1) == 100
+  expect line.complete_hold(1) is none
   expect line.is_held_by(1) and not line.is_held_by(2)
   expect line.advance() is none
   expect line.commit(101) == :silence
@@ -31,7 +31,7 @@ test "a recall of a locked object is answered by the commit, and a second one is
 
   expect line.obey(recall) == :silence
   expect line.obey(:forward_write(3)) fails :unexpected
-  expect line.complete_hold() == 100
+  expect line.complete_hold(1) == 100
   expect line.commit(101) == :to_peer(Dispatch { to: 2, order: answer })
   expect line.access() == left
 }
