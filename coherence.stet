@@ -8,7 +8,7 @@ pub module
 
 must only panic explicitly
 
-part proofs/calls, proofs/gathering
+part proofs/calls, proofs/gathering, proofs/holds
 
 import ./protocol/entry { Entry }
 import ./protocol/hold { Hold, line_in }
@@ -70,11 +70,14 @@ pub type Node<K: Key + Owned + Copy, V: Owned + Copy> {
   claim every pub method {
     if (old self).is_settled() { @is_settled() }
   }
+  claim every pub method {
+    if (old self).is_settled() and (old self).has_settled_holds() { @has_settled_holds() }
+  }
 
 // Each node of a cluster needs its own `id`, and the same `home_of`. The objects whose home is this
 // node hold `initial` until they're first written.
 pub fn Node.new(id: NodeId, take home_of: fn(K) -> NodeId, take initial: V) -> Node<K, V> {
-  claim result.id == id and result.is_settled()
+  claim result.id == id and result.is_settled() and result.has_settled_holds()
 
   Node { id, home_of, initial }
 }
@@ -149,11 +152,22 @@ pub fn Node.hold<K: Key + Owned + Copy + Ordered, V: Owned + Copy>(
     }
   }
 
-  begun = Hold.new(keys)
+  claim @has_same_holds(old self, but: id)
+  claim if succeeds {
+    @holds.get(id) is some(added) and added.keys == keys and added.is_ascending()
+  }
+
+  begun = Hold.new(keys, proof_only(@next_serial()))
   if @holds.has(id) { fail :id_in_use }
 
   @holds[id] = begun
   var effects = @submit_all(id, keys)
+  prove if (old self).is_settled() and (old self).has_settled_holds() {
+    @has_sound_holds() and every other: OperationId { other == id or @is_resting(other) }
+  } by {
+    after_a_hold(old self, self, id, @holds[id])
+  }
+
   @run_hold(id, edit effects)
   effects
 }
@@ -176,6 +190,8 @@ pub fn Node.commit(edit self, id: OperationId, take values: List<V>) -> Effects<
     }
   }
 
+  claim @has_same_holds(old self, but: id) and (fails or not @holds.has(id))
+
   ended = @holds.get(id) else fail :not_held
   if not ended.keys.all(key => @lines.get(key)?.is_held_by(id) == true) { fail :not_held }
   if values.size != ended.keys.size { fail :wrong_value_count }
@@ -185,6 +201,10 @@ pub fn Node.commit(edit self, id: OperationId, take values: List<V>) -> Effects<
   if @holds_peak.should_shrink(@holds.size) { @holds.shrink_to_fit() }
 
   var effects = @release_all(keys, values)
+  prove if (old self).has_settled_holds() { @must_resume(keys) } by {
+    after_a_commit(old self, self, id, keys)
+  }
+
   @resume_holds(keys, edit effects)
   effects
 }
@@ -212,7 +232,7 @@ pub fn Node.receive(edit self, take message: Message<K, V>) -> Effects<K, V> fai
   claim (fails :wrong_node) == (message.to != @id)
   claim (fails :wrong_home)
     == (message.to == @id and message.body is not :order(_) and @home(message.key) != @id)
-  claim @is_same_node(old self)
+  claim @is_same_node(old self) and @has_same_holds(old self, but: none)
 
   // Only an order that leaves a hold as the object's oldest operation can lead to more than a turn.
   spec turn = (old self).turn_for_message(old message)
@@ -252,6 +272,7 @@ pub fn Node.receive(edit self, take message: Message<K, V>) -> Effects<K, V> fai
     :order(order) => {
       effects = @obey(key, order)
       proof is_all_about(effects, key)
+      proof after_a_turn(old self, self, key)
       @resume_hold(key, edit effects)
     }
   }
@@ -263,10 +284,25 @@ fn Node.submit(edit self, key: K, take operation: Operation<V>) -> Effects<K, V>
   claim @has_taken((old self).turn_for_operation(key, operation), key, result)
   claim @has_addressed(key, result) and @differs_only_at(key, old self)
   claim if (old self).is_settled() { @is_settled() }
+  claim if (old self).is_settled() {
+    if operation.action is :hold {
+      adds_hold((old self).line_of(key), @line_of(key), operation.id)
+    } else if (old self).has_settled_holds() {
+      @has_settled_holds()
+    }
+  }
 
   @open_line(key).submit(operation)
   var effects = Effects<K, V> {}
   @run_line(key, edit effects)
+  prove if (old self).is_settled()
+      and (old self).has_settled_holds()
+      and (old operation).action is not :hold {
+    @has_settled_holds()
+  } by {
+    after_a_turn(old self, self, key)
+  }
+
   effects
 }
 
@@ -282,6 +318,7 @@ fn Node.obey(edit self, key: K, take order: Order<V>) -> Effects<K, V> fails Ref
   }
 
   claim if (old self).is_settled() { @is_settled() }
+  claim keeps_holds((old self).line_of(key), @line_of(key))
 
   edit object = @lines.get(key) else fail :unexpected
   response = object.obey(order)
@@ -297,6 +334,8 @@ fn Node.submit_all(edit self, id: OperationId, keys: [K]) -> Effects<K, V> {
     @has_included((old self).turn_for_hold(id, keys, key), key, result)
   }
 
+  claim if (old self).is_settled() { @has_added(old self, id, keys) }
+
   var effects = Effects<K, V> {}
   for at, next in keys {
     invariant @is_same_node(old self) and identical(@holds, old @holds)
@@ -304,6 +343,8 @@ fn Node.submit_all(edit self, id: OperationId, keys: [K]) -> Effects<K, V> {
     invariant every key: K {
       @has_included((old self).turn_for_hold(id, keys[..at], key), key, effects)
     }
+
+    invariant if (old self).is_settled() { @has_added(old self, id, keys[..at]) }
 
     more = @submit(next, Operation { id, action: :hold })
     proof is_all_about(more, next)
@@ -322,6 +363,8 @@ fn Node.release_all(edit self, keys: [K], take values: List<V>) -> Effects<K, V>
     @has_included((old self).turn_for_commit(keys, values, key), key, result)
   }
 
+  claim @has_ended(old self, keys)
+
   var effects = Effects<K, V> {}
   for at, value in take values {
     invariant @is_same_node(old self) and identical(@holds, old @holds)
@@ -329,6 +372,8 @@ fn Node.release_all(edit self, keys: [K], take values: List<V>) -> Effects<K, V>
     invariant every key: K {
       @has_included((old self).turn_for_commit(keys, (old values)[..at], key), key, effects)
     }
+
+    invariant @has_ended(old self, keys[..at])
 
     more = @release(keys[at], value)
     proof is_all_about(more, keys[at])
@@ -343,6 +388,7 @@ fn Node.release(edit self, key: K, take value: V) -> Effects<K, V> {
   claim @has_taken((old self).turn_for_release(key, value), key, result)
   claim @has_addressed(key, result) and @differs_only_at(key, old self)
   claim if (old self).is_settled() { @is_settled() }
+  claim ends_hold((old self).line_of(key), @line_of(key))
 
   response = @open_line(key).commit(value)
   @respond(key, response)
@@ -412,9 +458,11 @@ fn Node.run_line(edit self, key: K, edit effects: Effects<K, V>) {
 
 fn Node.resume_holds(edit self, keys: [K], edit effects: Effects<K, V>) {
   claim @has_only_gathered(effects, old self, old effects)
+  claim if (old self).must_resume(keys) { @has_settled_holds() }
 
-  for key in keys {
+  for at, key in keys {
     invariant @has_only_gathered(effects, old self, old effects)
+    invariant if (old self).must_resume(keys) { @must_resume(keys[at..]) }
 
     @resume_hold(key, edit effects)
   }
@@ -428,6 +476,12 @@ fn Node.resume_hold(edit self, key: K, edit effects: Effects<K, V>) {
     identical(self, old self) and identical(effects, old effects)
   }
 
+  claim if (old self).has_sound_holds() {
+    @has_sound_holds() and every id: OperationId {
+      if (old self).is_resting(id) or @line_of(key).current_hold() == id { @is_resting(id) }
+    }
+  }
+
   // This saves a program without holds from looking the key up again.
   if @holds.is_empty() { return }
   if @lines.get(key)?.current_hold() is some(id) { @run_hold(id, edit effects) }
@@ -436,6 +490,11 @@ fn Node.resume_hold(edit self, key: K, edit effects: Effects<K, V>) {
 // Takes a hold as far as it can go, unless it has already completed.
 fn Node.run_hold(edit self, id: OperationId, edit effects: Effects<K, V>) {
   claim @has_only_gathered(effects, old self, old effects)
+  claim if (old self).has_sound_holds() {
+    @has_sound_holds() and every other: OperationId {
+      if (old self).is_resting(other) or other == id { @is_resting(other) }
+    }
+  }
 
   edit running = @holds.get(id) else return
   if running.has_all() { return }
@@ -444,6 +503,14 @@ fn Node.run_hold(edit self, id: OperationId, edit effects: Effects<K, V>) {
   } else if running.has_all() {
     effects.completed.append(complete_all(id, running.keys, edit @lines))
   }
+
+  prove if (old self).has_sound_holds() {
+    @has_sound_holds() and every other: OperationId {
+      other == id or not (old self).is_resting(other) or @is_resting(other)
+    }
+  } by {
+    after_gathering(old self, self, id)
+  }
 }
 
 fn complete_all<K: Key + Owned + Copy, V: Owned + Copy>(
@@ -451,11 +518,11 @@ fn complete_all<K: Key + Owned + Copy, V: Owned + Copy>(
   keys: [K],
   edit lines: Map<K, Line<V>>,
 ) -> List<Completion<K, V>> {
-  claim has_completed(old lines, lines, result)
+  claim has_completed(id, keys, old lines, lines, result)
 
   var completed = List<Completion<K, V>>()
-  for key in keys {
-    invariant has_completed(old lines, lines, completed)
+  for at, key in keys {
+    invariant has_completed(id, keys[..at], old lines, lines, completed)
 
     if edit lines.get(key) is some(object) and object.complete_hold(id) is some(value) {
       completed.push(Completion { id, key, outcome: :held(value) })

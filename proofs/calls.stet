@@ -166,6 +166,8 @@ internal spec fn line_run<K: Key + Owned + Copy, V: Owned + Copy>(
   claim every sent in result.messages { sent.from == node and sent.to == home and sent.key == key }
   claim every done in result.completed { done.key == key }
   claim result.end.lock == start.lock and result.end.deferred == start.deferred
+  claim result.end.hold_ids() == start.hold_ids() and result.end.is_claimed() == start.is_claimed()
+  claim if start.is_at_rest() { identical(result.end, start) }
 
   var next = start
   progress = next.advance() else return LineRun { end: start }

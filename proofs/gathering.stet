@@ -99,26 +99,31 @@ spec fn Node.has_only_gathered(
   before: Node<K, V>,
   earlier: Effects<K, V>,
 ) -> Bool {
-  @is_same_node(before) and identical(@directory, before.directory) and every key: K {
-    @lines.has(key) == before.lines.has(key)
-      and @has_continued(before.turn_so_far(key, earlier), key, effects)
-  }
+  @is_same_node(before)
+    and @has_same_holds(before, but: none)
+    and identical(@directory, before.directory)
+    and every key: K {
+      @lines.has(key) == before.lines.has(key)
+        and @has_continued(before.turn_so_far(key, earlier), key, effects)
+    }
 }
 
-// Whether holds have only completed, and these are their completions.
+// Whether a hold has completed on those of these objects that it had locked, and done nothing else.
 spec fn has_completed<K: Key + Owned + Copy, V: Owned + Copy>(
+  id: OperationId,
+  keys: [K],
   before: Map<K, Line<V>>,
   after: Map<K, Line<V>>,
   completed: [Completion<K, V>],
 ) -> Bool {
   every key: K {
+    was = line_in(before, key)
+    now = line_in(after, key)
+    is_due = keys.has(key) and was.current_hold() == id and was.lock == :gathering
     after.has(key) == before.has(key)
-      and line_in(after, key).follows(line_in(before, key))
-      and line_in(after, key).wait == line_in(before, key).wait
-      and identical(
-        completed_on(completed, key),
-        hold_completions(line_in(before, key), line_in(after, key), key),
-      )
+      and (if is_due { now.follows(was) and now.lock == :completed } else { identical(now, was) })
+      and now.wait == was.wait
+      and identical(completed_on(completed, key), hold_completions(was, now, key))
   }
 }
 

@@ -86,6 +86,8 @@ pub fn Line.is_unused(self) -> Bool {
 
 pub fn Line.submit(edit self, take operation: Operation<V>) {
   claim identical(@operations.items(), (old @operations).items() + [old operation])
+  claim @hold_ids()
+    == (old self).hold_ids() + if operation.action is :hold { [operation.id] } else { [] }
 
   @operations.push_back(operation)
 }
@@ -94,6 +96,25 @@ pub fn Line.submit(edit self, take operation: Operation<V>) {
 pub fn Line.current_hold(self) -> OperationId? {
   oldest = try @operations.first()
   if oldest.action is :hold { oldest.id } else { none }
+}
+
+// The holds among the operations, oldest first.
+pub spec fn Line.hold_ids(self) -> [OperationId] {
+  claim if @current_hold() is some(id) { result.size > 0 and result[0] == id }
+  claim result.size <= @operations.size
+
+  ids_of_holds(@operations.items())
+}
+
+spec fn ids_of_holds<V: Owned + Copy>(operations: [Operation<V>]) -> [OperationId] {
+  opaque
+
+  operations.filter(operation => operation.action is :hold).map(operation => operation.id)
+}
+
+// Whether the current hold has locked the object, or has asked for it.
+pub spec fn Line.is_claimed(self) -> Bool {
+  @lock != :open or (@current_hold() is not none and @wait is not none)
 }
 
 // Whether `advance` has nothing to do until another operation, an order or a commit arrives.
@@ -121,6 +142,7 @@ pub fn Line.advance(edit self) -> Progress<V>? {
   claim if result is some(:completed(_, :read(_))) { (old self).access() != :no_access }
   claim if result is some(:completed(_, :written(_))) { (old self).access() == :read_write }
 
+  claim @hold_ids() == (old self).hold_ids() and @is_claimed() == (old self).is_claimed()
   claim (result is none) == (old self).is_at_rest()
   claim if result is none {
     identical(self, old self)
@@ -201,6 +223,10 @@ pub fn Line.is_held_by(self, id: OperationId) -> Bool {
 // Ends the completed hold, if there is one, with a write. A recall that was waiting for that is
 // answered here, before any of the node's own operations can go on.
 pub fn Line.commit(edit self, take value: V) -> Response<V> {
+  claim if old @lock == :completed {
+    @hold_ids() == (old self).hold_ids()[1..] and not @is_claimed()
+  }
+
   // A `proved require` here would have every importer's release prove parts of this package again.
   if @lock != :completed { return :silence }
 

@@ -1,0 +1,210 @@
+// What's true of a node's holds between calls, which is what keeps them from deadlocking.
+
+part of coherence
+
+// Whether the holds and the lines agree, and no hold has a step left.
+internal spec fn Node.has_settled_holds(self) -> Bool {
+  opaque
+
+  @has_sound_holds() and every id: OperationId { @is_resting(id) }
+}
+
+spec fn Node.has_sound_holds(self) -> Bool { @has_fitting_holds() and @has_orderly_lines() }
+
+spec fn Node.has_fitting_holds(self) -> Bool {
+  opaque
+
+  every id: OperationId {
+    if @holds.get(id) is some(begun) { begun.fits(id, @lines, begun.has_all()) }
+  }
+}
+
+// Whether each line has only holds of its own object, in the order that they were begun.
+spec fn Node.has_orderly_lines(self) -> Bool {
+  opaque
+
+  every key: K {
+    ids = @line_of(key).hold_ids()
+    (every id in ids { @holds.get(id) is some(begun) and begun.sorted.has(key) })
+      and every j in 0..ids.size {
+        every i in 0..j { 0 <= @serial_of(ids[i]) < @serial_of(ids[j]) }
+      }
+      and every id in ids { @serial_of(id) >= 0 }
+  }
+}
+
+spec fn Node.is_resting(self, id: OperationId) -> Bool {
+  if @holds.get(id) is some(begun) { begun.is_at_rest(id, @lines) } else { true }
+}
+
+spec fn Node.serial_of(self, id: OperationId) -> Int {
+  if @holds.get(id) is some(begun) { begun.serial.number } else { 0 }
+}
+
+spec fn Node.next_serial(self) -> hold.Serial {
+  opaque
+
+  claim result.number >= 0 and every id, _ in @holds { @serial_of(id) < result.number }
+
+  hold.Serial { number: 1 + @holds.values().sum(begun => max(begun.serial.number, 0)) }
+}
+
+// Whether no hold but this one has been begun or ended since `before`.
+internal spec fn Node.has_same_holds(self, before: Node<K, V>, but: OperationId?) -> Bool {
+  every id: OperationId {
+    but == id or match (@holds.get(id), before.holds.get(id)) {
+      (some(now), some(was)) => now.is_same_hold(was)
+      (none, none) => true
+      else => false
+    }
+  }
+}
+
+// What a turn does to the holds on a line. They keep their places, and only a grant changes how far
+// the current one has got.
+spec fn keeps_holds<V: Owned + Copy>(before: Line<V>, after: Line<V>) -> Bool {
+  after.hold_ids() == before.hold_ids()
+    and after.is_claimed() == before.is_claimed()
+    and (before.current_hold() is none or after.current_hold() == before.current_hold())
+    and (after.lock == before.lock or (before.lock == :open and after.lock == :gathering))
+}
+
+// The same for a turn that begins a hold, and for one that commits it.
+spec fn adds_hold<V: Owned + Copy>(before: Line<V>, after: Line<V>, id: OperationId) -> Bool {
+  after.hold_ids() == before.hold_ids() + [id]
+    and after.current_hold()
+      == (if before.operations.is_empty() { some(id) } else { before.current_hold() })
+    and after.lock == before.lock
+    and after.wait == before.wait
+    and after.is_claimed() == before.is_claimed()
+}
+
+spec fn ends_hold<V: Owned + Copy>(before: Line<V>, after: Line<V>) -> Bool {
+  before.lock != :completed
+    or (before.hold_ids().size > 0
+      and after.hold_ids() == before.hold_ids()[1..]
+      and not after.is_claimed())
+}
+
+spec fn Node.has_added(self, before: Node<K, V>, id: OperationId, keys: [K]) -> Bool {
+  every key: K {
+    if keys.has(key) {
+      adds_hold(before.line_of(key), @line_of(key), id)
+    } else {
+      identical(@line_of(key), before.line_of(key))
+    }
+  }
+}
+
+spec fn Node.has_ended(self, before: Node<K, V>, keys: [K]) -> Bool {
+  every key: K {
+    if keys.has(key) {
+      ends_hold(before.line_of(key), @line_of(key))
+    } else {
+      identical(@line_of(key), before.line_of(key))
+    }
+  }
+}
+
+// Whether the holds are settled, except that those which are current on these objects may have
+// steps.
+spec fn Node.must_resume(self, keys: [K]) -> Bool {
+  @has_sound_holds() and every id: OperationId {
+    @is_resting(id) or any key in keys { @line_of(key).current_hold() == id }
+  }
+}
+
+proof fn after_a_turn<K: Key + Owned + Copy, V: Owned + Copy>(
+  before: Node<K, V>,
+  after: Node<K, V>,
+  key: K,
+) {
+  require after.differs_only_at(key, before)
+    and keeps_holds(before.line_of(key), after.line_of(key))
+  claim if before.has_settled_holds() { after.must_resume([key]) }
+
+  spec was = before.line_of(key)
+  spec now = after.line_of(key)
+  claim if before.has_settled_holds()
+      and (now.current_hold() is none
+        or (was.current_hold() is not none and now.wait == was.wait)) {
+    after.has_settled_holds()
+  }
+
+  if before.has_settled_holds() {
+    prove after.has_fitting_holds()
+    prove after.has_orderly_lines()
+  }
+}
+
+proof fn after_a_hold<K: Key + Owned + Copy, V: Owned + Copy>(
+  before: Node<K, V>,
+  after: Node<K, V>,
+  id: OperationId,
+  begun: Hold<K>,
+) {
+  require before.has_settled_holds() and not before.holds.has(id)
+  require identical(after.holds.get(id), some(begun))
+    and begun.reached == 0
+    and begun.serial == before.next_serial()
+  require every other: OperationId {
+    other == id or identical(after.holds.get(other), before.holds.get(other))
+  }
+
+  require after.has_added(before, id, begun.keys)
+  claim after.has_sound_holds()
+    and every other: OperationId { other == id or after.is_resting(other) }
+
+  prove every key: K { not before.line_of(key).hold_ids().has(id) }
+  prove begun.fits(id, after.lines, false)
+  prove after.has_fitting_holds()
+  prove after.has_orderly_lines()
+}
+
+proof fn after_a_commit<K: Key + Owned + Copy, V: Owned + Copy>(
+  before: Node<K, V>,
+  after: Node<K, V>,
+  id: OperationId,
+  keys: [K],
+) {
+  require before.has_settled_holds()
+    and before.is_holding(id)
+    and identical(keys, before.holds[id].keys)
+  require not after.holds.has(id) and after.has_ended(before, keys)
+  require every other: OperationId {
+    other == id or identical(after.holds.get(other), before.holds.get(other))
+  }
+
+  claim after.must_resume(keys)
+
+  prove every key: K { not after.line_of(key).hold_ids().has(id) }
+  prove after.has_fitting_holds()
+  prove after.has_orderly_lines()
+}
+
+proof fn after_gathering<K: Key + Owned + Copy, V: Owned + Copy>(
+  before: Node<K, V>,
+  after: Node<K, V>,
+  id: OperationId,
+) {
+  require before.has_sound_holds() and after.has_same_holds(before, but: none)
+  require every other: OperationId {
+    other == id or identical(after.holds.get(other), before.holds.get(other))
+  }
+
+  require hold.leaves_others(id, before.lines, after.lines)
+  require every key: K { after.line_of(key).follows(before.line_of(key)) }
+  require after.holds.get(id) is some(begun) and begun.fits(id, after.lines, begun.has_all())
+  claim after.has_sound_holds()
+  claim every other: OperationId {
+    other == id or not before.is_resting(other) or after.is_resting(other)
+  }
+
+  prove every key: K {
+    after.line_of(key).hold_ids() == before.line_of(key).hold_ids()
+  }
+
+  prove every other: OperationId { after.serial_of(other) == before.serial_of(other) }
+  prove after.has_fitting_holds()
+  prove after.has_orderly_lines()
+}
