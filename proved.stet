@@ -15,7 +15,7 @@ import ./proofs/world {
 }
 import ./protocol/line { Operation }
 
-part proofs/mirror
+part proofs/deadlock, proofs/mirror
 
 pub type Cluster {
   nodes: List<Node<Int, Int>>,
@@ -28,6 +28,9 @@ pub type Cluster {
   // The invariant that the other claims follow from.
   claim mirrors_nodes(@mirror, @nodes, @watched, @home)
   claim mirrors_messages(@mirror, @in_flight, @watched, @home)
+  claim every node in @nodes {
+    node.has_settled_holds() and coherence.has_ascending_holds(node)
+  }
   // An object has either one writer or any number of readers, never both.
   claim every i, writer in @nodes {
     every j, other in @nodes {
@@ -103,6 +106,7 @@ pub fn Cluster.begin(
     mirror_operation(edit @mirror, proof_only((old @nodes)[node]), node, @home, key, operation)
   }
 
+  prove mirrors_nodes(@mirror, @nodes, @watched, @home)
   @in_flight.extend(effects.messages)
   effects.completed
 }
@@ -290,6 +294,7 @@ pub fn Cluster.deliver(edit self, position: Size) -> List<Completion<Int, Int>> 
   run_hold(edit @mirror, message.to, @home, @watched, @nodes[message.to].copy_line(@watched))
   proof effects_add_up(@nodes[node], @watched, turn, (old self).model(node), effects)
   proof world.help_is_kept(old @mirror, between, @mirror, parcel_of(message))
+  prove mirrors_nodes(@mirror, @nodes, @watched, @home)
   @in_flight.extend(effects.messages)
   effects.completed
 }
@@ -309,6 +314,37 @@ pub proof fn no_operation_starves(cluster: Cluster, node: Size) {
   }
 
   world.waiter_awaits_a_message(cluster.mirror, node)
+}
+
+// If no message is on its way and no completed hold is waiting for its commit, then every operation
+// has completed, holds included.
+pub proof fn holds_never_deadlock(cluster: Cluster) {
+  require every key: Int { cluster.could_watch(key) }
+  require cluster.in_flight.is_empty()
+  require every node in cluster.nodes {
+    every id: OperationId { not node.is_holding(id) }
+  }
+
+  claim every node in 0..cluster.nodes.size { cluster.model(node).pending.is_empty() }
+
+  spec nodes = cluster.nodes
+  prove every twin: Cluster {
+    if twin.in_flight.is_empty() and is_awaited(twin.nodes, twin.watched) {
+      is_locked(twin.nodes, twin.watched)
+    }
+  } by {
+    only_a_lock_is_awaited(twin)
+  }
+
+  prove every key: Int { is_locked(nodes, key) or not is_awaited(nodes, key) } by {
+    prove cluster.could_watch(key)
+  }
+
+  prove every key: Int { not is_awaited(nodes, key) } by { nothing_is_locked(nodes, key) }
+  prove every node in nodes { node.line_of(cluster.watched).operations.is_empty() } by {
+    prove every key: Int { node.line_of(key).wait is none } by { prove not is_awaited(nodes, key) }
+    coherence.no_operation_is_left(node, cluster.watched)
+  }
 }
 
 // From a hold's completion to its commit, its node stays the writer, and nobody else has a copy.

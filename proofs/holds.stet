@@ -208,3 +208,85 @@ proof fn after_gathering<K: Key + Owned + Copy, V: Owned + Copy>(
   prove after.has_fitting_holds()
   prove after.has_orderly_lines()
 }
+
+internal spec fn has_ascending_holds(node: Node<Int, Int>) -> Bool {
+  every id: OperationId {
+    if node.holds.get(id) is some(begun) { begun.is_ascending() }
+  }
+}
+
+// A node as it is between calls, with no completed hold to commit.
+internal spec fn has_nothing_to_commit(node: Node<Int, Int>) -> Bool {
+  node.is_settled()
+    and node.has_settled_holds()
+    and has_ascending_holds(node)
+    and every id: OperationId { not node.is_holding(id) }
+}
+
+// The object that the current hold on this one has to lock next.
+internal spec fn wanted_after(node: Node<Int, Int>, key: Int) -> Int? {
+  begun = try node.holds.get(try node.line_of(key).current_hold())
+  try begun.sorted.get(begun.locked)
+}
+
+// A hold has completed on all its objects or on none. It has as soon as the node is the writer of
+// them all, and has no earlier operation on any.
+internal proof fn hold_completes_as_one(node: Node<Int, Int>, id: OperationId) {
+  require node.has_settled_holds()
+  claim every key: Int {
+    not node.line_of(key).is_held_by(id) or (node.is_holding(id) and node.holds[id].keys.has(key))
+  }
+
+  claim if node.holds.get(id) is some(begun) {
+    node.is_holding(id) == every key in begun.keys {
+      node.line_of(key).current_hold() == id and node.line_of(key).access() == :read_write
+    }
+  }
+
+  if node.holds.get(id) is some(begun) {
+    prove begun.fits(id, node.lines, begun.has_all()) and node.is_resting(id)
+    prove begun.keys.has(begun.sorted[0])
+    prove node.is_holding(id) == begun.has_all()
+    prove begun.reached == begun.sorted.size or begun.keys.has(begun.sorted[begun.reached])
+    prove begun.has_all() or begun.keys.has(begun.sorted[begun.locked])
+  }
+}
+
+internal proof fn lock_waits_for_a_greater_key(node: Node<Int, Int>, key: Int) {
+  require has_nothing_to_commit(node) and node.line_of(key).lock != :open
+  claim wanted_after(node, key) is some(next) and next > key and node.line_of(next).wait is not none
+
+  if node.line_of(key).current_hold() is some(id) {
+    prove node.holds.has(id) and node.holds[id].sorted.has(key)
+    prove node.holds[id].fits(id, node.lines, node.holds[id].has_all()) and node.is_resting(id)
+    prove not node.is_holding(id)
+    prove not node.holds[id].has_all()
+  }
+}
+
+// A hold that isn't waiting for a grant is behind an earlier one, which can't go on forever.
+proof fn no_hold_is_left(node: Node<Int, Int>, id: OperationId) {
+  require has_nothing_to_commit(node) and every key: Int { node.line_of(key).wait is none }
+  decreases max(node.serial_of(id), 0)
+  claim not node.holds.has(id)
+
+  if node.holds.get(id) is some(begun) {
+    prove begun.fits(id, node.lines, begun.has_all()) and node.is_resting(id)
+    prove not node.is_holding(id)
+    prove not begun.has_all()
+    prove begun.reached < begun.sorted.size
+    spec blocked = node.line_of(begun.sorted[begun.reached])
+    prove blocked.hold_ids().has(id) and blocked.is_at_rest() and blocked.wait is none
+    if blocked.current_hold() is some(earlier) {
+      prove 0 <= node.serial_of(earlier) < node.serial_of(id)
+      no_hold_is_left(node, earlier)
+    }
+  }
+}
+
+internal proof fn no_operation_is_left(node: Node<Int, Int>, key: Int) {
+  require has_nothing_to_commit(node) and every other: Int { node.line_of(other).wait is none }
+  claim node.line_of(key).operations.is_empty()
+
+  if node.line_of(key).current_hold() is some(id) { no_hold_is_left(node, id) }
+}

@@ -43,6 +43,7 @@ pub type Line<V: Owned + Copy> {
   peak: Peak = Peak.new(),
 }
   claim if @wait is some(wait) { is_for_oldest(wait, @operations.items()) }
+  claim @wait != :to_write or @held is not :exclusive(_)
   claim if @lock == :open {
     @deferred is none
   } else {
@@ -241,6 +242,7 @@ pub fn Line.commit(edit self, take value: V) -> Response<V> {
 
 fn Line.ask(edit self, wait: Wait, take request: Request<V>) -> Progress<V> {
   proved require is_for_oldest(wait, @operations.items()) and @lock == :open
+  proved require wait != :to_write or @held is not :exclusive(_)
 
   @wait = wait
   :asked(request)
@@ -325,7 +327,7 @@ fn Line.install(edit self, take granted: Held<V>, take reply: Reply<V>) -> Respo
 }
 
 fn Line.yield_to(edit self, take kept: Held<V>, take response: Response<V>) -> Response<V> {
-  proved require @lock == :open
+  proved require @lock == :open and (@wait is none or kept is not :exclusive(_))
 
   @held = kept
   response
