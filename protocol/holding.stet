@@ -1,0 +1,151 @@
+// A Node's steps for a hold, each of which spans several objects.
+//
+// Every hold and line that's looked up here is there, as proofs/holds.stet shows. The lookups don't
+// panic, since an importer that says `must not panic` would have to prove all of that again.
+
+part of coherence
+
+// Gives a hold its place on each of its objects.
+fn Node.submit_all(edit self, id: OperationId, keys: [K]) -> Effects<K, V> {
+  proved require keys.all_distinct(key => key)
+  claim @is_same_node(old self) and identical(@holds, old @holds)
+  claim if (old self).is_settled() { @is_settled() }
+  claim every key: K {
+    @has_included((old self).turn_for_hold(id, keys, key), key, result)
+  }
+
+  claim if (old self).is_settled() { @has_added(old self, id, keys) }
+
+  var effects = Effects<K, V> {}
+  for at, next in keys {
+    invariant @is_same_node(old self) and identical(@holds, old @holds)
+    invariant if (old self).is_settled() { @is_settled() }
+    invariant every key: K {
+      @has_included((old self).turn_for_hold(id, keys[..at], key), key, effects)
+    }
+
+    invariant if (old self).is_settled() { @has_added(old self, id, keys[..at]) }
+
+    more = @submit(next, Operation { id, action: :hold })
+    proof is_all_about(more, next)
+    effects.append(more)
+  }
+
+  effects
+}
+
+fn Node.release_all(edit self, keys: [K], take values: List<V>) -> Effects<K, V> {
+  require values.size == keys.size
+  proved require keys.all_distinct(key => key)
+  claim @is_same_node(old self) and identical(@holds, old @holds)
+  claim if (old self).is_settled() { @is_settled() }
+  claim every key: K {
+    @has_included((old self).turn_for_commit(keys, values, key), key, result)
+  }
+
+  claim @has_ended(old self, keys)
+
+  var effects = Effects<K, V> {}
+  for at, value in take values {
+    invariant @is_same_node(old self) and identical(@holds, old @holds)
+    invariant if (old self).is_settled() { @is_settled() }
+    invariant every key: K {
+      @has_included((old self).turn_for_commit(keys, (old values)[..at], key), key, effects)
+    }
+
+    invariant @has_ended(old self, keys[..at])
+
+    more = @release(keys[at], value)
+    proof is_all_about(more, keys[at])
+    effects.append(more)
+  }
+
+  effects
+}
+
+// Commits a hold's value for one of its objects.
+fn Node.release(edit self, key: K, take value: V) -> Effects<K, V> {
+  claim @has_taken((old self).turn_for_release(key, value), key, result)
+  claim @has_addressed(key, result) and @differs_only_at(key, old self)
+  claim if (old self).is_settled() { @is_settled() }
+  claim ends_hold((old self).line_of(key), @line_of(key))
+
+  response = @open_line(key).commit(value)
+  @respond(key, response)
+}
+
+fn Node.resume_holds(edit self, keys: [K], edit effects: Effects<K, V>) {
+  claim @has_only_gathered(effects, old self, old effects)
+  claim if (old self).must_resume(keys) { @has_settled_holds() }
+
+  for at, key in keys {
+    invariant @has_only_gathered(effects, old self, old effects)
+    invariant if (old self).must_resume(keys) { @must_resume(keys[at..]) }
+
+    @resume_hold(key, edit effects)
+  }
+}
+
+// Lets a hold go on, if one is now the oldest operation on an object.
+fn Node.resume_hold(edit self, key: K, edit effects: Effects<K, V>) {
+  claim @has_only_gathered(effects, old self, old effects)
+  claim if (old self).is_settled() { @is_settled() }
+  claim if (old self).line_of(key).current_hold() is none {
+    identical(self, old self) and identical(effects, old effects)
+  }
+
+  claim if (old self).has_sound_holds() {
+    @has_sound_holds() and every id: OperationId {
+      if (old self).is_resting(id) or @line_of(key).current_hold() == id { @is_resting(id) }
+    }
+  }
+
+  // This saves a program without holds from looking the key up again.
+  if @holds.is_empty() { return }
+  if @lines.get(key)?.current_hold() is some(id) { @run_hold(id, edit effects) }
+}
+
+// Takes a hold as far as it can go, unless it has already completed.
+fn Node.run_hold(edit self, id: OperationId, edit effects: Effects<K, V>) {
+  claim @has_only_gathered(effects, old self, old effects)
+  claim if (old self).has_sound_holds() {
+    @has_sound_holds() and every other: OperationId {
+      if (old self).is_resting(other) or other == id { @is_resting(other) }
+    }
+  }
+
+  edit running = @holds.get(id) else return
+  if running.has_all() { return }
+  if running.advance(id, edit @lines) is some(key) {
+    effects.send(@id, @home_of(key), key, :request(:write))
+  } else if running.has_all() {
+    effects.completed.append(complete_all(id, running.keys, edit @lines))
+  }
+
+  prove if (old self).has_sound_holds() {
+    @has_sound_holds() and every other: OperationId {
+      other == id or not (old self).is_resting(other) or @is_resting(other)
+    }
+  } by {
+    after_gathering(old self, self, id)
+  }
+}
+
+fn complete_all<K: Key + Owned + Copy, V: Owned + Copy>(
+  id: OperationId,
+  keys: [K],
+  edit lines: Map<K, Line<V>>,
+) -> List<Completion<K, V>> {
+  claim has_completed(id, keys, old lines, lines, result)
+
+  var completed = List<Completion<K, V>>()
+  for at, key in keys {
+    invariant has_completed(id, keys[..at], old lines, lines, completed)
+
+    if edit lines.get(key) is some(object) and object.complete_hold(id) is some(value) {
+      completed.push(Completion { id, key, outcome: :held(value) })
+    }
+  }
+
+  completed
+}
