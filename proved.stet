@@ -336,13 +336,10 @@ pub proof fn holds_never_deadlock(cluster: Cluster) {
     only_a_lock_is_awaited(twin)
   }
 
-  prove every key: Int { is_locked(nodes, key) or not is_awaited(nodes, key) } by {
-    prove cluster.could_watch(key)
-  }
-
+  // Whatever is awaited is locked, and nothing can be locked.
+  prove every key: Int { is_locked(nodes, key) or not is_awaited(nodes, key) }
   prove every key: Int { not is_awaited(nodes, key) } by { nothing_is_locked(nodes, key) }
   prove every node in nodes { node.line_of(cluster.watched).operations.is_empty() } by {
-    prove every key: Int { node.line_of(key).wait is none } by { prove not is_awaited(nodes, key) }
     coherence.no_operation_is_left(node, cluster.watched)
   }
 }

@@ -39,9 +39,6 @@ proof fn nothing_is_locked(nodes: [Node<Int, Int>], key: Int) {
 
   if nodes.find_where(node => node.line_of(key).lock != :open) is some(holder) {
     coherence.lock_waits_for_a_greater_key(nodes[holder], key)
-    if coherence.wanted_after(nodes[holder], key) is some(next) {
-      prove is_awaited(nodes, next)
-      nothing_is_locked(nodes, next)
-    }
+    if coherence.wanted_after(nodes[holder], key) is some(next) { nothing_is_locked(nodes, next) }
   }
 }

@@ -200,13 +200,8 @@ proof fn after_gathering<K: Key + Owned + Copy, V: Owned + Copy>(
     other == id or not before.is_resting(other) or after.is_resting(other)
   }
 
-  prove every key: K {
-    after.line_of(key).hold_ids() == before.line_of(key).hold_ids()
-  }
-
   prove every other: OperationId { after.serial_of(other) == before.serial_of(other) }
   prove after.has_fitting_holds()
-  prove after.has_orderly_lines()
 }
 
 internal spec fn has_ascending_holds(node: Node<Int, Int>) -> Bool {

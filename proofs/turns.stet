@@ -89,6 +89,17 @@ pub fn run_node(edit world: World, node: Size, home: NodeId, key: Int) {
 
     spec before = world
     _ = world.advance_node(node)
+
+    // This step makes the proof of the count much quicker.
+    prove every parcel: Parcel {
+      world.copies(parcel)
+          + copies_in(line_run(world.peers[node].line, node, home, key).messages, key, parcel)
+        == before.copies(parcel)
+          + copies_in(line_run(before.peers[node].line, node, home, key).messages, key, parcel)
+    } by {
+      cases world.peers[node].line.wait is none
+    }
+
     prove world.sets_nobody_back(old world) by { no_setback_in_two_steps(old world, before, world) }
   }
 

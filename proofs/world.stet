@@ -260,12 +260,10 @@ pub proof fn no_operation_is_stranded(world: World) {
   // A busy home would be waiting for a message that's on its way to or from some node.
   spec home = world.home
   prove if world.recalled is some(owner) { world.peers[owner].order is not none }
-  prove every node in home.unacknowledged {
-    is_peer_sound(home, node, world.peers[node], world.latest, world.recalled)
-      and world.peers[node].line.deferred is none
-  }
 
   prove home.unacknowledged.is_empty() or not home.unacknowledged.has(home.unacknowledged.key_at(0))
+
+  // It isn't waiting for a former reader, so it would be waiting for the node that it's serving.
   prove home.unacknowledged.is_empty()
   prove match home.state {
     :granting_read(node, _) | :recalling(node, _) | :granting_write(node) => {
