@@ -48,8 +48,8 @@ These were our own choices:
 - A hold that has several faults is refused for the first of: no key, a repeated key, an id in use.
 - A hold asks for nothing and keeps nobody else waiting until the node's earlier operations on all its
   objects are over. It then gathers them one at a time, in ascending order of key.
-- If a commit lets another node read, the holder keeps a read copy, so its own waiting reads complete
-  in that call.
+- If a commit lets another node read, the holder keeps a read copy, so its own reads that are next
+  in line complete in that call.
 - An operation can't be canceled, and has no time limit.
 - Evicting an object that the node has no copy of completes at once, even if another node holds it.
 - A copy that's being evicted counts as `:no_access`, and a read behind it fetches a new one.
