@@ -1,5 +1,6 @@
 // The tests that look inside a Node. Those that only use its interface are in tests/.
 
+import ./protocol/queue { Queue }
 import ./tests/cluster { Action, Cluster }
 import ./tests/network { Network }
 
@@ -69,7 +70,7 @@ test "a stray reply about a forgotten object is refused, and doesn't bring it ba
 // Describes all of a node's state that can affect what happens next, which operation ids can't.
 fn describe_node(node: Node<Int, Text>) -> Text {
   lines = node.lines.map((key, each) => {
-    operations = each.operations.map(operation => describe_operation(node, operation))
+    operations = waiting_in(each.operations).map(operation => describe_operation(node, operation))
     "{(key, each.held, each.wait, each.lock, each.deferred, operations)}"
   })
 
@@ -81,6 +82,16 @@ fn describe_node(node: Node<Int, Text>) -> Text {
   })
 
   "{lines.sorted()} {entries.sorted()}"
+}
+
+fn waiting_in(take queue: Queue<Text>) -> List<Operation<Text>> {
+  var waiting = List<Operation<Text>>()
+  while queue.first() is some(oldest) {
+    waiting.push(oldest)
+    queue.drop_oldest()
+  }
+
+  waiting
 }
 
 fn describe_operation(node: Node<Int, Text>, operation: Operation<Text>) -> Text {

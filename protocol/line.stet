@@ -1,8 +1,8 @@
 // One node's side of one object: its copy, and the local operations that are waiting for one.
 
 import ./messages { Dispatch, NodeId, Order, Refusal, Reply, Request }
-import ./peak { Peak }
 import ./printing { as_part }
+import ./queue { Queue }
 
 // The caller's own number for an operation. It's only handed back when the operation completes.
 pub type OperationId = Int
@@ -37,10 +37,9 @@ pub type Recall = for_reader(NodeId) | for_writer(NodeId)
 pub type Line<V: Owned + Copy> {
   pub readonly held: Held<V> = :nothing,
   pub readonly wait: Wait? = none,
-  pub readonly operations: Deque<Operation<V>> = Deque(),
+  pub readonly operations: Queue<V> = Queue.new(),
   pub readonly lock: Lock = :open,
   pub readonly deferred: Recall? = none,
-  peak: Peak = Peak.new(),
 }
   claim if @wait is some(wait) { is_for_oldest(wait, @operations.items()) }
   claim @wait != :to_write or @held is not :exclusive(_)
@@ -90,7 +89,7 @@ pub fn Line.submit(edit self, take operation: Operation<V>) {
   claim @hold_ids()
     == (old self).hold_ids() + if operation.action is :hold { [operation.id] } else { [] }
 
-  @operations.push_back(operation)
+  @operations.push(operation)
 }
 
 // The id of the oldest operation, if that's a hold.
@@ -102,7 +101,7 @@ pub fn Line.current_hold(self) -> OperationId? {
 // The holds among the operations, oldest first.
 pub spec fn Line.hold_ids(self) -> [OperationId] {
   claim if @current_hold() is some(id) { result.size > 0 and result[0] == id }
-  claim result.size <= @operations.size
+  claim result.size <= @operations.items().size
 
   ids_of_holds(@operations.items())
 }
@@ -125,7 +124,7 @@ pub spec fn Line.is_at_rest(self) -> Bool {
 
 // An upper limit on how often `advance` can do something before an operation or order arrives.
 pub spec fn Line.steps_left(self) -> Int {
-  if @wait is none { @operations.size } else { 0 }
+  if @wait is none { @operations.items().size } else { 0 }
 }
 
 // Completes the oldest operation, or asks the home for what it lacks. Returns none if there's
@@ -152,8 +151,8 @@ pub fn Line.advance(edit self) -> Progress<V>? {
   }
 
   if @wait is not none { return none }
-  edit operation = try @operations.first()
-  outcome: Outcome<V> = match edit operation.action {
+  operation = try @operations.first()
+  outcome: Outcome<V> = match operation.action {
     :read => match @held {
       :shared(value) | :exclusive(value) => :read(value)
       :nothing => return @ask(:to_read, :read)
@@ -171,15 +170,8 @@ pub fn Line.advance(edit self) -> Progress<V>? {
   }
 
   completed = operation.id
-  @drop_oldest()
+  @operations.drop_oldest()
   :completed(completed, outcome)
-}
-
-fn Line.drop_oldest(edit self) {
-  proved require @wait is none and @lock == :open
-
-  @operations.pop_front()
-  if @peak.should_shrink(@operations.size) { @operations.shrink_to_fit() }
 }
 
 // Whether the line is as it was, but for any steps of `gather` and `complete_hold`.
@@ -193,7 +185,6 @@ pub spec fn Line.follows(self, before: Line<V>) -> Bool {
   identical(@held, before.held)
     and identical(@operations, before.operations)
     and @deferred == before.deferred
-    and identical(@peak, before.peak)
     and (has_stepped or (@wait == before.wait and @lock == before.lock))
 }
 
@@ -233,7 +224,7 @@ pub fn Line.commit(edit self, take value: V) -> Response<V> {
 
   recall = @deferred.take()
   @lock = :open
-  @drop_oldest()
+  @operations.drop_oldest()
   match recall {
     some(waiting) => @pass_on(waiting, value)
     none => @yield_to(:exclusive(value), :silence)
