@@ -28,20 +28,28 @@ pub type Held<V: Owned> = nothing | shared(V) | exclusive(V)
 pub type Wait = to_read | to_write | to_evict
 
 // A hold locks each of its objects as it gathers them, and completes once it has them all. It stays
-// the oldest operation on each until it's committed, which keeps the node's later ones waiting.
+// the oldest operation on each until it ends, which keeps the node's later ones waiting.
 pub type Lock = open | gathering | completed
 
-// The home's order to let another node read or write a locked object, which waits for the commit.
+// The home's order to let another node read or write a locked object, which waits for its hold to
+// end.
 pub type Recall = for_reader(NodeId) | for_writer(NodeId)
 
 pub type Line<V: Owned + Copy> {
   pub readonly held: Held<V> = :nothing,
   pub readonly wait: Wait? = none,
+  // Whether that wait was for a hold that's been given up. A request can't be called back, so the
+  // grant will still come, and the node can't ask for anything else until it has.
+  pub readonly is_abandoned: Bool = false,
   pub readonly operations: Queue<V> = Queue.new(),
   pub readonly lock: Lock = :open,
   pub readonly deferred: Recall? = none,
 }
-  claim if @wait is some(wait) { is_for_oldest(wait, @operations.items()) }
+  claim if @is_abandoned {
+    @wait == :to_write
+  } else if @wait is some(wait) {
+    is_for_oldest(wait, @operations.items())
+  }
   claim @wait != :to_write or @held is not :exclusive(_)
   claim if @lock == :open {
     @deferred is none
@@ -112,19 +120,29 @@ spec fn ids_of_holds<V: Owned + Copy>(operations: [Operation<V>]) -> [OperationI
   operations.filter(operation => operation.action is :hold).map(operation => operation.id)
 }
 
+// Whether the oldest operation is waiting for a request of its own.
+pub fn Line.has_asked(self) -> Bool { @wait is not none and not @is_abandoned }
+
 // Whether the current hold has locked the object, or has asked for it.
 pub spec fn Line.is_claimed(self) -> Bool {
-  @lock != :open or (@current_hold() is not none and @wait is not none)
+  @lock != :open or (@current_hold() is not none and @has_asked())
 }
 
-// Whether `advance` has nothing to do until another operation, an order or a commit arrives.
+// Whether `advance` has nothing to do until another operation, an order or a hold's end comes.
 pub spec fn Line.is_at_rest(self) -> Bool {
-  @wait is not none or @operations.is_empty() or @current_hold() is not none
+  if @has_asked() { return true }
+  oldest = @operations.first() else return true
+  match oldest.action {
+    :read => @is_abandoned and @held is :nothing
+    :write(_) => @is_abandoned
+    :evict => @is_abandoned and @held is not :nothing
+    :hold => true
+  }
 }
 
 // An upper limit on how often `advance` can do something before an operation or order arrives.
 pub spec fn Line.steps_left(self) -> Int {
-  if @wait is none { @operations.items().size } else { 0 }
+  if @has_asked() { 0 } else { @operations.items().size }
 }
 
 // Completes the oldest operation, or asks the home for what it lacks. Returns none if there's
@@ -150,7 +168,7 @@ pub fn Line.advance(edit self) -> Progress<V>? {
     @steps_left() < (old self).steps_left()
   }
 
-  if @wait is not none { return none }
+  if @has_asked() { return none }
   operation = try @operations.first()
   outcome: Outcome<V> = match operation.action {
     :read => match @held {
@@ -185,11 +203,13 @@ pub spec fn Line.follows(self, before: Line<V>) -> Bool {
   identical(@held, before.held)
     and identical(@operations, before.operations)
     and @deferred == before.deferred
+    and @is_abandoned == before.is_abandoned
     and (has_stepped or (@wait == before.wait and @lock == before.lock))
 }
 
 // Locks the object for the current hold, if the node is the writer. Otherwise the grant will lock
-// it, and this returns true if the caller has to ask the home for that.
+// it, and this returns true if the caller has to ask the home for that. An abandoned grant locks
+// nothing, so after one this has to be called again.
 pub fn Line.gather(edit self) -> Bool {
   claim @follows(old self) and result == (@wait != old @wait)
 
@@ -231,10 +251,25 @@ pub fn Line.commit(edit self, take value: V) -> Response<V> {
   }
 }
 
-fn Line.ask(edit self, wait: Wait, take request: Request<V>) -> Progress<V> {
+// Takes a hold out of the line, wherever it is, and leaves the value alone. As at a commit, a
+// recall that was waiting for it is answered here.
+pub fn Line.give_up(edit self, id: OperationId) -> Response<V> {
+  was_current = @current_hold() == id
+  @operations.remove_hold(id)
+  if not was_current { return :silence }
+
+  recall = @deferred.take()
+  @lock = :open
+  @is_abandoned = @wait is not none
+  (some(waiting), :exclusive(value)) = (recall, @held) else return :silence
+  @pass_on(waiting, value)
+}
+
+fn Line.ask(edit self, wait: Wait, take request: Request<V>) -> Progress<V>? {
   proved require is_for_oldest(wait, @operations.items()) and @lock == :open
   proved require wait != :to_write or @held is not :exclusive(_)
 
+  if @is_abandoned { return none }
   @wait = wait
   :asked(request)
 }
@@ -275,8 +310,10 @@ pub fn Line.obey(edit self, take order: Order<V>) -> Response<V> fails Refusal {
     (:grant_read(value), :nothing, :to_read) => @install(:shared(value), :received)
     (:share(value), :nothing, :to_read) => @install(:shared(value), :received_from_owner(value))
     (:grant_write(value), :nothing, :to_write) | (:upgrade, :shared(value), :to_write) => {
+      // A hold that didn't ask may not have reached this object, and has to lock its keys in order.
+      is_for_hold = @current_hold() is not none and not @is_abandoned
       response = @install(:exclusive(value), :received)
-      if @current_hold() is not none { @lock = :gathering }
+      if is_for_hold { @lock = :gathering }
       response
     }
     (:invalidate, :shared(_), _) => @yield_to(:nothing, :to_home(:invalidated))
@@ -314,6 +351,7 @@ fn Line.install(edit self, take granted: Held<V>, take reply: Reply<V>) -> Respo
 
   @held = granted
   @wait = none
+  @is_abandoned = false
   :to_home(reply)
 }
 

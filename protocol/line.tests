@@ -35,3 +35,36 @@ test "a recall of a locked object is answered by the commit, and a second one is
   expect line.commit(101) == :to_peer(Dispatch { to: 2, order: answer })
   expect line.access() == left
 }
+
+test "giving up a hold answers the recall that waited for it, with the value unchanged" {
+  var line = gathered_line()
+  expect line.obey(:forward_write(2)) == :silence
+  if each(false, true) { expect line.complete_hold(1) == 100 }
+  expect line.give_up(1) == :to_peer(Dispatch { to: 2, order: :grant_write(100) })
+  expect line.is_unused()
+}
+
+test "giving up a later hold leaves the lock and the recall alone" {
+  var line = gathered_line()
+  line.submit(Operation { id: 2, action: :hold })
+  expect line.obey(:forward_write(2)) == :silence
+  expect line.give_up(2) == :silence
+  expect line.complete_hold(1) == 100
+  expect line.commit(101) is :to_peer(_)
+  expect line.is_unused()
+}
+
+test "an abandoned request isn't sent again, and its grant locks nothing" {
+  var line = Line<Int>.new()
+  line.submit(Operation { id: 1, action: :hold })
+  expect line.gather()
+  expect line.give_up(1) == :silence
+  expect not line.is_unused()
+
+  line.submit(Operation { id: 1, action: :hold })
+  expect not line.gather()
+  expect line.obey(:grant_write(100)) == :to_home(:received)
+  expect line.lock == :open and line.access() == :read_write
+  expect not line.gather()
+  expect line.complete_hold(1) == 100
+}
