@@ -26,6 +26,7 @@ pub type Message<K: Owned, V: Owned> = messages.Message<K, V>
 pub type Refusal = messages.Refusal
 pub type HoldRefusal = hold.HoldRefusal
 pub type CommitRefusal = hold.CommitRefusal
+pub type GiveUpRefusal = hold.GiveUpRefusal
 
 // The parts of a message, which only a caller with its own wire format has to look at.
 pub type Body<V: Owned> = messages.Body<V>
@@ -133,8 +134,8 @@ pub fn Node.evict(edit self, id: OperationId, key: K) -> Effects<K, V> {
 
 // Begins a hold of some objects. Once the node is the writer of them all, and its earlier
 // operations on them are over, one call returns a completion for each key, in this order. Nobody
-// else can use the objects from then until `commit`, so commit it without first waiting for another
-// operation.
+// else can use the objects from then until `commit` or `give_up`, so call one of those without
+// first waiting for another operation.
 pub fn Node.hold<K: Key + Owned + Copy + Ordered, V: Owned + Copy>(
   edit self,
   id: OperationId,
@@ -207,6 +208,18 @@ pub fn Node.commit(edit self, id: OperationId, take values: List<V>) -> Effects<
   }
 
   @resume_holds(keys, edit effects)
+  effects
+}
+
+// Ends a hold without writing anything, whether or not it has completed. It has no completion of
+// its own, and returns those of whatever can now go on. If the hold was waiting for an object, that
+// request is still granted, and makes the node the writer.
+pub fn Node.give_up(edit self, id: OperationId) -> Effects<K, V> fails GiveUpRefusal {
+  ended = @holds.swap_remove(id) else fail :no_such_hold
+  if @holds_peak.should_shrink(@holds.size) { @holds.shrink_to_fit() }
+
+  var effects = @withdraw_all(id, ended.keys)
+  @resume_holds(ended.keys, edit effects)
   effects
 }
 
@@ -326,7 +339,7 @@ fn Node.obey(edit self, key: K, take order: Order<V>) -> Effects<K, V> fails Ref
   @respond(key, response)
 }
 
-// Sends a line's response to an order or a commit, and then lets its operations go on.
+// Sends a line's response to an order or a hold's end, and then lets its operations go on.
 fn Node.respond(edit self, key: K, take response: line.Response<V>) -> Effects<K, V> {
   proved require @lines.has(key)
   claim @has_taken(

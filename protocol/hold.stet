@@ -1,4 +1,4 @@
-// A hold that a node has begun and not committed, and how it gathers its objects.
+// A hold that a node has begun and not ended, and how it gathers its objects.
 //
 // Two rules keep holds from deadlocking. A hold locks nothing until it's the oldest operation on
 // every one of its objects, so one that has a lock never waits for its own node. It then locks them
@@ -8,6 +8,7 @@ import ./line { Line, OperationId }
 
 pub type HoldRefusal = no_keys | repeated_key | id_in_use
 pub type CommitRefusal = not_held | wrong_value_count
+pub type GiveUpRefusal = | no_such_hold
 
 HoldRefusal is Shown {
   fn text(self) -> Text {
@@ -24,6 +25,14 @@ CommitRefusal is Shown {
     match self {
       :not_held => "the node has no completed, uncommitted hold with this id"
       :wrong_value_count => "the commit needs one value for each of the hold's keys"
+    }
+  }
+}
+
+GiveUpRefusal is Shown {
+  fn text(self) -> Text {
+    match self {
+      :no_such_hold => "the node has no hold with this id that isn't committed or given up"
     }
   }
 }

@@ -74,6 +74,18 @@ fn Node.release(edit self, key: K, take value: V) -> Effects<K, V> {
   @respond(key, response)
 }
 
+fn Node.withdraw_all(edit self, id: OperationId, keys: [K]) -> Effects<K, V> {
+  var effects = Effects<K, V> {}
+  for key in keys { effects.append(@withdraw(key, id)) }
+  effects
+}
+
+// Takes away a hold's place on one of its objects.
+fn Node.withdraw(edit self, key: K, id: OperationId) -> Effects<K, V> {
+  response = @open_line(key).give_up(id)
+  @respond(key, response)
+}
+
 fn Node.resume_holds(edit self, keys: [K], edit effects: Effects<K, V>) {
   claim @has_only_gathered(effects, old self, old effects)
   claim if (old self).must_resume(keys) { @has_settled_holds() }

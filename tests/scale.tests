@@ -1,7 +1,8 @@
 // Large runs, which would take too long if a call's work grew with the number of nodes, objects or
 // waiting operations. They bypass the test cluster, whose checks do grow.
 
-import ./bank { Bank }
+import random
+import ./bank { Bank, done }
 import ./network { Network }
 
 const many = 100_000
@@ -74,4 +75,37 @@ test "a large hold waits for an operation on each object, and others then wait f
   completed = bank.finish(bank.nodes[1].commit(many, List.filled(many, 1)))
   expect completed.count(completion => completion.outcome == :read(1)) == many
   expect completed.count(completion => completion.outcome == :held(1)) == many
+}
+
+test "a great many waiting holds are given up, and then one hold of a great many objects" {
+  var bank = Bank()
+  expect bank.finish(bank.nodes[1].hold(0, ["a"])) == [done(0, "a", :held(100))]
+  for id in 1..=many { bank.handle(bank.nodes[1].hold(id, ["a"])) }
+  for id in 1..=many { bank.handle(bank.nodes[1].give_up(id)) }
+  expect bank.finish(bank.nodes[1].commit(0, [7])).is_empty()
+
+  keys = many_keys()
+  expect bank.finish(bank.nodes[1].hold(0, keys)).size == many
+  expect bank.finish(bank.nodes[1].give_up(0)).is_empty()
+  expect bank.fetch(2, "a") == 7
+  for key in keys { expect bank.fetch(2, key) == 100 }
+}
+
+test "a great many holds are given up from among reads, in any order, and begun again" {
+  var bank = Bank(), rng = random.new(1), ids = List.filled_by(many, id => id)
+  bank.finish(bank.nodes[1].hold(many, ["a"]))
+  for id in ids {
+    bank.handle(bank.nodes[1].hold(id, ["a"]))
+    bank.handle(bank.nodes[1].read(id, "a"))
+  }
+
+  rng.shuffle(edit ids)
+  for id in ids {
+    bank.handle(bank.nodes[1].give_up(id))
+    bank.handle(bank.nodes[1].hold(id, ["a"]))
+  }
+
+  for _, id in reverse ids { bank.handle(bank.nodes[1].give_up(id)) }
+  expect bank.finish(bank.nodes[1].commit(many, [7]))
+    == List.filled_by(many, id => done(id, "a", :read(7)))
 }
