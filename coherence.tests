@@ -58,6 +58,16 @@ test "a home keeps an object whose commit gave back the initial value" {
   expect network.nodes[1].holds.is_empty() and network.nodes[1].lines.is_empty()
 }
 
+test "a home keeps just the objects that a given-up hold had asked for" {
+  var network = Network(2)
+  network.handle(network.nodes[1].hold(1, [0, 1]))
+  network.handle(network.nodes[1].give_up(1))
+  network.settle()
+  network.discard(1, key: 0)
+  expect network.nodes[0].directory.keys() == [0]
+  expect network.nodes[1].holds.is_empty() and network.nodes[1].lines.is_empty()
+}
+
 test "a stray reply about a forgotten object is refused, and doesn't bring it back" {
   var network = Network(2)
   network.fetch(1, key: 0)
@@ -71,7 +81,7 @@ test "a stray reply about a forgotten object is refused, and doesn't bring it ba
 fn describe_node(node: Node<Int, Text>) -> Text {
   lines = node.lines.map((key, each) => {
     operations = waiting_in(each.operations).map(operation => describe_operation(node, operation))
-    "{(key, each.held, each.wait, each.lock, each.deferred, operations)}"
+    "{(key, each.held, each.wait, each.is_abandoned, each.lock, each.deferred, operations)}"
   })
 
   entries = node.directory.map((key, each) => {
@@ -105,10 +115,11 @@ fn describe(state: Cluster) -> Text {
   "{state.nodes.map(describe_node)} {in_flight} {state.latest.get(0) else cluster.initial}"
 }
 
-// An object that nobody has a copy of or is asking for is only kept if it's been written, and then
-// only by its home.
+// An object that nobody has a copy of or is asking for is only kept if it's been granted for
+// writing, and then only by its home.
 fn expect_nothing_needless(state: Cluster) {
-  if not state.pending.is_empty() or state.access(0).any(each => each != :no_access) { return }
+  is_asked_for = not state.pending.is_empty() or not state.abandoned.is_empty()
+  if is_asked_for or state.access(0).any(each => each != :no_access) { return }
   for node in state.nodes {
     expect node.lines.is_empty()
     expect node.directory.has(0) == (node.id == 0 and state.written.has(0))
@@ -119,7 +130,7 @@ fn expect_nothing_needless(state: Cluster) {
 const values: List<Text> = [cluster.initial, "other"]
 const plain_actions: List<Action> = [:read, :write(values[0]), :write(values[1]), :evict]
 
-// The states that one delivery or one commit leads to.
+// The states that one delivery, or the end of one hold, leads to.
 fn successors_of(state: Cluster, committed: [Text]) -> List<Cluster> {
   var successors = List<Cluster>()
   for position in 0..state.in_flight.size {
@@ -134,6 +145,12 @@ fn successors_of(state: Cluster, committed: [Text]) -> List<Cluster> {
       next.commit(id, List.filled(state.holds[id].keys.size, value))
       successors.push(next)
     }
+  }
+
+  for id, _ in state.holds {
+    var next = copy state
+    next.give_up(id)
+    successors.push(next)
   }
 
   successors
@@ -175,12 +192,12 @@ test "the rules hold in every state of two nodes that each wait for up to two op
   expect explore(size: 2, depth: 2, plain_actions) > 50_000
 }
 
-test "the rules hold in every state of two such nodes that also hold the object" {
-  set_time_limit(120s)
+test "the rules hold in every state of two such nodes that also hold the object, and give up" {
+  set_time_limit(480s)
   expect explore(size: 2, depth: 2, plain_actions + [:hold]) > 100_000
 }
 
-test "no three holds of three objects deadlock on two nodes, in any order" {
+test "no three holds of three objects deadlock on two nodes, in any order, whichever are given up" {
   set_time_limit(120s)
   overlapping: List<List<Int>> = [[0, 1], [2, 0], [1, 2], [2, 1, 0]]
   var start = Cluster(2)

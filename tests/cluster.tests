@@ -15,13 +15,16 @@ pub data Cluster {
   messages_sent: Int = 0,
   messages_allowed: Int = 0,
   // The model: the operations that haven't completed, oldest first, and the latest completed
-  // writes. A hold is pending on each of its objects until it's committed.
+  // writes. A hold is pending on each of its objects until it's committed or given up.
   pending: List<Pending> = [],
   latest: Map<Int, Text> = Map(),
   written: Set<Int> = Set(),
   holds: Map<OperationId, Hold> = Map(),
-  // The holds that have completed and aren't committed yet.
+  // The holds that have completed and haven't ended yet.
   held: List<OperationId> = [],
+  // The requests to write that haven't been granted, and those of them whose hold was given up.
+  ungranted: Set<(NodeId, Int)> = Set(),
+  abandoned: Set<(NodeId, Int)> = Set(),
 }
 
 pub const initial = "initial"
@@ -54,7 +57,7 @@ pub fn Cluster.begin(edit self, node: NodeId, key: Int, action: Action) -> ignor
     :hold => return @hold(node, [key])
   }
 
-  @add_pending(node, [key], action)
+  @add_pending(id, node, [key], action)
   @record(node, [key], effects)
   @expect_copy_kept(node, key, had)
   id
@@ -62,14 +65,18 @@ pub fn Cluster.begin(edit self, node: NodeId, key: Int, action: Action) -> ignor
 
 pub fn Cluster.hold(edit self, node: NodeId, keys: [Int]) -> ignorable OperationId {
   id = @next_id
-  @holds[id] = Hold { node, keys }
-  @add_pending(node, keys, :hold)
-  @record(node, keys, @nodes[node].hold(id, keys))
+  @hold_as(id, node, keys)
   id
 }
 
-fn Cluster.add_pending(edit self, node: NodeId, keys: [Int], action: Action) {
-  for key in keys { @pending.push(Pending { id: @next_id, node, key, action }) }
+pub fn Cluster.hold_as(edit self, id: OperationId, node: NodeId, keys: [Int]) {
+  @holds[id] = Hold { node, keys }
+  @add_pending(id, node, keys, :hold)
+  @record(node, keys, @nodes[node].hold(id, keys))
+}
+
+fn Cluster.add_pending(edit self, id: OperationId, node: NodeId, keys: [Int], action: Action) {
+  for key in keys { @pending.push(Pending { id, node, key, action }) }
   @next_id += 1
   @messages_allowed += 6 * keys.size
 }
@@ -84,6 +91,23 @@ pub fn Cluster.commit(edit self, id: OperationId, values: List<Text>) {
 
   had = keys.map(key => @nodes[node].access(key))
   @record(node, keys, @nodes[node].commit(id, values))
+  for at, key in keys { @expect_copy_kept(node, key, had[at]) }
+}
+
+pub fn Cluster.give_up(edit self, id: OperationId) {
+  @held.retain(other => other != id)
+  Hold { node, keys } = @holds.swap_remove(id) else panic("hold {id} wasn't begun")
+  for key in keys {
+    if @pending[@oldest(node, key)].id != id { continue }
+    if @ungranted.has((node, key)) { @abandoned.add((node, key)) }
+
+    // A home keeps what it has granted for writing, just as if it had been written.
+    if @ungranted.has((node, key)) or @nodes[node].access(key) == :read_write { @written.add(key) }
+  }
+
+  @pending.retain(operation => operation.id != id)
+  had = keys.map(key => @nodes[node].access(key))
+  @record(node, keys, @nodes[node].give_up(id))
   for at, key in keys { @expect_copy_kept(node, key, had[at]) }
 }
 
@@ -105,9 +129,14 @@ fn Cluster.record(edit self, node: NodeId, keys: [Int], effects: Effects<Int, Te
   }
 
   @record_holds(effects.completed)
+  @record_requests(effects.messages)
   for key in touched {
     access = @access(key)
     if access.has(:read_write) { expect access.count(each => each != :no_access) == 1 }
+
+    // A read that's next in line never waits while the node has a copy.
+    next = @pending.first_where(operation => operation.node == node and operation.key == key)
+    if next?.action == :read { expect access[node] == :no_access }
 
     // An operation only ever waits for a message about its own object, or for a hold of it.
     if not @in_flight.any(message => message.key == key)
@@ -136,6 +165,18 @@ fn Cluster.record_holds(edit self, completed: [Completion<Int, Text>]) {
   }
 }
 
+// A node only asks for what its oldest operation on the object needs.
+fn Cluster.record_requests(edit self, messages: [Message<Int, Text>]) {
+  for message in messages {
+    :request(request) = message.body else continue
+    match @pending[@oldest(message.from, message.key)].action {
+      :read => expect request == :read
+      :write(_) | :hold => expect request == :write and @ungranted.add((message.from, message.key))
+      :evict => expect request is :release | :write_back(_)
+    }
+  }
+}
+
 // A node only loses a right because it's evicting, or because another node needs it to.
 fn Cluster.expect_copy_kept(self, node: NodeId, key: Int, had: Access) {
   has = @nodes[node].access(key)
@@ -147,7 +188,10 @@ fn Cluster.expect_copy_kept(self, node: NodeId, key: Int, had: Access) {
     expect others.any(operation => operation.action is :read)
   } else {
     is_evicting = waiting.first_where(operation => operation.node == node)?.action == :evict
-    expect is_evicting or others.any(operation => operation.action is :write(_) | :hold)
+    is_abandoned = @abandoned.any(request => request.0 != node and request.1 == key)
+    expect is_evicting
+      or is_abandoned
+      or others.any(operation => operation.action is :write(_) | :hold)
   }
 }
 
@@ -187,6 +231,11 @@ fn Cluster.set_latest(edit self, node: NodeId, key: Int, value: Str) {
 
 pub fn Cluster.deliver_at(edit self, position: Int) {
   message = @in_flight.remove(position)
+  if message.body is :order(:grant_write(_) | :upgrade) {
+    expect @ungranted.swap_remove((message.to, message.key))
+    @abandoned.swap_remove((message.to, message.key))
+  }
+
   had = @nodes[message.to].access(message.key)
   @record(message.to, [message.key], @nodes[message.to].receive(message))
   @expect_copy_kept(message.to, message.key, had)

@@ -124,6 +124,24 @@ test "a node keeps nothing of its committed holds, however many or large they we
   })
 }
 
+test "a node keeps nothing of the holds that it gives up, even while the one before them lasts" {
+  (holds, keys) = each((many, 1), (1, many))
+  expect fits_in(next_to_nothing, () => {
+    var network = Network(2)
+    for id in 0..=holds {
+      wanted = List.filled_by(if id == 0 { 1 } else { keys }, key => key)
+      network.handle(network.nodes[1].hold(id, wanted) catch e { panic("{e}") })
+    }
+
+    network.settle()
+    for id in reverse 1..=holds {
+      network.handle(network.nodes[1].give_up(id) catch e { panic("{e}") })
+    }
+
+    network
+  })
+}
+
 test "a home's entry is small again once an object's many readers are gone" {
   var network = Network(200)
   for key in 0..64 {

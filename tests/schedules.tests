@@ -83,6 +83,31 @@ test "the rules hold with holds mixed in, in any order of deliveries and commits
   for key, value in copy cluster.latest { expect cluster.fetch(0, key) == value }
 }
 
+test "the rules hold when holds are given up at any time, and their ids used again" (seed: u64) {
+  var rng = random.new(seed)
+  size = 1 + rng.below(4)
+  keys = 1 + rng.below(4)
+  percent_operations = 10 + rng.below(50)
+  percent_holds = [40, 100][rng.below(2)]
+  var cluster = Cluster(size)
+  for serial in 0..300 {
+    if rng.below(100) >= percent_operations and step_at_random(edit cluster, edit rng) { continue }
+    if rng.below(5) < 2 and rng.choice(cluster.holds.keys()) is some(id) {
+      node = cluster.holds[id].node
+      cluster.give_up(id)
+      if rng.below(3) == 0 { cluster.hold_as(id, node, random_keys(edit rng, keys)) }
+    } else if rng.below(100) < percent_holds {
+      cluster.hold(rng.below(size), random_keys(edit rng, keys))
+    } else {
+      cluster.begin(rng.below(size), rng.below(keys), random_action(edit rng, serial))
+    }
+  }
+
+  while step_at_random(edit cluster, edit rng) {}
+  expect cluster.pending.is_empty() and cluster.ungranted.is_empty()
+  for key, value in copy cluster.latest { expect cluster.fetch(0, key) == value }
+}
+
 test "a hold of several objects isn't starved by nodes that keep holding each one" (seed: u64) {
   var rng = random.new(seed), cluster = Cluster(4)
   for key in 0..3 { cluster.store(key, key, "busy") }
