@@ -46,12 +46,13 @@ recall.
 | `evict(id, key)` | Completes with `:evicted`, once the copy is gone and the node has passed on any value that it wrote. |
 | `hold(id, keys)` | Completes with `:held(value)` for each key, in one call and in that order, once the node is the writer of them all. It fails with a `HoldRefusal`: `:no_keys`, `:repeated_key` or `:id_in_use`. |
 | `commit(id, values)` | Writes a value for each key of a completed hold, and ends it. It has no completion of its own. It fails with a `CommitRefusal`: `:not_held` or `:wrong_value_count`. |
+| `give_up(id)` | Ends a hold without writing anything, whether or not it has completed. It has no completion of its own. It fails with a `GiveUpRefusal`, `:no_such_hold`, unless the node has begun a hold with this id and hasn't committed it or given it up. |
 | `receive(message)` | Takes in a message. It fails with a `Refusal` if that's misrouted or doesn't fit the object's state. |
 | `access(key)` | Says whether the node's copy is `:read_write`, `:read_only` or `:no_access`. |
 | `cached_keys()` | Lists the node's copies, so that you can choose what to evict. |
 
 A call that's refused changes nothing. An operation's `id` is any number that you choose, and comes
-back in its completion. Only a node's uncommitted holds need different ones.
+back in its completion. Only a node's holds need different ones, until they're committed or given up.
 
 A `Message` can be encoded with `json` or `bytes` if your key and value can. Messages, completions
 and their parts can be printed if your key and value can be printed by themselves, which an optional
@@ -93,14 +94,26 @@ fn main() {
 }
 ```
 
-From a hold's completion to its commit, other nodes' reads, writes and holds of its objects wait, and
-so do all the node's own later operations on them. At the commit, another node's request goes first
-if the home's recall for it has been delivered. To leave an object as it was, give back its value,
-which still counts as a write.
+From a hold's completion until it's committed or given up, other nodes' reads, writes and holds of
+its objects wait, and so do all the node's own later operations on them. When it ends, another node's
+request goes first if the home's recall for it has been delivered. To leave one object as it was,
+give back its value, which still counts as a write.
 
 `hold` needs keys that can be sorted, so a record has to say `is Ordered`. A hold gathers its objects
 one at a time, in that order, so it takes a round of messages for each one that the node isn't the
 writer of. Meanwhile others may wait for those that it has.
+
+## Giving up a hold
+To call off a transfer, call `give_up(id)` in place of `commit`. You needn't wait for the hold to
+complete. The call writes nothing, and returns the messages and completions of whatever can now go
+on, which you handle like any others. With nothing waiting, the node keeps the copies that it has,
+and sends nothing. The hold gets no completion afterwards, and its id can be used again at once.
+Reads, writes and evictions can't be given up.
+
+The node asks for nothing more on the hold's behalf, but a request that it has already sent can't be
+called back. That's still granted, and makes the node the writer of that one object. Until then, the
+node's operations on the object complete if they need nothing from the home, and otherwise wait for
+the grant.
 
 ## What you have to do
 - **Deliver each message exactly once,** including those that a node addresses to itself. Any delay
@@ -108,21 +121,25 @@ writer of. Meanwhile others may wait for those that it has.
   below. A lost message or a dead node stalls the objects that it was involved with.
 - **Send a node's messages before you stop it,** even if all its evictions have completed. One of
   them may hold the only copy of a value.
+- **Don't stop a node that may still be granted an object.** That can happen after it gives up a hold
+  that hadn't completed, even if it has evicted the object since. To be sure, hold the same keys
+  again, give that up once it has completed, and then evict them.
 - **Wait for a completion where order matters.** A node's operations on one object complete in the
   order that it began them, but those on different objects may overtake each other.
 - **Don't treat a read and then a write as one step.** Another node's write may come between them.
   Use a hold for that.
-- **Commit each completed hold without first waiting for another operation.** That's all that holds
-  ask of you. They then never deadlock, however their keys overlap or are ordered, and however many
-  each node has begun.
+- **Commit or give up each completed hold without first waiting for another operation.** Holds then
+  never deadlock, however their keys overlap or are ordered, and however many each node has begun.
 
 ## What a node keeps
 A home keeps an entry for an object while it knows of a copy, or has a request for it that's waiting
 or being served. Once any node has been granted the right to write the object, the entry stays for
-good, even if what was written is the initial value. Otherwise the home forgets the object in the
-call that ends its last use, and it's then just like one that was never used. So a key that turns
-out not to exist costs nothing once its readers have evicted it. Other nodes keep nothing of an
-object that they've evicted, and no node keeps anything of a hold that it has committed.
+good, even if what was written is the initial value, or the grant was to a hold that's given up.
+Otherwise the home forgets the object in the call that ends its last use, and it's then just like one
+that was never used. So a key that turns out not to exist costs nothing once its readers have evicted
+it. Other nodes keep nothing of an object that they've evicted, and no node keeps a hold that it has
+committed or given up. One that's given up from behind other operations leaves a dead slot among
+them. An object never has more of those than it has operations waiting.
 
 An entry takes 300 to 600 bytes, plus the key, the value and the ids of the nodes that have a copy
 now. The table of entries frees its spare room each time a quarter of them have gone. With that room
@@ -136,7 +153,7 @@ keeps a copy that it's evicting until the home has answered. So a recall that cr
 still finds the value, and the home knows to drop the late write-back. protocol/line.stet is a
 node's side of an object, and protocol/entry.stet is the home's.
 
-The one exception is an object that a hold has locked, whose recall is answered at the commit. To
+The one exception is an object that a hold has locked, whose recall is answered when it ends. To
 the home, that's just a slow writer, so holds need no messages of their own. protocol/hold.stet has
 the two rules that keep them from deadlocking.
 

@@ -63,11 +63,16 @@ fn main() {
   _ = node.commit(1, ["final.txt"]) catch refusal { Console.print("{refusal}") }
   while in_flight.pop() is some(message) { in_flight.append(node.receive(message).messages) }
   Console.print("{node.commit(1, ["final.txt"]).messages.size}")
+  _ = node.give_up(1) catch refusal { Console.print("{refusal}") }
+  _ = node.hold(1, [Name { title: "plan" }])
+  Console.print("{node.give_up(1).messages.size}")
 }
 END
 expect_output <<'END'
 the hold has no keys
 the node has no completed, uncommitted hold with this id
+0
+the node has no hold with this id that isn't committed or given up
 0
 END
 
@@ -93,6 +98,7 @@ fn main() {
   _ = node.read(2, "photo")
   _ = node.hold(4, ["photo", "caption"]) catch _ { return }
   _ = node.commit(4, [[1], [2]]) catch _ { return }
+  _ = node.give_up(4) catch _ { return }
   for key in node.cached_keys() {
     if node.access(key) == :read_write { _ = node.evict(3, key) }
   }
