@@ -215,10 +215,29 @@ pub fn Node.commit(edit self, id: OperationId, take values: List<V>) -> Effects<
 // its own, and returns those of whatever can now go on. If the hold was waiting for an object, that
 // request is still granted, and makes the node the writer.
 pub fn Node.give_up(edit self, id: OperationId) -> Effects<K, V> fails GiveUpRefusal {
+  claim terminates
+  claim never panics
+  claim if fails { identical(self, old self) }
+  claim succeeds == (old @holds).has(id)
+  claim @is_same_node(old self)
+  claim if succeeds {
+    every key: K {
+      @has_continued((old self).turn_for_giving_up(id, (old self).keys_of(id), key), key, result)
+    }
+  }
+
+  claim @has_same_holds(old self, but: id) and not @holds.has(id)
+
   ended = @holds.swap_remove(id) else fail :no_such_hold
   if @holds_peak.should_shrink(@holds.size) { @holds.shrink_to_fit() }
 
   var effects = @withdraw_all(id, ended.keys)
+  prove if (old self).is_settled() and (old self).has_settled_holds() {
+    @must_resume(ended.keys)
+  } by {
+    after_giving_up(old self, self, id, ended.keys)
+  }
+
   @resume_holds(ended.keys, edit effects)
   effects
 }

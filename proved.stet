@@ -1,19 +1,19 @@
 // This file is only here for its proofs, and the package's users can't import it.
 //
-// A Cluster is any number of real Nodes, and the messages that their calls have returned. Its four
+// A Cluster is any number of real Nodes, and the messages that their calls have returned. Its five
 // methods are all that a user can do, and they may be called in any order, so what they claim holds
 // for every run and every order of delivery. The claims are about the object `watched`, which may
 // be any one, while other objects are in use too.
 
 import ./coherence {
-  CommitRefusal, Completion, Effects, HoldRefusal, Message, Node, NodeId, OperationId, Refusal,
-  Turn, completed_on, messages_about,
+  CommitRefusal, Completion, Effects, GiveUpRefusal, HoldRefusal, Message, Node, NodeId,
+  OperationId, Refusal, Turn, completed_on, messages_about,
 }
 import ./proofs/model { Model }
 import ./proofs/world {
   Parcel, World, copies_in, count_writes, parcel_of, run_hold, run_home, run_node,
 }
-import ./protocol/line { Operation }
+import ./protocol/line { Line, Operation }
 
 part proofs/deadlock, proofs/mirror
 
@@ -232,6 +232,85 @@ pub fn Cluster.commit(
   effects.completed
 }
 
+// Gives up a hold, whether or not it has completed.
+pub fn Cluster.give_up(edit self, node: Size, id: OperationId) -> List<Completion<Int, Int>>
+    fails GiveUpRefusal {
+  require node < @nodes.size
+  claim terminates
+  claim never panics
+
+  spec was = (old self).model(node)
+  claim if succeeds {
+    was.give_up(id).complete(completed_on(result, @watched)) == @model(node)
+  } else {
+    identical(@mirror, old @mirror)
+  }
+
+  // It writes nothing, though it may let the node's own waiting writes complete.
+  claim if succeeds {
+    @model(node).value == was.value
+      or any done in completed_on(result, @watched) { done.outcome is :written(_) }
+  }
+
+  // The hold doesn't complete now, and is no longer there to complete later.
+  claim if succeeds {
+    not @model(node).has_hold(id) and every done in completed_on(result, @watched) {
+      done.id != id or done.outcome is not :held(_)
+    }
+  }
+
+  claim if succeeds and count_writes(completed_on(result, @watched)) > 0 { @has_only_copy(node) }
+  claim every other in 0..@nodes.size {
+    other == node or @model(other).pending == (old self).model(other).pending
+  }
+
+  claim @budget() <= (old self).budget()
+  claim @mirror.sets_nobody_back(old @mirror)
+  claim @mirror.has_begun_write == (old @mirror).has_begun_write
+
+  // A recall that the hold had put off is answered.
+  spec line = (old @nodes)[node].line_of(old @watched)
+  claim if succeeds and line.current_hold() == id and line.lock != :open {
+    not @mirror.awaits_a_commit()
+  }
+
+  keys = @nodes[node].keys_of(id)
+  spec turn = @nodes[node].turn_for_giving_up(id, keys, @watched)
+  proof coherence.hold_is_only_on_its_keys(@nodes[node], id, @watched)
+  prove keys.has(@watched) or was.give_up(id) == was
+  effects = @nodes[node].give_up(id)
+  if keys.has(@watched) {
+    mirror_giving_up(edit @mirror, proof_only((old @nodes)[node]), node, @home, @watched, id)
+  }
+
+  spec between = @mirror
+  run_hold(edit @mirror, node, @home, @watched, @nodes[node].copy_line(@watched))
+  proof effects_add_up(@nodes[node], @watched, turn, was.give_up(id), effects)
+  proof world.no_setback_in_two_steps(old @mirror, between, @mirror)
+  proof model.only_a_pending_hold_completes(
+    was.give_up(id),
+    completed_on(effects.completed, @watched),
+    id,
+  )
+  proof model.only_a_write_changes_the_value(
+    was.give_up(id),
+    completed_on(effects.completed, @watched),
+  )
+  prove mirrors_nodes(@mirror, @nodes, @watched, @home)
+  @in_flight.extend(effects.messages)
+  effects.completed
+}
+
+// Whether an answer has completed an operation or locked the object. One that a given-up hold had
+// asked for only has to clear the way for the node's other operations.
+spec fn has_used_answer(
+  before: Line<Int>,
+  after: Line<Int>,
+  completed: [Completion<Int, Int>],
+) -> Bool {
+  completed.size > 0 or after.lock != :open or (before.is_abandoned and not after.is_abandoned)
+}
+
 // Delivers any one of the messages that are on their way.
 pub fn Cluster.deliver(edit self, position: Size) -> List<Completion<Int, Int>> fails Refusal {
   require position < @in_flight.size
@@ -269,7 +348,11 @@ pub fn Cluster.deliver(edit self, position: Size) -> List<Completion<Int, Int>> 
     every waiter: NodeId {
       if (old @mirror).is_waiting(waiter) {
         (waiter == node
-            and (completed_on(result, key).size > 0 or @nodes[node].line_of(key).lock != :open))
+            and has_used_answer(
+              (old @nodes)[node].line_of(key),
+              @nodes[node].line_of(key),
+              completed_on(result, key),
+            ))
           or @mirror.has_helped(waiter, old @mirror, parcel_of((old @in_flight)[position]))
       }
     }
@@ -301,8 +384,8 @@ pub fn Cluster.deliver(edit self, position: Size) -> List<Completion<Int, Int>> 
 
 // A node with a pending operation always awaits a message that's on its way, unless a hold has to
 // take a step first. By the claims above, delivering that completes its oldest operation, locks the
-// object for it or shortens its distance, and nothing lengthens it. So no other node can keep it
-// from its answer, however busy that is.
+// object for it, ends an abandoned request or shortens its distance, and nothing lengthens it. So
+// no other node can keep it from its answer, however busy that is.
 pub proof fn no_operation_starves(cluster: Cluster, node: Size) {
   require node < cluster.nodes.size and cluster.model(node).pending.size > 0
   require cluster.model(node).pending[0].action is not :hold or cluster.mirror.is_waiting(node)
@@ -316,7 +399,7 @@ pub proof fn no_operation_starves(cluster: Cluster, node: Size) {
   world.waiter_awaits_a_message(cluster.mirror, node)
 }
 
-// If no message is on its way and no completed hold is waiting for its commit, then every operation
+// If no message is on its way and no completed hold has yet to end, then every operation
 // has completed, holds included.
 pub proof fn holds_never_deadlock(cluster: Cluster) {
   require every key: Int { cluster.could_watch(key) }
@@ -344,7 +427,7 @@ pub proof fn holds_never_deadlock(cluster: Cluster) {
   }
 }
 
-// From a hold's completion to its commit, its node stays the writer, and nobody else has a copy.
+// From a hold's completion to its end, its node stays the writer, and nobody else has a copy.
 pub proof fn holder_has_only_copy(cluster: Cluster, node: Size) {
   require node < cluster.nodes.size and cluster.model(node).holder == node
   claim cluster.nodes[node].access(cluster.watched) == :read_write and cluster.has_only_copy(node)
@@ -358,4 +441,9 @@ pub proof fn unused_object_is_forgotten(cluster: Cluster) {
   }
 
   claim every node in cluster.nodes { not node.remembers(cluster.watched) }
+
+  prove every peer in cluster.mirror.peers { not peer.line.is_abandoned }
+  prove every peer in cluster.mirror.peers { peer.line.is_unused() }
+  prove every peer in cluster.mirror.peers { peer.line.wait is none and peer.line.held is :nothing }
+  prove cluster.mirror.home.is_unused()
 }

@@ -16,7 +16,8 @@ pub spec fn World.budget(self) -> Int {
 spec fn Peer.budget(self) -> Int {
   claim result >= 0
 
-  unmet = @line.operations.items().size - Int(can_complete(@line))
+  // A hold that's given up goes on counting until its request is granted.
+  unmet = @line.operations.items().size + Int(@line.is_abandoned) - Int(can_complete(@line))
 
   // A request has been sent for the oldest operation, and once it's answered it can't be forwarded.
   spent = if @line.wait is none { 0 } else { 1 + Int(@is_answered()) }

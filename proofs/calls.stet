@@ -95,6 +95,11 @@ internal spec fn Node.turn_for_release(self, key: K, value: V) -> Turn<K, V> {
   @line_turn(key, next, @messages_for(key, response))
 }
 
+internal spec fn Node.turn_for_withdrawal(self, key: K, id: OperationId) -> Turn<K, V> {
+  (next, response) = given_up(@line_of(key), id)
+  @line_turn(key, next, @messages_for(key, response))
+}
+
 internal spec fn Node.messages_for(self, key: K, response: line.Response<V>) -> [Message<K, V>] {
   match response {
     :to_home(reply) => [Message { from: @id, to: @home(key), key, body: :reply(reply) }]
@@ -166,11 +171,11 @@ internal spec fn line_run<K: Key + Owned + Copy, V: Owned + Copy>(
   claim every sent in result.messages { sent.from == node and sent.to == home and sent.key == key }
   claim every done in result.completed { done.key == key }
   claim result.end.lock == start.lock and result.end.deferred == start.deferred
+  claim result.end.is_abandoned == start.is_abandoned
   claim result.end.hold_ids() == start.hold_ids() and result.end.is_claimed() == start.is_claimed()
   claim if start.is_at_rest() { identical(result.end, start) }
 
-  var next = start
-  progress = next.advance() else return LineRun { end: start }
+  (next, progress) = line_step(start) else return LineRun { end: start }
   rest = line_run(next, node, home, key)
   match progress {
     :completed(id, outcome) => LineRun {
@@ -225,6 +230,15 @@ internal fn committed<V: Owned + Copy>(start: Line<V>, value: V) -> (Line<V>, li
   (next, response)
 }
 
+internal fn given_up<V: Owned + Copy>(
+  start: Line<V>,
+  id: OperationId,
+) -> (Line<V>, line.Response<V>) {
+  var next = copy start
+  response = next.give_up(id)
+  (next, response)
+}
+
 internal fn enqueued<V: Owned + Copy>(
   start: Entry<V>,
   from: NodeId,
@@ -239,6 +253,12 @@ internal fn accepted<V: Owned + Copy>(start: Entry<V>, from: NodeId, reply: Repl
   var next = copy start
   next.accept(from, reply)
   next
+}
+
+internal fn line_step<V: Owned + Copy>(start: Line<V>) -> (Line<V>, line.Progress<V>)? {
+  var next = copy start
+  progress = try next.advance()
+  (next, progress)
 }
 
 internal fn entry_step<V: Owned + Copy>(start: Entry<V>) -> (Entry<V>, messages.Dispatch<V>)? {

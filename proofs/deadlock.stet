@@ -27,7 +27,13 @@ proof fn only_a_lock_is_awaited(cluster: Cluster) {
 
   if cluster.nodes.find_where(node => node.line_of(cluster.watched).wait is not none)
       is some(waiter) {
-    if not cluster.mirror.awaits_a_commit() { no_operation_starves(cluster, waiter) }
+    if not cluster.mirror.awaits_a_commit() {
+      prove cluster.mirror.is_waiting(waiter)
+      world.waiter_awaits_a_message(cluster.mirror, waiter)
+      prove not cluster.in_flight.is_empty()
+    } else {
+      prove is_locked(cluster.nodes, cluster.watched)
+    }
   }
 }
 

@@ -1,6 +1,6 @@
 // Why no operation starves: a waiting node never gets further from its answer, whatever the others
 // begin, and there's always a message on its way that will bring it closer, unless a hold has put
-// off the home's recall. The commit then sends one.
+// off the home's recall. Its commit, or giving it up, then sends one.
 
 part of world
 

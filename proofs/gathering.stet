@@ -19,6 +19,11 @@ internal spec fn Node.turn_for_commit(self, keys: [K], values: [V], key: K) -> T
   @turn_for_release(key, value)
 }
 
+internal spec fn Node.turn_for_giving_up(self, id: OperationId, keys: [K], key: K) -> Turn<K, V> {
+  if not keys.has(key) { return @empty_turn(key) }
+  @turn_for_withdrawal(key, id)
+}
+
 internal spec fn messages_about<K: Key + Owned + Copy, V: Owned + Copy>(
   all: [Message<K, V>],
   key: K,
@@ -127,7 +132,7 @@ spec fn has_completed<K: Key + Owned + Copy, V: Owned + Copy>(
   }
 }
 
-// Whether the node has a hold with this id that has completed, and isn't committed.
+// Whether the node has a hold with this id that has completed, and hasn't ended.
 internal spec fn Node.is_holding(self, id: OperationId) -> Bool {
   @holds.get(id) is some(begun) and every key in begun.keys { @line_of(key).is_held_by(id) }
 }

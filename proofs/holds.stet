@@ -69,7 +69,7 @@ spec fn keeps_holds<V: Owned + Copy>(before: Line<V>, after: Line<V>) -> Bool {
     and (after.lock == before.lock or (before.lock == :open and after.lock == :gathering))
 }
 
-// The same for a turn that begins a hold, and for one that commits it.
+// The same for a turn that begins a hold, one that commits it and one that gives it up.
 spec fn adds_hold<V: Owned + Copy>(before: Line<V>, after: Line<V>, id: OperationId) -> Bool {
   after.hold_ids() == before.hold_ids() + [id]
     and after.current_hold()
@@ -86,6 +86,18 @@ spec fn ends_hold<V: Owned + Copy>(before: Line<V>, after: Line<V>) -> Bool {
       and not after.is_claimed())
 }
 
+spec fn withdraws_hold<V: Owned + Copy>(before: Line<V>, after: Line<V>, id: OperationId) -> Bool {
+  after.hold_ids() == line.without_id(before.hold_ids(), id)
+    and if before.current_hold() == id {
+      not after.is_claimed()
+    } else {
+      after.current_hold() == before.current_hold()
+        and after.lock == before.lock
+        and after.wait == before.wait
+        and after.is_claimed() == before.is_claimed()
+    }
+}
+
 spec fn Node.has_added(self, before: Node<K, V>, id: OperationId, keys: [K]) -> Bool {
   every key: K {
     if keys.has(key) {
@@ -100,6 +112,16 @@ spec fn Node.has_ended(self, before: Node<K, V>, keys: [K]) -> Bool {
   every key: K {
     if keys.has(key) {
       ends_hold(before.line_of(key), @line_of(key))
+    } else {
+      identical(@line_of(key), before.line_of(key))
+    }
+  }
+}
+
+spec fn Node.has_withdrawn(self, before: Node<K, V>, id: OperationId, keys: [K]) -> Bool {
+  every key: K {
+    if keys.has(key) {
+      withdraws_hold(before.line_of(key), @line_of(key), id)
     } else {
       identical(@line_of(key), before.line_of(key))
     }
@@ -180,6 +202,66 @@ proof fn after_a_commit<K: Key + Owned + Copy, V: Owned + Copy>(
   prove every key: K { not after.line_of(key).hold_ids().has(id) }
   prove after.has_fitting_holds()
   prove after.has_orderly_lines()
+}
+
+proof fn after_giving_up<K: Key + Owned + Copy, V: Owned + Copy>(
+  before: Node<K, V>,
+  after: Node<K, V>,
+  id: OperationId,
+  keys: [K],
+) {
+  require before.has_settled_holds()
+    and before.holds.has(id)
+    and identical(keys, before.holds[id].keys)
+  require not after.holds.has(id) and after.has_withdrawn(before, id, keys)
+  require every other: OperationId {
+    other == id or identical(after.holds.get(other), before.holds.get(other))
+  }
+
+  claim after.must_resume(keys)
+
+  prove every key: K { not after.line_of(key).hold_ids().has(id) }
+  prove every key: K {
+    every other: OperationId {
+      other == id
+        or after.line_of(key).hold_ids().has(other) == before.line_of(key).hold_ids().has(other)
+    }
+  }
+
+  prove after.has_fitting_holds()
+  prove every other: OperationId {
+    other == id or after.serial_of(other) == before.serial_of(other)
+  }
+
+  prove every key: K { before.are_in_order(before.line_of(key).hold_ids()) }
+  prove every key: K { before.are_in_order(after.line_of(key).hold_ids()) } by {
+    the_rest_keep_their_order(before, before.line_of(key).hold_ids(), id)
+  }
+
+  prove after.has_orderly_lines()
+}
+
+proof fn the_rest_keep_their_order<K: Key + Owned + Copy, V: Owned + Copy>(
+  node: Node<K, V>,
+  ids: [OperationId],
+  id: OperationId,
+) {
+  require node.are_in_order(ids)
+  claim node.are_in_order(line.without_id(ids, id))
+}
+
+spec fn Node.are_in_order(self, ids: [OperationId]) -> Bool {
+  every j in 0..ids.size {
+    every i in 0..j { @serial_of(ids[i]) < @serial_of(ids[j]) }
+  }
+}
+
+internal proof fn hold_is_only_on_its_keys(node: Node<Int, Int>, id: OperationId, key: Int) {
+  require node.has_settled_holds()
+  claim node.keys_of(id).has(key)
+    or every operation in node.line_of(key).operations.items() { not operation.is_hold(id) }
+
+  if not node.keys_of(id).has(key) { line.lists_every_hold(node.line_of(key), id) }
 }
 
 proof fn after_gathering<K: Key + Owned + Copy, V: Owned + Copy>(

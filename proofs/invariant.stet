@@ -44,7 +44,9 @@ spec fn has_writer(home: Entry<Int>) -> Bool {
 
 spec fn is_only_read(home: Entry<Int>, peers: [Peer]) -> Bool {
   not home.has_granted_write and every peer in peers {
-    every operation in peer.line.operations.items() { operation.action is not :write(_) | :hold }
+    not peer.line.is_abandoned and every operation in peer.line.operations.items() {
+      operation.action is not :write(_) | :hold
+    }
   }
 }
 

@@ -129,6 +129,52 @@ fn mirror_commit(
   proof world.no_setback_in_two_steps(old mirror, released, mirror)
 }
 
+fn mirror_giving_up(
+  edit mirror: World,
+  real: ProofOnly<Node<Int, Int>>,
+  node: Size,
+  home: NodeId,
+  key: Int,
+  id: OperationId,
+) {
+  proved require real.id == node and mirrors_node(mirror, real, key, home)
+  claim terminates
+  claim never panics
+  claim mirror.budget() <= (old mirror).budget()
+  claim mirror.sets_nobody_back(old mirror)
+  claim mirror.has_begun_write == (old mirror).has_begun_write
+  claim if real.line_of(key).current_hold() == id and real.line_of(key).lock != :open {
+    not mirror.awaits_a_commit()
+  }
+
+  spec turn = real.turn_for_withdrawal(key, id)
+  claim has_mirrored(old mirror, mirror, turn, node, home)
+  claim every parcel: Parcel {
+    mirror.copies(parcel) == (old mirror).copies(parcel) + copies_in(turn.messages, key, parcel)
+  }
+
+  claim (old mirror).model(node).give_up(id).complete(turn.completed) == mirror.model(node)
+  claim count_writes(turn.completed) == 0 or mirror.has_only_copy(node)
+
+  mirror.give_up(node, id)
+  spec (next, response) = coherence.given_up(real.line_of(key), id)
+  prove identical(mirror.peers[node].line, next) and identical(mirror.home, (old mirror).home)
+  prove mirror.peers.size == (old mirror).peers.size and every other, peer in mirror.peers {
+    other == node or identical(peer.line, (old mirror).peers[other].line)
+  }
+
+  prove every parcel: Parcel {
+    mirror.copies(parcel)
+      == (old mirror).copies(parcel) + copies_in(real.messages_for(key, response), key, parcel)
+  }
+
+  prove (old mirror).model(node).give_up(id) == mirror.model(node)
+  spec withdrawn = mirror
+  prove identical(turn, real.line_turn(key, next, real.messages_for(key, response)))
+  run_node(edit mirror, node, home, key)
+  proof world.no_setback_in_two_steps(old mirror, withdrawn, mirror)
+}
+
 // Whether the message is on its way to this node in the mirror too.
 spec fn can_deliver(
   mirror: World,
@@ -165,7 +211,7 @@ spec fn has_delivered(
     and after.budget() < before.budget()
     and every waiter: NodeId {
       if before.is_waiting(waiter) {
-        (waiter == node and (turn.completed.size > 0 or turn.line.lock != :open))
+        (waiter == node and has_used_answer(before.peers[node].line, turn.line, turn.completed))
           or after.has_helped(waiter, before, delivered)
       }
     }
@@ -244,6 +290,19 @@ fn mirror_at_node(
   prove identical(real.turn_for_message(message), turn)
   run_node(edit mirror, message.to, home, message.key)
   prove has_mirrored(old mirror, mirror, turn, message.to, home)
+  spec was = (old mirror).peers[message.to]
+  prove was.order == order
+  prove if was.is_answered() and was.line.is_abandoned { not turn.line.is_abandoned }
+  prove if was.is_answered() and not was.line.is_abandoned {
+    turn.completed.size > 0 or turn.line.lock != :open
+  }
+
+  prove every waiter: NodeId {
+    if (old mirror).is_waiting(waiter) and not (waiter == message.to and was.is_answered()) {
+      received.has_helped(waiter, old mirror, parcel_of(message))
+    }
+  }
+
   proof world.help_is_kept(old mirror, received, mirror, parcel_of(message))
 }
 

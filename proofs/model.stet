@@ -1,12 +1,13 @@
 // What an object should look like to one node's user: a plain variable, on which that node's
 // operations take effect one at a time, in the order that they were begun. From a hold's completion
-// to its commit, no read, write or other hold of it can complete on any node.
+// to its end, no read, write or other hold of it can complete on any node.
 
 import /coherence { Completion }
 import /protocol/line { Operation, OperationId }
 import /protocol/messages { NodeId }
+import /protocol/queue { without_hold }
 
-// A hold is pending until it's committed.
+// A hold is pending until it's committed or given up.
 pub spec data Model { node: NodeId, value: Int, holder: NodeId?, pending: List<Operation<Int>> }
 
 pub spec fn Model.begin(self, operation: Operation<Int>) -> Model {
@@ -18,6 +19,19 @@ pub spec fn Model.commit(self, id: OperationId, value: Int) -> Model? {
   oldest = try @pending.first()
   if @holder != @node or oldest.id != id or oldest.action is not :hold { return none }
   Model { ..self, value, holder: none, pending: @pending[1..] }
+}
+
+pub spec fn Model.give_up(self, id: OperationId) -> Model {
+  was_holding = @holder == @node and @pending.first()?.is_hold(id) == true
+  Model {
+    ..self,
+    holder: if was_holding { none } else { @holder },
+    pending: without_hold(@pending, id),
+  }
+}
+
+pub spec fn Model.has_hold(self, id: OperationId) -> Bool {
+  any operation in @pending { operation.is_hold(id) }
 }
 
 // Returns none unless each completion is of the oldest pending operation, with the right outcome.
@@ -36,6 +50,35 @@ pub spec fn Model.complete(self, completed: [Completion<Int, Int>]) -> Model? {
   }
 
   next.complete(completed[1..])
+}
+
+// Every call's completions fit the model, so this is true of each call after a hold is given up,
+// until a new hold of the object has the same id.
+pub proof fn only_a_pending_hold_completes(
+  start: Model,
+  completed: [Completion<Int, Int>],
+  id: OperationId,
+) {
+  decreases completed.size
+  claim if not start.has_hold(id) and start.complete(completed) is some(end) {
+    not end.has_hold(id)
+      and every done in completed { done.id != id or done.outcome is not :held(_) }
+  }
+
+  if completed.size > 0 and start.complete(completed[..1]) is some(next) {
+    only_a_pending_hold_completes(next, completed[1..], id)
+  }
+}
+
+pub proof fn only_a_write_changes_the_value(start: Model, completed: [Completion<Int, Int>]) {
+  decreases completed.size
+  claim if start.complete(completed) is some(end) {
+    end.value == start.value or any done in completed { done.outcome is :written(_) }
+  }
+
+  if completed.size > 0 and start.complete(completed[..1]) is some(next) {
+    only_a_write_changes_the_value(next, completed[1..])
+  }
 }
 
 pub proof fn completes_in_two_parts(

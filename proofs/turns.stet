@@ -64,6 +64,9 @@ pub fn run_node(edit world: World, node: Size, home: NodeId, key: Int) {
   claim (old world).model(node).complete(whole.completed) == world.model(node)
   claim count_writes(whole.completed) == 0 or world.has_only_copy(node)
 
+  spec start = (old world).peers[node].line
+  claim if can_complete(start) { whole.completed.size > 0 or start.lock != :open }
+
   while can_node_advance(world.peers[node].line) {
     invariant world.peers.size == (old world).peers.size and identical(world.home, (old world).home)
 
@@ -83,27 +86,60 @@ pub fn run_node(edit world: World, node: Size, home: NodeId, key: Int) {
       == (old world).model(node).complete(whole.completed)
     invariant count_writes(whole.completed) == count_writes(rest.completed)
       or world.has_only_copy(node)
+    invariant if can_complete(start) {
+      whole.completed.size > 0 or identical(world.peers[node].line, start)
+    }
+
     invariant world.budget() <= (old world).budget()
     invariant world.sets_nobody_back(old world)
     decreases world.peers[node].line.steps_left()
 
     spec before = world
-    _ = world.advance_node(node)
-
-    // This step makes the proof of the count much quicker.
-    prove every parcel: Parcel {
-      world.copies(parcel)
-          + copies_in(line_run(world.peers[node].line, node, home, key).messages, key, parcel)
-        == before.copies(parcel)
-          + copies_in(line_run(before.peers[node].line, node, home, key).messages, key, parcel)
-    } by {
-      cases world.peers[node].line.wait is none
-    }
-
+    step_node(edit world, node, home, key)
     prove world.sets_nobody_back(old world) by { no_setback_in_two_steps(old world, before, world) }
   }
 
   world.forget(node)
+}
+
+fn step_node(edit world: World, node: Size, home: NodeId, key: Int) {
+  require node < world.peers.size
+  proved require not world.peers[node].line.is_at_rest()
+  claim terminates
+  claim never panics
+  claim world.peers.size == (old world).peers.size and identical(world.home, (old world).home)
+  claim world.peers[node].line.steps_left() < (old world).peers[node].line.steps_left()
+  claim world.budget() <= (old world).budget() and world.sets_nobody_back(old world)
+  claim every other, peer in world.peers {
+    other == node or identical(peer, (old world).peers[other])
+  }
+
+  spec whole = line_run((old world).peers[node].line, node, home, key)
+  claim identical(line_run(world.peers[node].line, node, home, key).end, whole.end)
+  claim every parcel: Parcel {
+    world.copies(parcel)
+        + copies_in(line_run(world.peers[node].line, node, home, key).messages, key, parcel)
+      == (old world).copies(parcel) + copies_in(whole.messages, key, parcel)
+  }
+
+  claim world.model(node).complete(line_run(world.peers[node].line, node, home, key).completed)
+    == (old world).model(node).complete(whole.completed)
+  claim count_writes(whole.completed)
+      == count_writes(line_run(world.peers[node].line, node, home, key).completed)
+    or world.has_only_copy(node)
+
+  claim if can_complete((old world).peers[node].line) { whole.completed.size > 0 }
+
+  outcome = world.advance_node(node)
+  prove line_step((old world).peers[node].line) is some((next, progress))
+    and identical(next, world.peers[node].line)
+    and match progress {
+      :completed(_, done) =>
+        outcome == done and world.peers[node].request == (old world).peers[node].request
+      :asked(request) => outcome is none
+        and world.peers[node].request == request
+        and (old world).peers[node].request is none
+    }
 }
 
 // Takes the steps of a hold that have brought the real node's line to `end`.

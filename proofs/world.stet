@@ -5,10 +5,10 @@
 part budget, distance, invariant, turns
 
 import /coherence {
-  Completion, entry_run, hold_completions, hold_messages, kept, kept_entry, line_run,
+  Completion, entry_run, hold_completions, hold_messages, kept, kept_entry, line_run, line_step,
 }
 import /protocol/entry { Entry }
-import /protocol/line { Line, Operation, Outcome, Response }
+import /protocol/line { Line, Operation, OperationId, Outcome, Response }
 import /protocol/messages { Body, Message, NodeId, Order, Refusal, Reply, Request }
 import ./model { Model }
 
@@ -27,7 +27,7 @@ pub type World {
   pub readonly initial: Int,
   // The value of the latest completed write.
   pub readonly latest: Int,
-  // The node whose hold has completed, and isn't committed yet.
+  // The node whose hold has completed, and hasn't ended yet.
   pub readonly holder: NodeId? = none,
   // A hold counts as a write.
   pub readonly has_begun_write: Bool = false,
@@ -42,7 +42,7 @@ pub type World {
   }
   // Only a node's own operation changes what the object holds. No eviction or recall does.
   claim every method except [advance_node, commit] { @latest == old @latest }
-  claim every method except [complete_hold, commit] { @holder == old @holder }
+  claim every method except [complete_hold, commit, give_up] { @holder == old @holder }
   claim every method { @initial == old @initial }
   claim every method except [submit] { @has_begun_write == old @has_begun_write }
   // The invariant that the other claims follow from.
@@ -152,6 +152,21 @@ pub fn World.commit(edit self, node: Size, value: Int) {
   }
 }
 
+pub fn World.give_up(edit self, node: Size, id: OperationId) {
+  require node < @peers.size
+  claim @budget() <= (old self).budget()
+  claim @sets_nobody_back(old self)
+
+  spec was = (old @peers)[node].line
+  claim if was.current_hold() == id and was.lock != :open { not @awaits_a_commit() }
+
+  if @peers[node].line.is_held_by(id) { @holder = none }
+  if @peers[node].line.give_up(id) is :to_peer(dispatch) {
+    send(edit @peers[dispatch.to].order, dispatch.order)
+    @recalled = none
+  }
+}
+
 // A node may forget an object that it has no more use for.
 pub fn World.forget(edit self, node: Size) {
   require node < @peers.size
@@ -221,7 +236,14 @@ pub fn World.deliver_order(edit self, node: Size) fails Refusal {
   // the object from each other forever.
   spec before = (old @peers)[node]
   claim if before.order is not none and before.line.is_at_rest() { @budget() < (old self).budget() }
-  claim if before.is_answered() { can_complete(@peers[node].line) }
+  claim if before.is_answered() {
+    if before.line.is_abandoned {
+      @peers[node].line.wait is none
+    } else {
+      can_complete(@peers[node].line)
+    }
+  }
+
   claim if before.order is some(sent) {
     every waiter: NodeId {
       if (old self).is_waiting(waiter) and not (waiter == node and before.is_answered()) {
@@ -250,7 +272,7 @@ pub proof fn no_operation_is_stranded(world: World) {
   }
 
   require not world.awaits_a_commit() and not can_home_advance(world.home)
-  require every peer in world.peers { not can_node_advance(peer.line) }
+  require every peer in world.peers { peer.line.is_at_rest() }
 
   claim every peer in world.peers {
     peer.line.operations.is_empty()
@@ -282,6 +304,10 @@ fn can_home_advance(home: Entry<Int>) -> Bool {
 }
 
 fn can_node_advance(line: Line<Int>) -> Bool {
+  claim terminates
+  claim never panics
+  claim result == not line.is_at_rest()
+
   var trial = copy line
   trial.advance() is not none
 }

@@ -75,13 +75,40 @@ fn Node.release(edit self, key: K, take value: V) -> Effects<K, V> {
 }
 
 fn Node.withdraw_all(edit self, id: OperationId, keys: [K]) -> Effects<K, V> {
+  proved require keys.all_distinct(key => key)
+  claim @is_same_node(old self) and identical(@holds, old @holds)
+  claim if (old self).is_settled() { @is_settled() }
+  claim every key: K {
+    @has_included((old self).turn_for_giving_up(id, keys, key), key, result)
+  }
+
+  claim if (old self).is_settled() { @has_withdrawn(old self, id, keys) }
+
   var effects = Effects<K, V> {}
-  for key in keys { effects.append(@withdraw(key, id)) }
+  for at, next in keys {
+    invariant @is_same_node(old self) and identical(@holds, old @holds)
+    invariant if (old self).is_settled() { @is_settled() }
+    invariant every key: K {
+      @has_included((old self).turn_for_giving_up(id, keys[..at], key), key, effects)
+    }
+
+    invariant if (old self).is_settled() { @has_withdrawn(old self, id, keys[..at]) }
+
+    more = @withdraw(next, id)
+    proof is_all_about(more, next)
+    effects.append(more)
+  }
+
   effects
 }
 
 // Takes away a hold's place on one of its objects.
 fn Node.withdraw(edit self, key: K, id: OperationId) -> Effects<K, V> {
+  claim @has_taken((old self).turn_for_withdrawal(key, id), key, result)
+  claim @has_addressed(key, result) and @differs_only_at(key, old self)
+  claim if (old self).is_settled() { @is_settled() }
+  claim if (old self).is_settled() { withdraws_hold((old self).line_of(key), @line_of(key), id) }
+
   response = @open_line(key).give_up(id)
   @respond(key, response)
 }

@@ -2,7 +2,7 @@
 
 import ./messages { Dispatch, NodeId, Order, Refusal, Reply, Request }
 import ./printing { as_part }
-import ./queue { Queue }
+import ./queue { Queue, without_hold }
 
 // The caller's own number for an operation. It's only handed back when the operation completes.
 pub type OperationId = Int
@@ -10,6 +10,8 @@ pub type OperationId = Int
 pub type Action<V: Owned> = read | write(V) | evict | hold
 pub data Operation<V: Owned> { id: OperationId, action: Action<V> }
 pub type Outcome<V: Owned> = read(V) | written(replaced: V) | evicted | held(V)
+
+pub spec fn Operation.is_hold(self, id: OperationId) -> Bool { @id == id and @action is :hold }
 
 Outcome<V: Shown + Owned + Copy> is Shown {
   fn text(self) -> Text {
@@ -87,7 +89,7 @@ pub fn Line.access(self) -> Access {
 
 // Whether this is as good as a new Line, so that there's no need to keep it.
 pub fn Line.is_unused(self) -> Bool {
-  claim result == (@access() == :no_access and @operations.is_empty())
+  claim result == (@access() == :no_access and @operations.is_empty() and not @is_abandoned)
 
   @held is :nothing and @wait is none and @operations.is_empty()
 }
@@ -120,6 +122,25 @@ spec fn ids_of_holds<V: Owned + Copy>(operations: [Operation<V>]) -> [OperationI
   operations.filter(operation => operation.action is :hold).map(operation => operation.id)
 }
 
+pub spec fn without_id(ids: [OperationId], id: OperationId) -> [OperationId] {
+  ids.filter(other => other != id)
+}
+
+proof fn only_its_id_goes<V: Owned + Copy>(operations: [Operation<V>], id: OperationId) {
+  decreases operations.size
+  claim ids_of_holds(without_hold(operations, id)) == without_id(ids_of_holds(operations), id)
+  claim if operations.size > 0 and not operations[0].is_hold(id) {
+    identical(without_hold(operations, id).first(), operations.first())
+  }
+
+  if operations.size > 0 { only_its_id_goes(operations[1..], id) }
+}
+
+pub proof fn lists_every_hold<V: Owned + Copy>(line: Line<V>, id: OperationId) {
+  require not line.hold_ids().has(id)
+  claim every operation in line.operations.items() { not operation.is_hold(id) }
+}
+
 // Whether the oldest operation is waiting for a request of its own.
 pub fn Line.has_asked(self) -> Bool { @wait is not none and not @is_abandoned }
 
@@ -148,6 +169,9 @@ pub spec fn Line.steps_left(self) -> Int {
 // Completes the oldest operation, or asks the home for what it lacks. Returns none if there's
 // nothing to do, or if that's a hold, whose steps depend on its other objects.
 pub fn Line.advance(edit self) -> Progress<V>? {
+  claim terminates
+  claim never panics
+
   // Operations complete in the order that they were submitted, and each only once.
   spec waiting = (old @operations).items()
   claim if result is some(:completed(id, _)) {
@@ -254,6 +278,18 @@ pub fn Line.commit(edit self, take value: V) -> Response<V> {
 // Takes a hold out of the line, wherever it is, and leaves the value alone. As at a commit, a
 // recall that was waiting for it is answered here.
 pub fn Line.give_up(edit self, id: OperationId) -> Response<V> {
+  claim identical(@operations.items(), without_hold((old @operations).items(), id))
+  claim @hold_ids() == without_id((old self).hold_ids(), id) and @wait == old @wait
+  claim if (old self).current_hold() == id {
+    not @is_claimed()
+  } else {
+    identical(@operations.first(), (old @operations).first())
+  }
+
+  // The copy stays as it is, unless a recall was waiting.
+  claim if (old @deferred) is none { identical(@held, old @held) and result is :silence }
+
+  proof only_its_id_goes(@operations.items(), id)
   was_current = @current_hold() == id
   @operations.remove_hold(id)
   if not was_current { return :silence }

@@ -72,7 +72,7 @@ pub spec fn without_hold<V: Owned + Copy>(
   operations: [Operation<V>],
   id: OperationId,
 ) -> [Operation<V>] {
-  operations.filter(operation => operation.id != id or operation.action is not :hold)
+  operations.filter(operation => not operation.is_hold(id))
 }
 
 pub fn Queue.is_empty(self) -> Bool {
@@ -94,19 +94,27 @@ pub fn Queue.push(edit self, take operation: Operation<V>) {
 }
 
 pub fn Queue.drop_oldest(edit self) {
+  claim terminates
+  claim never panics
   claim (old self).items().is_empty() or identical(@items(), (old self).items()[1..])
 
+  proof splits_at_front(@slots.items(), @removed)
   @slots.pop_front()
   if @removals > 0 { @removals = tidy(edit @slots, edit @removed, @removals) }
   if @peak.should_shrink(@slots.size) { @slots.shrink_to_fit() }
 }
 
 pub fn Queue.remove_hold(edit self, id: OperationId) {
+  claim terminates
+  claim never panics
   claim identical(@items(), without_hold((old self).items(), id))
 
   var removed = @removed.take() else Box.of(Removed())
   removed[id] = @removals + 1
   @removed = removed
+  prove is_stamped((old @slots).items(), old @removed, @removals)
+  prove is_stamped(@slots.items(), @removed, @removals + 1)
+  proof only_the_hold_goes(@slots.items(), old @removed, @removed, id)
   @removals = tidy(edit @slots, edit @removed, @removals + 1)
   if @peak.should_shrink(@slots.size) { @slots.shrink_to_fit() }
 }
@@ -118,17 +126,75 @@ fn tidy<V: Owned + Copy>(
   removals: Int,
 ) -> Size {
   require removals > 0
+  claim terminates
+  claim never panics
+  claim if (old removed) is not none and is_stamped((old slots).items(), old removed, removals) {
+    is_tidy(slots.items(), removed, result)
+  }
+
+  spec live = live_operations((old slots).items(), old removed)
+  claim identical(live_operations(slots.items(), removed), live)
 
   while slots.first() is some(oldest) and not oldest.is_live(removed) {
+    invariant identical(live_operations(slots.items(), removed), live)
+    invariant if is_stamped((old slots).items(), removed, removals) {
+      is_stamped(slots.items(), removed, removals)
+    }
+
     decreases slots.size
 
+    proof splits_at_front(slots.items(), removed)
     slots.pop_front()
   }
 
   if removals <= slots.size / 2 { return removals }
 
   slots.retain(slot => slot.is_live(removed))
-  for at in 0..slots.size { slots[at].stamp = 0 }
+  prove identical(slots.items().map(slot => slot.operation), live)
+  for at in 0..slots.size {
+    invariant slots.size == live.size
+    invariant every i, slot in slots.items() {
+      identical(slot.operation, live[i]) and (i >= at or slot.stamp == 0)
+    }
+
+    slots[at].stamp = 0
+  }
+
   removed = none
+  proof all_are_live(slots.items())
   0
+}
+
+proof fn splits_at_front<V: Owned + Copy>(slots: [Slot<V>], removed: Box<Removed>?) {
+  claim if slots.first() is some(oldest) {
+    rest = live_operations(slots[1..], removed)
+    identical(
+      live_operations(slots, removed),
+      if oldest.is_live(removed) { [oldest.operation] + rest } else { rest },
+    )
+  }
+}
+
+proof fn all_are_live<V: Owned + Copy>(slots: [Slot<V>]) {
+  claim identical(live_operations(slots, none), slots.map(slot => slot.operation))
+}
+
+proof fn only_the_hold_goes<V: Owned + Copy>(
+  slots: [Slot<V>],
+  before: Box<Removed>?,
+  after: Box<Removed>?,
+  id: OperationId,
+) {
+  require every slot in slots {
+    slot.is_live(after) == (slot.is_live(before) and not slot.operation.is_hold(id))
+  }
+
+  decreases slots.size
+  claim identical(live_operations(slots, after), without_hold(live_operations(slots, before), id))
+
+  if slots.size > 0 {
+    only_the_hold_goes(slots[1..], before, after, id)
+    splits_at_front(slots, before)
+    splits_at_front(slots, after)
+  }
 }
