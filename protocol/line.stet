@@ -334,6 +334,9 @@ pub fn Line.obey(edit self, take order: Order<V>) -> Response<V> fails Refusal {
 
   claim if succeeds and result is :silence { old @wait == :to_evict or @deferred is not none }
 
+  // A grant only locks the object for the hold that asked for it.
+  claim @is_claimed() == (old self).is_claimed()
+
   // A wait only ends with what it was for.
   claim @wait == old @wait or match old @wait {
     some(:to_read) => @held is :shared(_)
