@@ -282,7 +282,6 @@ proof fn after_gathering<K: Key + Owned + Copy, V: Owned + Copy>(
     other == id or not before.is_resting(other) or after.is_resting(other)
   }
 
-  prove every other: OperationId { after.serial_of(other) == before.serial_of(other) }
   prove after.has_fitting_holds()
 }
 
@@ -351,7 +350,6 @@ proof fn no_hold_is_left(node: Node<Int, Int>, id: OperationId) {
     prove begun.fits(id, node.lines, begun.has_all()) and node.is_resting(id)
     prove not node.is_holding(id)
     prove not begun.has_all()
-    prove begun.reached < begun.sorted.size
     spec blocked = node.line_of(begun.sorted[begun.reached])
     prove blocked.hold_ids().has(id) and blocked.is_at_rest() and blocked.wait is none
     if blocked.current_hold() is some(earlier) {

@@ -68,8 +68,6 @@ pub fn run_node(edit world: World, node: Size, home: NodeId, key: Int) {
   claim if can_complete(start) { whole.completed.size > 0 or start.lock != :open }
 
   while can_node_advance(world.peers[node].line) {
-    invariant world.peers.size == (old world).peers.size and identical(world.home, (old world).home)
-
     spec rest = line_run(world.peers[node].line, node, home, key)
 
     invariant identical(rest.end, whole.end)
@@ -90,13 +88,10 @@ pub fn run_node(edit world: World, node: Size, home: NodeId, key: Int) {
       whole.completed.size > 0 or identical(world.peers[node].line, start)
     }
 
-    invariant world.budget() <= (old world).budget()
     invariant world.sets_nobody_back(old world)
     decreases world.peers[node].line.steps_left()
 
-    spec before = world
     step_node(edit world, node, home, key)
-    prove world.sets_nobody_back(old world) by { no_setback_in_two_steps(old world, before, world) }
   }
 
   world.forget(node)
@@ -169,11 +164,7 @@ pub fn run_hold(edit world: World, node: Size, home: NodeId, key: Int, end: Line
   claim (old world).model(node).complete(hold_completions(start, end, key)) == world.model(node)
 
   if end.wait is not none or end.lock != :open { world.gather(node) }
-  spec gathered = world
-  if end.lock == :completed {
-    _ = world.complete_hold(node)
-    proof no_setback_in_two_steps(old world, gathered, world)
-  }
+  if end.lock == :completed { _ = world.complete_hold(node) }
 }
 
 pub fn run_home(edit world: World, home: NodeId, key: Int) {

@@ -98,6 +98,9 @@ pub fn Line.submit(edit self, take operation: Operation<V>) {
   claim identical(@operations.items(), (old @operations).items() + [old operation])
   claim @hold_ids()
     == (old self).hold_ids() + if operation.action is :hold { [operation.id] } else { [] }
+  claim if not (old @operations).is_empty() {
+    @current_hold() == (old self).current_hold() and @is_at_rest() == (old self).is_at_rest()
+  }
 
   @operations.push(operation)
 }

@@ -98,7 +98,6 @@ pub fn Queue.drop_oldest(edit self) {
   claim never panics
   claim (old self).items().is_empty() or identical(@items(), (old self).items()[1..])
 
-  proof splits_at_front(@slots.items(), @removed)
   @slots.pop_front()
   if @removals > 0 { @removals = tidy(edit @slots, edit @removed, @removals) }
   if @peak.should_shrink(@slots.size) { @slots.shrink_to_fit() }
@@ -112,8 +111,6 @@ pub fn Queue.remove_hold(edit self, id: OperationId) {
   var removed = @removed.take() else Box.of(Removed())
   removed[id] = @removals + 1
   @removed = removed
-  prove is_stamped((old @slots).items(), old @removed, @removals)
-  prove is_stamped(@slots.items(), @removed, @removals + 1)
   proof only_the_hold_goes(@slots.items(), old @removed, @removed, id)
   @removals = tidy(edit @slots, edit @removed, @removals + 1)
   if @peak.should_shrink(@slots.size) { @slots.shrink_to_fit() }
@@ -150,9 +147,7 @@ fn tidy<V: Owned + Copy>(
   if removals <= slots.size / 2 { return removals }
 
   slots.retain(slot => slot.is_live(removed))
-  prove identical(slots.items().map(slot => slot.operation), live)
   for at in 0..slots.size {
-    invariant slots.size == live.size
     invariant every i, slot in slots.items() {
       identical(slot.operation, live[i]) and (i >= at or slot.stamp == 0)
     }
@@ -194,6 +189,8 @@ proof fn only_the_hold_goes<V: Owned + Copy>(
 
   if slots.size > 0 {
     only_the_hold_goes(slots[1..], before, after, id)
+
+    // Both sides are then the first slot's share, followed by that of the rest.
     splits_at_front(slots, before)
     splits_at_front(slots, after)
   }
