@@ -48,7 +48,8 @@ The owner has settled these:
 - A commit counts as a write of each object, even if it gives back the same value.
 - A node keeps nothing of a hold that has ended, and asks for nothing more on its behalf. Its id can
   be used again at once.
-- Giving up is refused, and changes nothing, unless the node has a hold with that id that hasn't ended.
+- Giving up is refused, and changes nothing, unless the node has a hold with that id that hasn't
+  ended.
 
 These were our own choices:
 - An operation takes effect during the call that returns its completion. A read's value is the latest
@@ -56,13 +57,13 @@ These were our own choices:
 - Only a hold's id is checked, and only against the node's holds that haven't ended. Any other two
   operations with the same id both complete with it.
 - A hold that has several faults is refused for the first of: no key, a repeated key, an id in use.
-- A hold asks for nothing and keeps nobody else waiting until the node's earlier operations on all its
-  objects are over. It then gathers them one at a time, in ascending order of key.
-- If a hold's end lets another node read, the holder keeps a read copy, so its own reads that are next
-  in line complete in that call.
-- A request that a hold has sent isn't called back when the hold is given up. Its grant makes the node
-  the writer, and locks nothing. Until then the node's operations on that object go on if they need
-  nothing from the home, and otherwise wait for that grant.
+- A hold asks for nothing and keeps nobody else waiting until the node's earlier operations on all
+  its objects are over. It then gathers them one at a time, in ascending order of key.
+- If a hold's end lets another node read, the holder keeps a read copy, so its own reads that are
+  next in line complete in that call.
+- A request that a hold has sent isn't called back when the hold is given up. Its grant makes the
+  node the writer, and locks nothing. Until then the node's operations on that object go on if they
+  need nothing from the home, and otherwise wait for that grant.
 - An operation has no time limit.
 - Evicting an object that the node has no copy of completes at once, even if another node holds it.
 - A copy that's being evicted counts as `:no_access`, and a read behind it fetches a new one.

@@ -153,61 +153,68 @@ keeps a copy that it's evicting until the home has answered. So a recall that cr
 still finds the value, and the home knows to drop the late write-back. protocol/line.stet is a
 node's side of an object, and protocol/entry.stet is the home's.
 
-The one exception is an object that a hold has locked, whose recall is answered when it ends. To
-the home, that's just a slow writer, so holds need no messages of their own. protocol/hold.stet has
-the two rules that keep them from deadlocking.
+The one exception is an object that a hold has locked, whose recall is answered when it ends. To the
+home, that's just a slow writer, so holds need no messages of their own. protocol/hold.stet has the
+two rules that keep them from deadlocking. A grant that a given-up hold had asked for is confirmed
+like any other, and locks nothing.
 
 ## What's proved
 proved.stet connects any number of real `Node`s, which begin any operations on any objects, commit
-their holds at any time, and get each message once, in any order. The nodes share one `home_of`,
-which has to return the id of one of them. The proofs are checked for Int keys and values. The
-protocol only uses a key to look things up and to sort a hold's keys, and never looks into a value.
-A commit counts as a write here. For each object:
+or give up their holds at any time, and get each message once, in any order. The nodes share one
+`home_of`, which has to return the id of one of them. The proofs are checked for Int keys and
+values. The protocol only uses a key to look things up and to sort a hold's keys, and never looks
+into a value. A commit counts as a write here. For each object:
 
 - While one node can write it, no other can read it or write it.
 - Every read and every hold returns the latest completed write, or the home's initial value if
   there's been none, and a write replaces that same value.
 - When a write completes, no other node has a copy that it could read.
-- From a hold's completion to its commit, the holder stays the writer, and no read, write or other
+- From a hold's completion to its end, the holder stays the writer, and no read, write or other
   hold of it completes on any node.
 - If it's one of a hold's objects, its new value is the latest from the very call that commits. So
   once anyone has seen one of a commit's values, nobody gets an older value of any of its objects.
+- Giving up a hold doesn't change the object's value, though it may let the node's own waiting writes
+  complete in that call.
+- A hold that's given up gets no completion, in that call or later. If its id is used again, only the
+  new hold completes, once and on its own objects.
 - No eviction or recall changes what later reads return, however the two race, and nor does anything
   that's done to another object.
 - If no node has ever begun to write or hold it, and none has a copy or an operation waiting, then no
   node keeps a record of it, not even its home. The other rules here hold however often it's
   forgotten.
 - A node's operations on it complete in order, each with its own id and key, and none twice. Those
-  behind a hold wait for its commit.
+  behind a hold wait for its end.
 - Every message is addressed to a node that exists, and none is refused.
 - The messages run out: n operations on it cause at most 6n in all, however long a hold lasts.
 - No request starves, however many others are begun. A node that has asked the home for something
   always has a message on its way that brings it closer to its answer, and nothing sets it back. The
-  exception is while a hold has put off a recall, and the next commit of the object ends that. This is
-  no limit on time, which depends on your network and your commits.
+  exception is while a hold has put off a recall, which ends when that hold is committed or given up.
+  This is no limit on time, which depends on your network and on when you end your holds.
 
-Across all the objects, there's no deadlock. When no message is left and no completed hold is waiting
-for its commit, every operation has completed, holds included.
+Across all the objects, there's no deadlock. When no message is left and every completed hold has
+ended, every operation has completed, including each hold that wasn't given up.
 
 These are proved of a single `Node` too, whatever messages it's given:
 
-- `read`, `write`, `evict`, `hold`, `commit` and `receive` always end and never panic, if that's true
-  of your `home_of` and memory doesn't run out. That covers the `panic` call and the two loops that
-  `stet add` reports, and your program can say `must not panic`.
+- `read`, `write`, `evict`, `hold`, `commit`, `give_up` and `receive` always end and never panic, if
+  that's true of your `home_of` and memory doesn't run out. That covers the `panic` call and the two
+  loops that `stet add` reports, and your program can say `must not panic`.
 - A call changes only the objects that it names, except that it may let a hold ask for, lock or
   complete on its own objects. A call that's refused changes nothing.
 - A hold or a commit is refused just when one of its reasons applies, and with the first that does.
-- A read or a write completes at once, with no message, if `access` allows it and no earlier operation
-  on the object is waiting or uncommitted.
+  `give_up` is refused just when the node has no record of a hold with that id.
+- A read or a write completes at once, with no message, if `access` allows it and no earlier
+  operation on the object is waiting, or is a hold that hasn't ended.
 - A hold completes on all its objects in one call, as soon as the node is the writer of them all and
-  has no earlier operation on any. After its commit, the node has no record of it.
+  has no earlier operation on any. Once it's committed or given up, it's no longer among the node's
+  holds or operations.
 - A node only becomes the writer if it asked to write, and only the writer passes an object on. The
   writer gives up its copy only by passing it on, or after it has asked to evict it. No message takes
   away an object that a hold has locked.
 - A home only takes a reply from a node that it's waiting for.
 - A call takes every step that it can, and returns all of their messages and completions.
-- A node forgets an object just when it has no copy of it and no operation on it, apart from its
-  entry if it's the home.
+- A node forgets an object just when it has no copy of it, no operation on it and no grant of it
+  still to come, apart from its entry if it's the home.
 - A home has an entry for an object just when it has ever granted the right to write it, knows of a
   copy, or has a request that's waiting or being served. No other node has one.
 - `cached_keys` has just the objects whose `access` isn't `:no_access`.
@@ -219,18 +226,23 @@ real nodes. budget.stet and distance.stet show why requests are answered, and ho
 deadlock.stet why holds complete.
 
 ## What's only tested
-- A cluster with other types of keys and values. With Text values, the tests check it against a plain
-  model, in every state that one object can reach on two or three nodes with short queues (two, with
-  holds), in every order of three overlapping holds, and in random runs with up to seven nodes or six
-  objects. With Text keys, four nodes make racing transfers.
+- A cluster with other types of keys and values. With Text values, the tests check it against a
+  plain model, in every state that one object can reach on two or three nodes with short queues
+  (two, with holds), in every order of three overlapping holds, any of which may be given up, and in
+  random runs with up to seven nodes or six objects. With Text keys, four nodes make racing
+  transfers.
 - That a hold's completions come in the order of its keys, and that one which completes at once sends
   no message.
 - That a hold of several objects completes while other nodes never stop beginning new ones. The
   proofs cover each of its requests, and any run in which operations stop being begun.
+- That when a hold is given up, a recall that has reached the node goes before its own operations,
+  and with nothing waiting the call sends nothing. Also that the node then asks for nothing that its
+  other operations don't need, though the limit of 6n messages is proved.
 - That a node keeps its copy until it's evicted or another node needs it.
 - Encoding and printing messages.
-- Runs with 100,000 readers, objects, waiting operations, holds or keys in one hold.
-- How many bytes a node holds, and that it frees the room of a burst once that's over. The proofs only
-  say which objects and holds it has a record of.
+- Runs with 100,000 readers, objects, waiting operations, holds or keys in one hold, and giving up
+  that many holds in order, or shuffled.
+- How many bytes a node holds, and that it frees the room of a burst once that's over, dead slots
+  included. The proofs only say which objects and holds it has a record of.
 - Use from another project. test/importer.sh adds the package to one, runs the examples above and the
   demo there, and makes releases, one of them under `must not panic`.
