@@ -245,4 +245,5 @@ deadlock.stet why holds complete.
 - How many bytes a node holds, and that it frees the room of a burst once that's over, dead slots
   included. The proofs only say which objects and holds it has a record of.
 - Use from another project. test/importer.sh adds the package to one, runs the examples above and the
-  demo there, and makes releases, one of them under `must not panic`.
+  demo there, and makes releases. slow/no_panic.sh, which is run by hand, makes one under
+  `must not panic`.
