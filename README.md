@@ -160,10 +160,18 @@ like any other, and locks nothing.
 
 ## What's proved
 proved.stet connects any number of real `Node`s, which begin any operations on any objects, commit
-or give up their holds at any time, and get each message once, in any order. The nodes share one
-`home_of`, which has to return the id of one of them. The proofs are checked for Int keys and
-values. The protocol only uses a key to look things up and to sort a hold's keys, and never looks
-into a value. A commit counts as a write here. For each object:
+or give up their holds at any time, and get each other's messages in any order. It assumes that:
+
+- The nodes share one `home_of`, which returns the id of one of them.
+- Each message arrives once and unchanged, and none comes from outside the cluster. A node takes a
+  message's sender on trust.
+- No node stops or restarts. A restarted home hands out its initial value again, with no warning.
+
+The proofs are checked for Int keys and values. The protocol only uses a key to look things up and to
+sort a hold's keys, and never looks into a value.
+
+Below, a commit counts as a write. A hold *locks* each object as it gathers it, until the hold ends.
+For each object:
 
 - While one node can write it, no other can read it or write it.
 - Every read and every hold returns the latest completed write, or the home's initial value if
@@ -186,10 +194,10 @@ into a value. A commit counts as a write here. For each object:
   behind a hold wait for its end.
 - Every message is addressed to a node that exists, and none is refused.
 - The messages run out: n operations on it cause at most 6n in all, however long a hold lasts.
-- No request starves, however many others are begun. A node that has asked the home for something
-  always has a message on its way that brings it closer to its answer, and nothing sets it back. The
-  exception is while a hold has put off a recall, which ends when that hold is committed or given up.
-  This is no limit on time, which depends on your network and on when you end your holds.
+- A request that a node has sent to the home is answered, however many others are begun. Nothing sets
+  it back, and some message is always on its way that brings the answer closer, unless a hold has
+  locked the object. Then it may wait for that hold to end, even if the hold hasn't completed yet. How
+  long it takes depends on your network, and on when you end your holds.
 
 Across all the objects, there's no deadlock. When no message is left and every completed hold has
 ended, every operation has completed, including each hold that wasn't given up.
@@ -198,13 +206,14 @@ These are proved of a single `Node` too, whatever messages it's given:
 
 - `read`, `write`, `evict`, `hold`, `commit`, `give_up` and `receive` always end and never panic, if
   that's true of your `home_of` and memory doesn't run out. That covers the `panic` call and the two
-  loops that `stet add` reports, and your program can say `must not panic`.
-- A call changes only the objects that it names, except that it may let a hold ask for, lock or
-  complete on its own objects. A call that's refused changes nothing.
+  loops that `stet add` reports, and your program can say `must not panic`. Its first release may then
+  take a few minutes.
+- A call changes only the objects that it's about. It may also let a waiting hold go on, which can
+  then ask for its other objects, lock them and complete. A call that's refused changes nothing.
 - A hold or a commit is refused just when one of its reasons applies, and with the first that does.
   `give_up` is refused just when the node has no record of a hold with that id.
-- A read or a write completes at once, with no message, if `access` allows it and no earlier
-  operation on the object is waiting, or is a hold that hasn't ended.
+- A read or a write completes at once, with no message, if `access` allows it and the node's earlier
+  operations on the object are over. A hold is over once it's committed or given up.
 - A hold completes on all its objects in one call, as soon as the node is the writer of them all and
   has no earlier operation on any. Once it's committed or given up, it's no longer among the node's
   holds or operations.
@@ -212,7 +221,8 @@ These are proved of a single `Node` too, whatever messages it's given:
   writer gives up its copy only by passing it on, or after it has asked to evict it. No message takes
   away an object that a hold has locked.
 - A home only takes a reply from a node that it's waiting for.
-- A call takes every step that it can, and returns all of their messages and completions.
+- A call does all the work that the node can do just then, and returns every message and completion
+  that comes of it.
 - A node forgets an object just when it has no copy of it, no operation on it and no grant of it
   still to come, apart from its entry if it's the home.
 - A home has an entry for an object just when it has ever granted the right to write it, knows of a
@@ -235,15 +245,16 @@ deadlock.stet why holds complete.
   no message.
 - That a hold of several objects completes while other nodes never stop beginning new ones. The
   proofs cover each of its requests, and any run in which operations stop being begun.
-- That when a hold is given up, a recall that has reached the node goes before its own operations,
-  and with nothing waiting the call sends nothing. Also that the node then asks for nothing that its
-  other operations don't need, though the limit of 6n messages is proved.
+- That when a hold is committed or given up, a recall that has reached the node goes before its own
+  operations, and with nothing waiting the call sends nothing. Also that the node then asks for
+  nothing that its other operations don't need, though the limit of 6n messages is proved.
 - That a node keeps its copy until it's evicted or another node needs it.
 - Encoding and printing messages.
 - Runs with 100,000 readers, objects, waiting operations, holds or keys in one hold, and giving up
   that many holds in order, or shuffled.
 - How many bytes a node holds, and that it frees the room of a burst once that's over, dead slots
-  included. The proofs only say which objects and holds it has a record of.
+  included. That's tested with Int keys and values. The proofs only say which objects and holds it has
+  a record of.
 - Use from another project. test/importer.sh adds the package to one, runs the examples above and the
   demo there, and makes releases. slow/no_panic.sh, which is run by hand, makes one under
   `must not panic`.
