@@ -66,3 +66,55 @@ All of it was from other projects that had added the package.
 Each rule in README.md has claims that say as much, given that no node stops or restarts and that no
 message comes from outside the cluster. `holds_never_deadlock` also requires `could_watch` of every
 key. That's true of any run, but a comment argues it, and no proof does.
+
+## 2027-01-08, at 67be28d
+A second review of the same code, which looked where the first didn't. I found no new bug. The memory
+bug above is still open.
+
+### For the owner to decide
+README.md rules out each of these uses, and I saw each do harm. Every object starts at 100, the home
+of "a" is node 0, and every message is delivered after each step.
+
+1. **Nodes that disagree on a home allow two writers, and nothing is refused.** Growing a cluster can
+   cause that. Nodes 0 to 2 use README.md's `key.size % 3`, and a new node 3 uses `key.size % 4`.
+   Node 1 writes 5 to "savings". Node 3 reads 100, and once it writes, both are `:read_write`.
+   "What you have to do" doesn't mention `home_of`. Only the example's comment and the proofs'
+   assumptions do.
+2. **A repeated request can lose a completed write,** which is worse than the outdated read above.
+   - Node 1 writes 5 to "a", evicts it and writes 9. The home is given the `write_back(5)` again, and
+     accepts it. Node 2 then reads 5, and once it writes, both nodes are `:read_write`. The only sign
+     is that node 1 refuses the home's `evicted`.
+   - Node 1 writes 5 to "a", and the home is given its `request(write)` again. Node 1 is told to pass
+     the object to itself, and refuses its own `grant_write(5)`. No node has the 5 any more, and later
+     reads and writes of "a" never complete.
+3. **Restarting a node that only had a read copy stalls the object for good.** Node 1 reads "a", and
+   is replaced by a new node with the same id. Node 2 begins a write, and node 1 refuses the
+   `invalidate`. That write and later reads never complete, though every node is up and the home
+   has the value. "What you have to do" doesn't plainly say to evict read copies before stopping.
+
+### What I tried
+All of it was from other projects that had added the package.
+
+- The ticket's promise that a program which gives up no hold sees no change. Three million random
+  steps gave the same messages, completions, refusals, JSON and bytes here as at 74c1afd.
+- Stopping nodes that aren't homes by README.md's steps, and replacing them while the others stay
+  busy: 105,000 stops in five million random steps. No value was lost or outdated, no message was
+  left for a stopped node, and every operation that wasn't given up completed.
+- 200,000 of those steps built as JavaScript and as Wasm. Both matched the native build.
+- Four cores sharing a cluster through a locked port. Each of 200,000 transfers was committed or
+  given up, and the money added up.
+- Printing with eight more pairs of types, among them `u8`, Chars that are brackets, UUIDs, recursive
+  variants and types with their own `text`.
+- Every kind of message, cut short at every byte or written twice, in both encodings. None of those
+  decoded. A 200 MB value, a value nested to the encoders' limit and a saved outbox all read back.
+- Fixed-size values of 4 KiB to 2 MiB, in `main`, in tasks and on other cores. None ran out of stack,
+  though from 64 KiB the build warns that a task may need about eleven times the value.
+- Releases under `must not panic` with keys that can't be sorted, with recursive values, and with
+  UUID keys and float values. All passed, each in under three minutes.
+- 100,000 rounds of a read, an eviction, a hold and giving it up, with tables of about 50,000 to
+  130,000 entries at sizes where they might grow, keys and ids in strides of up to 2^44, and a
+  `home_of` that carries a million entries. Each took about a quarter of a second at most.
+- A home's memory with Ints, after 1 to 65 nodes had competed for each object and a burst of unwritten
+  ones had gone. An idle entry took at most 1,080 bytes, about as README.md says.
+- A hold that has locked "a" and waits on a dead home for "b". Another node's read of "a" waits, and
+  completes once the hold is given up.
