@@ -12,9 +12,12 @@ fn home_of(key: Text) -> NodeId { 3 * (key.bytes.sum(byte => Int(byte)) + 3) % 4
 
 expect home_of("a") == 0 and home_of("b") == 3
 
-pub fn Bank.new() -> Bank {
-  Bank { nodes: List.filled_by(4, id => Node<Text, Int>.new(id, home_of, initial: 100)) }
-}
+fn new_node(id: NodeId) -> Node<Text, Int> { Node<Text, Int>.new(id, home_of, initial: 100) }
+
+pub fn Bank.new() -> Bank { Bank { nodes: List.filled_by(4, id => new_node(id)) } }
+
+// Replaces a node by a new one with the same id.
+pub fn Bank.restart(edit self, node: NodeId) { @nodes[node] = new_node(node) }
 
 pub fn done(id: OperationId, key: Str, outcome: Outcome<Int>) -> Completion<Text, Int> {
   Completion { id, key, outcome }
