@@ -433,6 +433,42 @@ pub proof fn holder_has_only_copy(cluster: Cluster, node: Size) {
   claim cluster.nodes[node].access(cluster.watched) == :read_write and cluster.has_only_copy(node)
 }
 
+// Whether a node has no copy and waits for none, and no message about the object is on its way to
+// it, apart from the requests and replies that a home gets.
+spec fn Cluster.leaves_alone(self, node: NodeId) -> Bool {
+  require 0 <= node < @nodes.size
+
+  @nodes[node].line_of(@watched).is_detached() and every message in @in_flight {
+    if message.key == @watched and message.to == node {
+      node == @home and message.body is not :order(_)
+    }
+  }
+}
+
+// By the claims on Line, a node is detached from when its eviction completes until a later
+// operation asks for the object.
+pub proof fn detached_node_is_left_alone(cluster: Cluster, node: Size) {
+  require node < cluster.nodes.size and cluster.nodes[node].line_of(cluster.watched).is_detached()
+  claim cluster.leaves_alone(node)
+
+  prove cluster.mirror.peers[node].order is none
+  prove every message in cluster.in_flight {
+    message.key != cluster.watched
+      or copies_in(cluster.in_flight, cluster.watched, parcel_of(message)) > 0
+  }
+}
+
+// A node that has no operation waiting and lists nothing to evict has no copy, and none is on its
+// way to it.
+pub proof fn idle_node_lists_all_it_may_get(cluster: Cluster, node: Size) {
+  require node < cluster.nodes.size and cluster.model(node).pending.is_empty()
+  claim cluster.nodes[node].cached_keys().has(cluster.watched) or cluster.leaves_alone(node)
+
+  if cluster.nodes[node].line_of(cluster.watched).is_detached() {
+    detached_node_is_left_alone(cluster, node)
+  }
+}
+
 // No node keeps anything of an object that nobody has written, has a copy of or is asking for.
 pub proof fn unused_object_is_forgotten(cluster: Cluster) {
   require not cluster.mirror.has_begun_write

@@ -58,6 +58,10 @@ pub type Line<V: Owned + Copy> {
   } else {
     @held is :exclusive(_) and @wait is none and @operations.first()?.action is some(:hold)
   }
+  // Only an operation's request brings a node back to an object.
+  claim every pub method {
+    if (old self).is_detached() { @is_detached() or (@held is :nothing and @has_asked()) }
+  }
 
 spec fn is_for_oldest<V: Owned>(wait: Wait, operations: [Operation<V>]) -> Bool {
   operations.size > 0 and match operations[0].action {
@@ -86,6 +90,9 @@ pub fn Line.access(self) -> Access {
     :exclusive(_) => :read_write
   }
 }
+
+// Whether the node has no copy, and has asked for none.
+pub spec fn Line.is_detached(self) -> Bool { @held is :nothing and @wait is none }
 
 // Whether this is as good as a new Line, so that there's no need to keep it.
 pub fn Line.is_unused(self) -> Bool {
@@ -187,6 +194,7 @@ pub fn Line.advance(edit self) -> Progress<V>? {
   claim if result is some(:completed(_, :read(_))) { (old self).access() != :no_access }
   claim if result is some(:completed(_, :written(_))) { (old self).access() == :read_write }
 
+  claim if result is some(:completed(_, :evicted)) { @is_detached() }
   claim @hold_ids() == (old self).hold_ids() and @is_claimed() == (old self).is_claimed()
   claim (result is none) == (old self).is_at_rest()
   claim if result is none {

@@ -25,15 +25,24 @@ pub data Cluster {
   // The requests to write that haven't been granted, and those of them whose hold was given up.
   ungranted: Set<(NodeId, Int)> = Set(),
   abandoned: Set<(NodeId, Int)> = Set(),
+  // What each node has asked for, until it evicts that, or is idle and no longer lists it.
+  wanted: Set<(NodeId, Int)> = Set(),
 }
 
 pub const initial = "initial"
 
 fn home_of(key: Int, size: Int) -> NodeId { key % size }
 
-pub fn Cluster.new(size: Size) -> Cluster {
-  Cluster { nodes: List.filled_by(size, id => Node<Int, Text>.new(id, home_of(_, size), initial)) }
+fn new_node(id: NodeId, size: Int) -> Node<Int, Text> {
+  Node<Int, Text>.new(id, home_of(_, size), initial)
 }
+
+pub fn Cluster.new(size: Size) -> Cluster {
+  Cluster { nodes: List.filled_by(size, id => new_node(id, size)) }
+}
+
+// Replaces a node by a new one with the same id.
+pub fn Cluster.restart(edit self, node: NodeId) { @nodes[node] = new_node(node, @nodes.size) }
 
 pub fn Cluster.read(edit self, node: NodeId, key: Int) -> ignorable OperationId {
   @begin(node, key, :read)
@@ -130,6 +139,9 @@ fn Cluster.record(edit self, node: NodeId, keys: [Int], effects: Effects<Int, Te
 
   @record_holds(effects.completed)
   @record_requests(effects.messages)
+  expect effects.messages.all(
+    sent => sent.body is not :order(_) or @wanted.has((sent.to, sent.key))
+  )
   for key in touched {
     access = @access(key)
     if access.has(:read_write) { expect access.count(each => each != :no_access) == 1 }
@@ -137,6 +149,12 @@ fn Cluster.record(edit self, node: NodeId, keys: [Int], effects: Effects<Int, Te
     // A read that's next in line never waits while the node has a copy.
     next = @pending.first_where(operation => operation.node == node and operation.key == key)
     if next?.action == :read { expect access[node] == :no_access }
+
+    // Nothing comes to a node that has evicted an object, or that's idle and doesn't list it.
+    if not @wanted.has((node, key)) or (next is none and not @nodes[node].cached_keys().has(key)) {
+      @expect_left_alone(node, key)
+      @wanted.swap_remove((node, key))
+    }
 
     // An operation only ever waits for a message about its own object, or for a hold of it.
     if not @in_flight.any(message => message.key == key)
@@ -147,6 +165,11 @@ fn Cluster.record(edit self, node: NodeId, keys: [Int], effects: Effects<Int, Te
 
   // Holds never deadlock.
   if @in_flight.is_empty() and @held.is_empty() { expect @pending.is_empty() }
+}
+
+fn Cluster.expect_left_alone(self, node: NodeId, key: Int) {
+  expect @nodes[node].access(key) == :no_access and not @ungranted.has((node, key))
+  expect not @in_flight.any(sent => sent.to == node and sent.key == key and sent.body is :order(_))
 }
 
 // A hold completes in one call, as soon as its node is the writer of all its objects and has no
@@ -169,6 +192,7 @@ fn Cluster.record_holds(edit self, completed: [Completion<Int, Text>]) {
 fn Cluster.record_requests(edit self, messages: [Message<Int, Text>]) {
   for message in messages {
     :request(request) = message.body else continue
+    @wanted.add((message.from, message.key))
     match @pending[@oldest(message.from, message.key)].action {
       :read => expect request == :read
       :write(_) | :hold => expect request == :write and @ungranted.add((message.from, message.key))
@@ -216,7 +240,10 @@ fn Cluster.complete(edit self, node: NodeId, completion: Completion<Int, Text>) 
       expect completion.outcome == :written(value)
       @set_latest(node, key, new_value)
     }
-    :evict => expect completion.outcome == :evicted
+    :evict => {
+      expect completion.outcome == :evicted
+      @wanted.swap_remove((node, key))
+    }
     :hold => expect completion.outcome == :held(value)
   }
 

@@ -1,6 +1,6 @@
 // Random operations and delivery orders. The cluster checks each call against its model.
 
-import coherence { Message, NodeId }
+import coherence { Message, NodeId, OperationId }
 import random
 import ./cluster { Action, Cluster }
 
@@ -106,6 +106,52 @@ test "the rules hold when holds are given up at any time, and their ids used aga
   while step_at_random(edit cluster, edit rng) {}
   expect cluster.pending.is_empty() and cluster.ungranted.is_empty()
   for key, value in copy cluster.latest { expect cluster.fetch(0, key) == value }
+}
+
+// Begins an operation or gives up a hold on one of the first `nodes`, or else takes a step.
+fn act_at_random(edit cluster: Cluster, edit rng: random.Rng, nodes: Int, keys: Int) {
+  node = rng.below(nodes)
+  match rng.below(10) {
+    0 => _ = cluster.begin(node, rng.below(keys), random_action(edit rng, cluster.next_id))
+    1 => _ = cluster.hold(node, random_keys(edit rng, keys))
+    2 | 3 => if rng.choice(holds_of(cluster, node)) is some(id) { cluster.give_up(id) }
+    else => _ = step_at_random(edit cluster, edit rng)
+  }
+}
+
+fn holds_of(cluster: Cluster, node: NodeId) -> List<OperationId> {
+  cluster.holds.keys().filter(id => cluster.holds[id].node == node)
+}
+
+test "a node that's nobody's home can stop by README.md's steps, while others go on" (seed: u64) {
+  var rng = random.new(seed)
+
+  // Each of the other nodes is the home of one object.
+  last = 1 + rng.below(3)
+  var cluster = Cluster(last + 1)
+  for _ in 0..5 {
+    for _ in 0..rng.below(60) {
+      act_at_random(edit cluster, edit rng, nodes: last + 1, keys: last)
+    }
+
+    for id in holds_of(cluster, last) { cluster.give_up(id) }
+    wait_for_last(edit cluster, edit rng)
+    for key in cluster.nodes[last].cached_keys() { cluster.evict(last, key) }
+    wait_for_last(edit cluster, edit rng)
+    cluster.restart(last)
+  }
+
+  while step_at_random(edit cluster, edit rng) {}
+  expect cluster.pending.is_empty()
+  for key, value in copy cluster.latest { expect cluster.fetch(last, key) == value }
+}
+
+// Keeps the other nodes busy until the last one's operations have completed.
+fn wait_for_last(edit cluster: Cluster, edit rng: random.Rng) {
+  last = cluster.nodes.size - 1
+  while cluster.pending.any(operation => operation.node == last) {
+    act_at_random(edit cluster, edit rng, nodes: last, keys: last)
+  }
 }
 
 test "a hold of several objects isn't starved by nodes that keep holding each one" (seed: u64) {
