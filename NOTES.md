@@ -1,9 +1,7 @@
 # Notes
 
 ## Open questions
-- Should an eviction wait for a grant that a given-up hold had asked for? We kept the rule that a
-  node with no copy evicts at once, since the grant may be behind another node's hold. So the grant
-  can come after the eviction has completed, and leave the node the writer.
+None.
 
 ## Rules that must always hold
 1. While I can write an object, nobody else can read it or write it.
@@ -23,6 +21,10 @@
    its objects.
 10. Giving up a hold writes nothing.
 11. A hold that I've given up gets no completion afterwards, even if I use its id again.
+12. Once my eviction has completed, I get no copy of the object, and no message about it unless I'm
+    its home, until a later operation of mine asks for it.
+13. A node that has no operation waiting and lists nothing to evict has no copy, and none is on its
+    way to it.
 
 ## Other rules
 The owner has settled these:
@@ -50,6 +52,8 @@ The owner has settled these:
   be used again at once.
 - Giving up is refused, and changes nothing, unless the node has a hold with that id that hasn't
   ended.
+- While a grant that a given-up hold asked for is still to come, `cached_keys` lists the object, once,
+  and an eviction of it waits. That completes once the grant has come and the copy has gone.
 
 These were our own choices:
 - An operation takes effect during the call that returns its completion. A read's value is the latest
@@ -62,10 +66,11 @@ These were our own choices:
 - If a hold's end lets another node read, the holder keeps a read copy, so its own reads that are
   next in line complete in that call.
 - A request that a hold has sent isn't called back when the hold is given up. Its grant makes the
-  node the writer, and locks nothing. Until then the node's operations on that object go on if they
-  need nothing from the home, and otherwise wait for that grant.
+  node the writer, and locks nothing. Until then a read that's next in line can use the node's read
+  copy, and its other operations on that object wait.
 - An operation has no time limit.
-- Evicting an object that the node has no copy of completes at once, even if another node holds it.
+- Evicting an object that the node has no copy of, and no grant of still to come, completes at once,
+  even if another node holds it.
 - A copy that's being evicted counts as `:no_access`, and a read behind it fetches a new one.
 - A writer whose object is read by another node keeps a read copy.
 - A message's sender is taken on trust, so only the cluster's own nodes may be able to send one.

@@ -49,7 +49,7 @@ recall.
 | `give_up(id)` | Ends a hold without writing anything, whether or not it has completed. It has no completion of its own. It fails with a `GiveUpRefusal`, `:no_such_hold`, unless the node has begun a hold with this id and hasn't committed it or given it up. |
 | `receive(message)` | Takes in a message. It fails with a `Refusal` if that's misrouted or doesn't fit the object's state. |
 | `access(key)` | Says whether the node's copy is `:read_write`, `:read_only` or `:no_access`. |
-| `cached_keys()` | Lists the node's copies, so that you can choose what to evict. |
+| `cached_keys()` | Lists what the node could evict: its copies, and any object whose grant a given-up hold has left on its way. |
 
 A call that's refused changes nothing. An operation's `id` is any number that you choose, and comes
 back in its completion. Only a node's holds need different ones, until they're committed or given up.
@@ -111,19 +111,23 @@ and sends nothing. The hold gets no completion afterwards, and its id can be use
 Reads, writes and evictions can't be given up.
 
 The node asks for nothing more on the hold's behalf, but a request that it has already sent can't be
-called back. That's still granted, and makes the node the writer of that one object. Until then, the
-node's operations on the object complete if they need nothing from the home, and otherwise wait for
-the grant.
+called back. That's still granted, and makes the node the writer of that one object. Until then,
+`cached_keys` lists the object, whatever its `access`. A read that's next in line can still use a read
+copy, and the node's other operations on the object wait for the grant. That includes an eviction,
+even if the node has no copy, so it may wait for another node's hold to end.
 
 ## What you have to do
 - **Deliver each message exactly once,** including those that a node addresses to itself. Any delay
   and any order will do. Not every repeat can be detected, and one that gets in can break the rules
   below. A lost message or a dead node stalls the objects that it was involved with.
-- **Send a node's messages before you stop it,** even if all its evictions have completed. One of
-  them may hold the only copy of a value.
-- **Don't stop a node that may still be granted an object.** That can happen after it gives up a hold
-  that hadn't completed, even if it has evicted the object since. To be sure, hold the same keys
-  again, give that up once it has completed, and then evict them.
+- **Stop a node by these steps,** and go on delivering its messages as you take them:
+  1. Begin nothing new on it.
+  2. End every hold, by committing it or giving it up.
+  3. Let its other operations complete.
+  4. Evict everything that `cached_keys` lists, read copies too. A copy that's left behind stalls its
+     object for good.
+  5. Let those evictions complete.
+  6. Send the node's messages. One of them may hold the only copy of a value.
 - **Wait for a completion where order matters.** A node's operations on one object complete in the
   order that it began them, but those on different objects may overtake each other.
 - **Don't treat a read and then a write as one step.** Another node's write may come between them.
@@ -187,6 +191,10 @@ For each object:
   new hold completes, once and on its own objects.
 - No eviction or recall changes what later reads return, however the two race, and nor does anything
   that's done to another object.
+- Once a node's eviction of it has completed, that node gets no copy of it, and no message about it
+  unless it's the home, until a later operation of its own asks for it.
+- If a node has no operation waiting on it and `cached_keys` doesn't list it, the node has no copy,
+  and none is on its way there.
 - If no node has ever begun to write or hold it, and none has a copy or an operation waiting, then no
   node keeps a record of it, not even its home. The other rules here hold however often it's
   forgotten.
@@ -227,7 +235,8 @@ These are proved of a single `Node` too, whatever messages it's given:
   still to come, apart from its entry if it's the home.
 - A home has an entry for an object just when it has ever granted the right to write it, knows of a
   copy, or has a request that's waiting or being served. No other node has one.
-- `cached_keys` has just the objects whose `access` isn't `:no_access`.
+- `cached_keys` has just the objects whose `access` isn't `:no_access` or whose grant a given-up hold
+  has left on its way, once each.
 
 To follow the proof, start with proved.stet. In proofs/, model.stet is the plain variable that an
 object has to act like, and calls.stet and gathering.stet say what a call of a `Node` does.
@@ -249,6 +258,8 @@ deadlock.stet why holds complete.
   operations, and with nothing waiting the call sends nothing. Also that the node then asks for
   nothing that its other operations don't need, though the limit of 6n messages is proved.
 - That a node keeps its copy until it's evicted or another node needs it.
+- That a node which has stopped by the steps above can be replaced by a new one with the same id,
+  while the others stay busy.
 - Encoding and printing messages.
 - Runs with 100,000 readers, objects, waiting operations, holds or keys in one hold, and giving up
   that many holds in order, or shuffled.

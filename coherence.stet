@@ -116,9 +116,10 @@ pub fn Node.write(edit self, id: OperationId, key: K, take value: V) -> Effects<
   @submit(key, Operation { id, action: :write(value) })
 }
 
-// Begins to give up the node's copy of an object, after its earlier operations on that object. When
-// this completes, a value that the node wrote is at the home, with another node, or in a message
-// that the node has returned, which still has to be delivered.
+// Begins to give up the node's copy of an object, after its earlier operations on that object, and
+// after any grant that a given-up hold had asked for. When this completes, a value that the node
+// wrote is at the home, with another node, or in a message that the node has returned, which still
+// has to be delivered.
 pub fn Node.evict(edit self, id: OperationId, key: K) -> Effects<K, V> {
   claim terminates
   claim never panics
@@ -242,11 +243,16 @@ pub fn Node.give_up(edit self, id: OperationId) -> Effects<K, V> fails GiveUpRef
   effects
 }
 
-// Lists the objects that the node can read without asking, which are those that it could evict.
+// Lists the objects that the node could evict: those that it can read without asking, and those
+// whose grant a given-up hold has left on its way.
 pub fn Node.cached_keys(self) -> List<K> {
-  claim every key: K { result.has(key) == (@access(key) != :no_access) }
+  claim every key: K {
+    result.has(key) == (@access(key) != :no_access or @line_of(key).is_abandoned)
+  }
 
-  @lines.keys().filter(key => @access(key) != :no_access)
+  claim result.all_distinct(key => key)
+
+  @lines.keys().filter(key => @access(key) != :no_access or @lines.get(key)?.is_abandoned == true)
 }
 
 // Says what the node's copy of an object allows just now.

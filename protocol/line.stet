@@ -41,7 +41,7 @@ pub type Line<V: Owned + Copy> {
   pub readonly held: Held<V> = :nothing,
   pub readonly wait: Wait? = none,
   // Whether that wait was for a hold that's been given up. A request can't be called back, so the
-  // grant will still come, and the node can't ask for anything else until it has.
+  // grant will still come, and the node can't ask for anything else, or evict, until it has.
   pub readonly is_abandoned: Bool = false,
   pub readonly operations: Queue<V> = Queue.new(),
   pub readonly lock: Lock = :open,
@@ -165,8 +165,7 @@ pub spec fn Line.is_at_rest(self) -> Bool {
   oldest = @operations.first() else return true
   match oldest.action {
     :read => @is_abandoned and @held is :nothing
-    :write(_) => @is_abandoned
-    :evict => @is_abandoned and @held is not :nothing
+    :write(_) | :evict => @is_abandoned
     :hold => true
   }
 }
@@ -214,6 +213,7 @@ pub fn Line.advance(edit self) -> Progress<V>? {
       :exclusive(value) => :written(replace(edit value, new_value))
       :shared(_) | :nothing => return @ask(:to_write, :write)
     }
+    :evict if @is_abandoned => return none
     :evict => match @held {
       :nothing => :evicted
       :shared(_) => return @ask(:to_evict, :release)

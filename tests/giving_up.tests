@@ -112,12 +112,12 @@ test "an operation that needs the object uses the late grant, and doesn't ask ag
   expect bank.finish(bank.nodes[2].commit(0, [7])) == [done(1, "b", outcome)]
 }
 
-test "a node with no copy evicts at once, though a late grant is still to come" {
+test "an eviction waits for a late grant, though the node has no copy" {
   var bank = stuck_transfer()
   expect bank.nodes[1].evict(2, "b") == nothing
-  expect bank.nodes[1].give_up(1) == Effects { completed: [done(2, "b", :evicted)] }
-  expect bank.finish(bank.nodes[2].commit(0, [7])).is_empty()
-  expect bank.nodes[1].access("b") == :read_write
+  expect bank.nodes[1].give_up(1) == nothing
+  expect bank.finish(bank.nodes[2].commit(0, [7])) == [done(2, "b", :evicted)]
+  expect bank.nodes[1].access("b") == :no_access
 }
 
 test "until a late grant comes, a read copy can be read, and its eviction waits" {
