@@ -128,6 +128,10 @@ even if the node has no copy, so it may wait for another node's hold to end.
      object for good.
   5. Let those evictions complete.
   6. Send the node's messages. One of them may hold the only copy of a value.
+- **Only stop a node that's no object's home.** Those steps don't make it safe to stop a home, and
+  there's no recovery. A restarted home has forgotten its objects' values and who has copies, and
+  hands out its initial value again. That can lose completed writes, give outdated reads and allow two
+  writers at once, with no refusal.
 - **Wait for a completion where order matters.** A node's operations on one object complete in the
   order that it began them, but those on different objects may overtake each other.
 - **Don't treat a read and then a write as one step.** Another node's write may come between them.
@@ -169,7 +173,7 @@ or give up their holds at any time, and get each other's messages in any order. 
 - The nodes share one `home_of`, which returns the id of one of them.
 - Each message arrives once and unchanged, and none comes from outside the cluster. A node takes a
   message's sender on trust.
-- No node stops or restarts. A restarted home hands out its initial value again, with no warning.
+- No node stops or restarts.
 
 The proofs are checked for Int keys and values. The protocol only uses a key to look things up and to
 sort a hold's keys, and never looks into a value.
