@@ -120,6 +120,10 @@ even if the node has no copy, so it may wait for another node's hold to end.
 - **Deliver each message exactly once,** including those that a node addresses to itself. Any delay
   and any order will do. Not every repeat can be detected, and one that gets in can break the rules
   below. A lost message or a dead node stalls the objects that it was involved with.
+- **Have all nodes agree on every object's home, for the cluster's whole life.** So a node that you
+  add gets the same `home_of` as the rest, and is nobody's home. Otherwise an object can have two
+  homes, each with a value of its own, which gives outdated reads and two writers at once. No node can
+  tell, so don't count on a refusal.
 - **Stop a node by these steps,** and go on delivering its messages as you take them:
   1. Begin nothing new on it.
   2. End every hold, by committing it or giving it up.

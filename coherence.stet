@@ -76,8 +76,8 @@ pub type Node<K: Key + Owned + Copy, V: Owned + Copy> {
     if (old self).is_settled() and (old self).has_settled_holds() { @has_settled_holds() }
   }
 
-// Each node of a cluster needs its own `id`, and the same `home_of`. The objects whose home is this
-// node hold `initial` until they're first written.
+// Each node of a cluster needs its own `id`, and the same `home_of` for the cluster's whole life.
+// The objects whose home is this node hold `initial` until they're first written.
 pub fn Node.new(id: NodeId, take home_of: fn(K) -> NodeId, take initial: V) -> Node<K, V> {
   claim result.id == id and result.is_settled() and result.has_settled_holds()
 
