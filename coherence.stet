@@ -288,6 +288,17 @@ pub fn Node.receive(edit self, take message: Message<K, V>) -> Effects<K, V> fai
     }
   }
 
+  // An owner shares an object or hands it over, and every other order has to come from the home.
+  spec is_from_home = old message.from == (old self).home(old message.key)
+  claim if not is_from_home and message.to == @id and message.body is :order(order) {
+    order is :share(_) | :grant_write(_) or fails :unexpected
+  }
+
+  // Whatever anyone else sends, the node's copy stays as it is, and isn't promised to another.
+  claim if not is_from_home and (old self).line_of(message.key).held is not :nothing {
+    identical(@line_of(message.key), (old self).line_of(message.key))
+  }
+
   // Not even a stray message makes a home forget an object that may have been written.
   claim if (old self).entry_of(message.key).has_granted_write {
     @directory.has(message.key) and @entry_of(message.key).has_granted_write
