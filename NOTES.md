@@ -73,4 +73,4 @@ These were our own choices:
   even if another node holds it.
 - A copy that's being evicted counts as `:no_access`, and a read behind it fetches a new one.
 - A writer whose object is read by another node keeps a read copy.
-- A message's sender is taken on trust, so only the cluster's own nodes may be able to send one.
+- A message that's addressed to another node is refused as `:wrong_node`, whoever sent it.

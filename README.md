@@ -47,7 +47,7 @@ recall.
 | `hold(id, keys)` | Completes with `:held(value)` for each key, in one call and in that order, once the node is the writer of them all. It fails with a `HoldRefusal`: `:no_keys`, `:repeated_key` or `:id_in_use`. |
 | `commit(id, values)` | Writes a value for each key of a completed hold, and ends it. It has no completion of its own. It fails with a `CommitRefusal`: `:not_held` or `:wrong_value_count`. |
 | `give_up(id)` | Ends a hold without writing anything, whether or not it has completed. It has no completion of its own. It fails with a `GiveUpRefusal`, `:no_such_hold`, unless the node has begun a hold with this id and hasn't committed it or given it up. |
-| `receive(message)` | Takes in a message. It fails with a `Refusal` if that's misrouted or doesn't fit the object's state. |
+| `receive(message)` | Takes in a message. It fails with a `Refusal` if that's misrouted or doesn't fit the object's state. An order that only a home sends doesn't fit (`:unexpected`) unless it's from the object's home. That's every order but `share` and `grant_write`. |
 | `access(key)` | Says whether the node's copy is `:read_write`, `:read_only` or `:no_access`. |
 | `cached_keys()` | Lists what the node could evict: its copies, and any object whose grant a given-up hold has left on its way. |
 
@@ -120,6 +120,9 @@ even if the node has no copy, so it may wait for another node's hold to end.
 - **Deliver each message exactly once,** including those that a node addresses to itself. Any delay
   and any order will do. Not every repeat can be detected, and one that gets in can break the rules
   below. A lost message or a dead node stalls the objects that it was involved with.
+- **Let only the cluster's own nodes send messages.** A node refuses a home's order that names another
+  sender, but a sender can be forged. Whoever can get a message to a node can read, change or take
+  away objects.
 - **Have all nodes agree on every object's home, for the cluster's whole life.** So a node that you
   add gets the same `home_of` as the rest, and is nobody's home. Otherwise an object can have two
   homes, each with a value of its own, which gives outdated reads and two writers at once. No node can
@@ -236,6 +239,8 @@ These are proved of a single `Node` too, whatever messages it's given:
 - A node only becomes the writer if it asked to write, and only the writer passes an object on. The
   writer gives up its copy only by passing it on, or after it has asked to evict it. No message takes
   away an object that a hold has locked.
+- An order that only a home sends is refused if its sender isn't the object's home. No message with
+  any other sender changes a copy that the node has, or takes it away.
 - A home only takes a reply from a node that it's waiting for.
 - A call does all the work that the node can do just then, and returns every message and completion
   that comes of it.

@@ -320,6 +320,7 @@ pub fn Node.receive(edit self, take message: Message<K, V>) -> Effects<K, V> fai
       @run_entry(key, edit effects)
     }
     :order(order) => {
+      if order is not :share(_) | :grant_write(_) and from != @home_of(key) { fail :unexpected }
       effects = @obey(key, order)
       proof is_all_about(effects, key)
       proof after_a_turn(old self, self, key)

@@ -7,7 +7,7 @@
 
 import ./coherence {
   CommitRefusal, Completion, Effects, GiveUpRefusal, HoldRefusal, Message, Node, NodeId,
-  OperationId, Refusal, Turn, completed_on, messages_about,
+  OperationId, Refusal, Turn, completed_on, fits_home, messages_about,
 }
 import ./proofs/model { Model }
 import ./proofs/world {

@@ -63,6 +63,14 @@ internal spec fn Node.has_addressed(self, key: K, effects: Effects<K, V>) -> Boo
   }
 }
 
+// Requests and replies go to the object's home, and all orders but an owner's two come from it.
+internal spec fn fits_home<K: Owned, V: Owned>(message: Message<K, V>, home: NodeId) -> Bool {
+  match message.body {
+    :request(_) | :reply(_) => message.to == home
+    :order(order) => order is :share(_) | :grant_write(_) or message.from == home
+  }
+}
+
 spec fn Node.is_idle(self, key: K) -> Bool { @line_of(key).operations.is_empty() }
 
 // Whether a call has completed its operation with the node's own copy, and kept that copy.
@@ -81,6 +89,7 @@ internal spec fn Node.turn_for_message(self, message: Message<K, V>) -> Turn<K, 
     :request(_) | :reply(_) if @home(key) != @id => fail :wrong_home
     :request(request) => @entry_turn(key, enqueued(@entry_of(key), message.from, request))
     :reply(reply) => @entry_turn(key, accepted(@entry_of(key), message.from, reply))
+    :order(_) if not fits_home(message, @home(key)) => fail :unexpected
     :order(order) => @turn_for_order(key, order)
   }
 }
@@ -168,7 +177,10 @@ internal spec fn line_run<K: Key + Owned + Copy, V: Owned + Copy>(
   key: K,
 ) -> LineRun<K, V> {
   decreases start.steps_left()
-  claim every sent in result.messages { sent.from == node and sent.to == home and sent.key == key }
+  claim every sent in result.messages {
+    sent.from == node and sent.to == home and sent.key == key and sent.body is :request(_)
+  }
+
   claim every done in result.completed { done.key == key }
   claim result.end.lock == start.lock and result.end.deferred == start.deferred
   claim result.end.is_abandoned == start.is_abandoned

@@ -22,9 +22,7 @@ spec fn mirrors_messages(
   home: NodeId,
 ) -> Bool {
   (every parcel: Parcel { copies_in(in_flight, key, parcel) == mirror.copies(parcel) })
-    and every message in in_flight {
-      message.key != key or message.body is :order(_) or message.to == home
-    }
+    and every message in in_flight { message.key != key or fits_home(message, home) }
 }
 
 // Whether the mirror has changed just as the node did in its turn.
@@ -102,6 +100,7 @@ fn mirror_commit(
   claim mirror.has_begun_write == (old mirror).has_begun_write and not mirror.awaits_a_commit()
 
   spec turn = real.turn_for_release(key, value)
+  claim every sent in turn.messages { fits_home(sent, home) }
   claim has_mirrored(old mirror, mirror, turn, node, home)
   claim every parcel: Parcel {
     mirror.copies(parcel) == (old mirror).copies(parcel) + copies_in(turn.messages, key, parcel)
@@ -148,6 +147,7 @@ fn mirror_giving_up(
   }
 
   spec turn = real.turn_for_withdrawal(key, id)
+  claim every sent in turn.messages { fits_home(sent, home) }
   claim has_mirrored(old mirror, mirror, turn, node, home)
   claim every parcel: Parcel {
     mirror.copies(parcel) == (old mirror).copies(parcel) + copies_in(turn.messages, key, parcel)
@@ -185,7 +185,7 @@ spec fn can_deliver(
   real.id == message.to
     and mirrors_node(mirror, real, message.key, home)
     and mirror.copies(parcel_of(message)) > 0
-    and (message.body is :order(_) or message.to == home)
+    and fits_home(message, home)
 }
 
 spec fn has_delivered(
@@ -315,7 +315,7 @@ proof fn effects_add_up(
   effects: Effects<Int, Int>,
 ) {
   require real.has_continued(turn, key, effects)
-  require every sent in turn.messages { sent.body is :order(_) or sent.to == real.home(key) }
+  require every sent in turn.messages { fits_home(sent, real.home(key)) }
 
   spec asked = coherence.hold_messages(turn.line, real.line_of(key), real.id, real.home(key), key)
   claim every parcel: Parcel {
@@ -323,9 +323,7 @@ proof fn effects_add_up(
       == copies_in(turn.messages, key, parcel) + copies_in(asked, key, parcel)
   }
 
-  claim every sent in effects.messages {
-    sent.key != key or sent.body is :order(_) or sent.to == real.home(key)
-  }
+  claim every sent in effects.messages { sent.key != key or fits_home(sent, real.home(key)) }
 
   spec completed = completed_on(effects.completed, key)
   spec held = coherence.hold_completions(turn.line, real.line_of(key), key)
@@ -340,9 +338,7 @@ proof fn effects_add_up(
     only_its_own_count(effects.messages, key, parcel)
   }
 
-  prove every sent in messages_about(effects.messages, key) {
-    sent.body is :order(_) or sent.to == real.home(key)
-  }
+  prove every sent in messages_about(effects.messages, key) { fits_home(sent, real.home(key)) }
 
   model.completes_in_two_parts(start, turn.completed, held)
 }
