@@ -3,8 +3,8 @@
 import coherence { Node, Refusal }
 import random
 import sim
-import tasks
 import ./network { Network }
+import ./weighing { nodes_fit_in }
 
 // Weighs a copy. That has the original's hash tables unless they're empty, but no other spare room.
 fn bytes_held(node: Node<Int, Int>) -> Int {
@@ -14,18 +14,8 @@ fn bytes_held(node: Node<Int, Int>) -> Int {
   bytes
 }
 
-// Whether the nodes that `run` leaves hold at most `bytes` between them, spare room included. They
-// do if all the rest of a memory limit can still be reserved.
 fn fits_in(bytes: Int, run: concurrent fn() -> Network fails Refusal) -> Bool {
-  memory = 512 << 20
-  tasks.isolated(limits: tasks.Limits { memory }, () => {
-    nodes = nodes_of(run())
-    var ballast = List<u8>()
-    ballast.reserve(memory - bytes)
-    nodes.size > ballast.size  // This keeps both alive until now.
-  }) catch tasks.StopReport(_) {
-    false
-  }
+  nodes_fit_in(bytes, () => nodes_of(run()))
 }
 
 fn nodes_of(take network: Network) -> List<Node<Int, Int>> { take network.nodes }
