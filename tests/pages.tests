@@ -1,6 +1,7 @@
 // How much memory nodes hold on to when their values are large arrays, which are stored in place.
 
-import coherence { Effects, Message, Node, NodeId }
+import coherence { Effects, Message, Node, NodeId, OperationId }
+import random
 import ./weighing { nodes_fit_in }
 
 // Six nodes, whose values have n bytes. Node 0 is every object's home.
@@ -55,4 +56,74 @@ test "a page's read copy takes at most 5.5 KiB more" {
     expect pages.nodes[1].cached_keys().size == keys
     take pages.nodes
   })
+}
+
+// Piles up operations of every kind, lets them finish in any order, and evicts some of the copies.
+// Returns the idle nodes, and the most entries and copies that they can have.
+fn after_a_rush<n>(seed: u64) -> (List<Node<Int, [u8; n]>>, Int) {
+  var rng = random.new(seed), pages = Pages<n>.new()
+  keys = [20, 130, 600][rng.below(3)]
+  percent_writes = [0, 5, 50][rng.below(3)]
+  percent_kept = [0, 30, 80, 100][rng.below(4)]
+
+  var entries = Set<Int>(), holds = List<(NodeId, OperationId)>()
+  for id in 0..600 {
+    node = rng.below(6)
+    key = rng.below(keys)
+    if rng.below(100) >= percent_writes {
+      pages.handle(pages.nodes[node].read(id, key))
+      if rng.below(8) == 0 { pages.handle(pages.nodes[node].evict(id, key)) }
+    } else if rng.below(2) == 0 {
+      entries.add(key)
+      pages.handle(pages.nodes[node].write(id, key, [7; n]))
+    } else {
+      entries.add(key)
+      holds.push((node, id))
+      pages.handle(pages.nodes[node].hold(id, [key]) catch e { panic("{e}") })
+    }
+  }
+
+  while pages.in_flight.size + holds.size > 0 {
+    choice = rng.below(pages.in_flight.size + holds.size)
+    if choice < holds.size {
+      (node, id) = holds.swap_remove(choice)
+      pages.end_hold(node, id)
+    } else {
+      message = pages.in_flight.remove(choice - holds.size)
+      pages.handle(pages.nodes[message.to].receive(message))
+    }
+  }
+
+  for node in 0..6 {
+    for key in pages.nodes[node].cached_keys() {
+      if rng.below(100) >= percent_kept { pages.handle(pages.nodes[node].evict(0, key)) }
+    }
+  }
+
+  pages.settle()
+  copies = pages.nodes.flat_map(node => node.cached_keys())
+  entries.extend(copies)
+  (take pages.nodes, entries.size + copies.size)
+}
+
+// Commits a hold if it has completed, and otherwise gives it up.
+fn Pages.end_hold(edit self, node: NodeId, id: OperationId) {
+  effects = @nodes[node].commit(id, [[9; n]]) catch _ {
+    @nodes[node].give_up(id) catch e { panic("{e}") }
+  }
+
+  @handle(effects)
+}
+
+fn keeps_each_value_once<n>(seed: u64) -> Bool {
+  // The measuring task itself is charged for about this many values, even if it keeps no node.
+  for_measuring = 32
+  values = after_a_rush<1>(seed).1 + for_measuring
+  nodes_fit_in(room_for(values, of_size: n), () => after_a_rush<n>(seed).0)
+}
+
+test "an idle entry or copy keeps room for its value only once, however busy it was" (seed: u64) {
+  set_time_limit(120s)
+  expect keeps_each_value_once<4096>(seed)
+  expect keeps_each_value_once<10_000>(seed)
 }
