@@ -25,6 +25,7 @@ None.
     its home, until a later operation of mine asks for it.
 13. A node that has no operation waiting and lists nothing to evict has no copy, and none is on its
     way to it.
+14. An idle entry or copy keeps room for its value only once.
 
 ## Other rules
 The owner has settled these:

@@ -159,7 +159,11 @@ them. An object never has more of those than it has operations waiting.
 An entry takes 300 to 600 bytes, plus the key, the value and the ids of the nodes that have a copy
 now. The table of entries frees its spare room each time a quarter of them have gone. With that room
 counted, a home has up to about a kilobyte for each entry that it keeps, however many it once had,
-and at most a few kilobytes if it keeps none.
+and at most a few kilobytes if it keeps none, apart from its initial value.
+
+An idle entry or copy has room for its value only once, whatever the value's type and however busy
+the object once was. The rest doesn't grow with the value. So with arrays of 4,096 bytes, each takes
+at most 5.5 KiB, spare room included, apart from a fixed amount for each node.
 
 ## How it works
 A home serves one request at a time for each object, in the order that they arrive, and waits for
@@ -277,8 +281,8 @@ deadlock.stet why holds complete.
 - Runs with 100,000 readers, objects, waiting operations, holds or keys in one hold, and giving up
   that many holds in order, or shuffled.
 - How many bytes a node holds, and that it frees the room of a burst once that's over, dead slots
-  included. That's tested with Int keys and values. The proofs only say which objects and holds it has
-  a record of.
+  included. That's tested with Int keys, and with values that are Ints or arrays of 4,096 or 10,000
+  bytes. The proofs only say which objects and holds it has a record of.
 - Use from another project. test/importer.sh adds the package to one, runs the examples above and the
   demo there, and makes releases. slow/no_panic.sh, which is run by hand, makes one under
   `must not panic`.

@@ -13,7 +13,7 @@ part proofs/calls, proofs/gathering, proofs/holds
 
 import ./protocol/entry { Entry }
 import ./protocol/hold { Hold, line_in }
-import ./protocol/line { Line, Operation }
+import ./protocol/line { Line, Lines, Operation }
 import ./protocol/messages
 import ./protocol/peak { Peak }
 import ./protocol/printing { as_part }
@@ -60,9 +60,10 @@ pub type Node<K: Key + Owned + Copy, V: Owned + Copy> {
   pub readonly id: NodeId,
   home_of: fn(K) -> NodeId,
   initial: V,
-  lines: Map<K, Line<V>> = Map(),
+  lines: Lines<K, V> = Map(),
   lines_peak: Peak = Peak.new(),
-  directory: Map<K, Entry<V>> = Map(),
+  // The entries are boxed, so that the map's spare room doesn't grow with the value.
+  directory: Map<K, Box<Entry<V>>> = Map(),
   directory_peak: Peak = Peak.new(),
   holds: Map<OperationId, Hold<K>> = Map(),
   holds_peak: Peak = Peak.new(),
@@ -104,7 +105,7 @@ pub fn Node.write(edit self, id: OperationId, key: K, take value: V) -> Effects<
   claim terminates
   claim never panics
   claim @has_taken(
-    (old self).turn_for_operation(key, Operation { id, action: :write(value) }),
+    (old self).turn_for_operation(key, Operation { id, action: :write(Box.of(value)) }),
     key,
     result,
   )
@@ -113,7 +114,7 @@ pub fn Node.write(edit self, id: OperationId, key: K, take value: V) -> Effects<
     @has_hit(key, result, old self)
   }
 
-  @submit(key, Operation { id, action: :write(value) })
+  @submit(key, Operation { id, action: :write(Box.of(value)) })
 }
 
 // Begins to give up the node's copy of an object, after its earlier operations on that object, and
@@ -399,10 +400,12 @@ fn Node.respond(edit self, key: K, take response: line.Response<V>) -> Effects<K
 }
 
 // A node that keeps no line or no entry for an object acts as if it had a new one.
-fn Node.open_line(edit self, key: K) -> edit Line<V> { @lines.get_or_insert(key, Line.new()) }
+fn Node.open_line(edit self, key: K) -> edit Line<V> {
+  @lines.get_or_insert_by(key, () => Box.of(Line<V>.new()))
+}
 
 fn Node.open_entry(edit self, key: K) -> edit Entry<V> {
-  @directory.get_or_insert_by(key, () => Entry.new(@initial))
+  @directory.get_or_insert_by(key, () => Box.of(Entry.new(@initial)))
 }
 
 // Takes the node's operations on an object as far as they can go.

@@ -117,8 +117,8 @@ spec fn Node.has_only_gathered(
 spec fn has_completed<K: Key + Owned + Copy, V: Owned + Copy>(
   id: OperationId,
   keys: [K],
-  before: Map<K, Line<V>>,
-  after: Map<K, Line<V>>,
+  before: Lines<K, V>,
+  after: Lines<K, V>,
   completed: [Completion<K, V>],
 ) -> Bool {
   every key: K {

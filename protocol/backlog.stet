@@ -5,7 +5,8 @@ import ./peak { Peak }
 
 pub type Backlog<V: Owned + Copy> {
   turns: Deque<NodeId> = Deque(),
-  pub readonly requests: Map<NodeId, Request<V>> = Map(),
+  // A request has room for a value, so it's boxed to keep the map's spare slots small.
+  pub readonly requests: Map<NodeId, Box<Request<V>>> = Map(),
   peak: Peak = Peak.new(),
 }
   // Each request has exactly one turn.
@@ -31,7 +32,7 @@ pub fn Backlog.push(edit self, node: NodeId, take request: Request<V>) fails Ref
   claim if fails { identical(self, old self) }
   claim if succeeds {
     @turns.items() == (old @turns).items() + [node]
-      and identical(@requests.get(node), some(old request))
+      and identical(@requests.get(node), some(Box.of(old request)))
   }
 
   claim every other: NodeId {
@@ -44,7 +45,7 @@ pub fn Backlog.push(edit self, node: NodeId, take request: Request<V>) fails Ref
   }
 
   if @requests.has(node) { fail :unexpected }
-  @requests[node] = request
+  @requests[node] = Box.of(request)
   @turns.push_back(node)
 }
 
@@ -53,7 +54,7 @@ pub fn Backlog.pop(edit self) -> (NodeId, Request<V>)? {
   claim (result is none) == (old @requests).is_empty()
   claim if result is some((node, request)) {
     (old @turns).items() == [node] + @turns.items()
-      and identical((old @requests).get(node), some(request))
+      and identical((old @requests).get(node), some(Box.of(request)))
       and not @requests.has(node)
       and every other: NodeId {
         other == node or identical(@requests.get(other), (old @requests).get(other))
@@ -73,5 +74,5 @@ pub fn Backlog.pop(edit self) -> (NodeId, Request<V>)? {
     @requests.shrink_to_fit()
   }
 
-  (node, request)
+  (node, take request.value)
 }

@@ -4,7 +4,7 @@
 // every one of its objects, so one that has a lock never waits for its own node. It then locks them
 // in ascending order of key, so whoever it waits for is working on a greater key than any it has.
 
-import ./line { Line, OperationId }
+import ./line { Line, Lines, OperationId }
 
 pub type HoldRefusal = no_keys | repeated_key | id_in_use
 pub type CommitRefusal = not_held | wrong_value_count
@@ -75,10 +75,7 @@ pub fn Hold.new<K: Key + Owned + Copy + Ordered>(keys: [K], serial: ProofOnly<Se
 
 pub fn Hold.has_all(self) -> Bool { @locked == @sorted.size }
 
-pub spec fn line_in<K: Key + Owned + Copy, V: Owned + Copy>(
-  lines: Map<K, Line<V>>,
-  key: K,
-) -> Line<V> {
+pub spec fn line_in<K: Key + Owned + Copy, V: Owned + Copy>(lines: Lines<K, V>, key: K) -> Line<V> {
   lines.get(key) else Line.new()
 }
 
@@ -96,7 +93,7 @@ pub spec fn Hold.is_same_hold(self, before: Hold<K>) -> Bool {
 pub spec fn Hold.fits<K: Key + Owned + Copy, V: Owned + Copy>(
   self,
   id: OperationId,
-  lines: Map<K, Line<V>>,
+  lines: Lines<K, V>,
   has_completed: Bool,
 ) -> Bool {
   every at, key in @sorted {
@@ -116,7 +113,7 @@ pub spec fn Hold.fits<K: Key + Owned + Copy, V: Owned + Copy>(
 pub spec fn Hold.is_at_rest<K: Key + Owned + Copy, V: Owned + Copy>(
   self,
   id: OperationId,
-  lines: Map<K, Line<V>>,
+  lines: Lines<K, V>,
 ) -> Bool {
   if @sorted.get(@reached) is some(key) { return line_in(lines, key).current_hold() != id }
   if @sorted.get(@locked) is some(key) { return line_in(lines, key).wait is not none }
@@ -132,8 +129,8 @@ spec fn has_gathered<V: Owned + Copy>(before: Line<V>, after: Line<V>, has_asked
 
 pub spec fn leaves_others<K: Key + Owned + Copy, V: Owned + Copy>(
   id: OperationId,
-  before: Map<K, Line<V>>,
-  after: Map<K, Line<V>>,
+  before: Lines<K, V>,
+  after: Lines<K, V>,
 ) -> Bool {
   every key: K {
     line_in(before, key).current_hold() == id
@@ -146,7 +143,7 @@ pub spec fn leaves_others<K: Key + Owned + Copy, V: Owned + Copy>(
 pub fn Hold.advance<K: Key + Owned + Copy, V: Owned + Copy>(
   edit self,
   id: OperationId,
-  edit lines: Map<K, Line<V>>,
+  edit lines: Lines<K, V>,
 ) -> K? {
   claim @is_same_hold(old self) and (result is none or not @has_all())
   claim if (old self).fits(id, old lines, false) {

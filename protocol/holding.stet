@@ -173,7 +173,7 @@ fn Node.run_hold(edit self, id: OperationId, edit effects: Effects<K, V>) {
 fn complete_all<K: Key + Owned + Copy, V: Owned + Copy>(
   id: OperationId,
   keys: [K],
-  edit lines: Map<K, Line<V>>,
+  edit lines: Lines<K, V>,
 ) -> List<Completion<K, V>> {
   claim has_completed(id, keys, old lines, lines, result)
 

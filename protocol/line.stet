@@ -7,7 +7,9 @@ import ./queue { Queue, without_hold }
 // The caller's own number for an operation. It's only handed back when the operation completes.
 pub type OperationId = Int
 
-pub type Action<V: Owned> = read | write(V) | evict | hold
+// An idle queue keeps a few slots, which would each have room for a value if that weren't boxed.
+pub type Action<V: Owned> = read | write(Box<V>) | evict | hold
+
 pub data Operation<V: Owned> { id: OperationId, action: Action<V> }
 pub type Outcome<V: Owned> = read(V) | written(replaced: V) | evicted | held(V)
 
@@ -62,6 +64,9 @@ pub type Line<V: Owned + Copy> {
   claim every pub method {
     if (old self).is_detached() { @is_detached() or (@held is :nothing and @has_asked()) }
   }
+
+// A node's lines. They're boxed, so that the map's spare room doesn't grow with the value.
+pub type Lines<K: Key + Owned + Copy, V: Owned + Copy> = Map<K, Box<Line<V>>>
 
 spec fn is_for_oldest<V: Owned>(wait: Wait, operations: [Operation<V>]) -> Bool {
   operations.size > 0 and match operations[0].action {

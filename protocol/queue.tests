@@ -11,7 +11,7 @@ test "a queue acts like a plain list, and never has more stale slots than others
     hold = Operation<Int> { id, action: :hold }
     if rng.below(100) < percent_pushes {
       operation = if plain.has(hold) or rng.below(4) == 0 {
-        Operation { id, action: :write(serial) }
+        Operation { id, action: :write(Box.of(serial)) }
       } else {
         hold
       }
