@@ -228,9 +228,8 @@ ended, every operation has completed, including each hold that wasn't given up.
 These are proved of a single `Node` too, whatever messages it's given:
 
 - `read`, `write`, `evict`, `hold`, `commit`, `give_up` and `receive` always end and never panic, if
-  that's true of your `home_of` and memory doesn't run out. That covers the `panic` call and the two
-  loops that `stet add` reports, and your program can say `must not panic`. Its first release may then
-  take a few minutes.
+  that's true of your `home_of` and memory doesn't run out. That covers the two loops that `stet add`
+  reports, and your program can say `must not panic`.
 - A call changes only the objects that it's about. It may also let a waiting hold go on, which can
   then ask for its other objects, lock them and complete. A call that's refused changes nothing.
 - A hold or a commit is refused just when one of its reasons applies, and with the first that does.

@@ -140,7 +140,7 @@ internal spec fn kept<V: Owned + Copy>(end: Line<V>) -> Line<V> {
 // no request is waiting or being served.
 internal spec fn may_forget<V: Owned + Copy>(object: Entry<V>) -> Bool {
   knows_of_copy = object.state is :owned(_) or object.readers.size + object.unacknowledged.size > 0
-  has_request = object.backlog.requests.size > 0 or object.state is not :shared(_) | :owned(_)
+  has_request = object.backlog.nodes.size > 0 or object.state is not :shared(_) | :owned(_)
   not object.has_granted_write and not knows_of_copy and not has_request
 }
 

@@ -35,7 +35,7 @@ spec fn is_home_sound(home: Entry<Int>, size: Int, latest: Int, recalled: NodeId
     and (home.state is :invalidating(_, _) or unacknowledged.is_empty())
     and (every node in readers { is_node(node, size) and not unacknowledged.has(node) })
     and (every node in unacknowledged { is_node(node, size) })
-    and every node, _ in home.backlog.requests { is_node(node, size) }
+    and every node in home.backlog.nodes { is_node(node, size) }
 }
 
 spec fn has_writer(home: Entry<Int>) -> Bool {
@@ -77,7 +77,7 @@ spec fn is_peer_sound(
   is_owner = held == :exclusive(latest)
 
   // The node's request, if the home hasn't begun to serve it.
-  queued = home.backlog.requests.get(node)
+  queued = home.backlog.request_of(node)
   unserved: Request<Int>? = if peer.request is none { queued } else { peer.request }
 
   // The node waits for that request and nothing else. Whatever its role, it may have one.

@@ -228,6 +228,7 @@ fn mirror_delivery(
   claim never panics
   claim succeeds and real.turn_for_message(message) succeeds
   claim has_delivered(old mirror, mirror, real.turn_for_message(message), home, message)
+  claim every sent in real.turn_for_message(message).messages { fits_home(sent, home) }
 
   if message.body is :order(_) {
     mirror_at_node(edit mirror, real, home, message)

@@ -295,7 +295,7 @@ pub proof fn no_operation_is_stranded(world: World) {
   }
 
   // So the home is idle, and it would serve any request that a node was waiting for.
-  prove home.backlog.requests.is_empty()
+  prove home.backlog.nodes.is_empty()
 }
 
 fn can_home_advance(home: Entry<Int>) -> Bool {

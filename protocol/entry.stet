@@ -42,7 +42,7 @@ pub fn Entry.is_unused(self) -> Bool {
   not @has_granted_write
     and @state is :shared(_)
     and @readers.is_empty()
-    and @backlog.requests.is_empty()
+    and @backlog.nodes.is_empty()
 }
 
 pub fn Entry.enqueue(edit self, from: NodeId, take request: Request<V>) fails Refusal {
@@ -52,7 +52,7 @@ pub fn Entry.enqueue(edit self, from: NodeId, take request: Request<V>) fails Re
 // Whether there's nothing to do until another message arrives.
 pub spec fn Entry.is_at_rest(self) -> Bool {
   match @state {
-    :shared(_) | :owned(_) => @backlog.requests.is_empty()
+    :shared(_) | :owned(_) => @backlog.nodes.is_empty()
     :invalidating(_, _) => @readers.is_empty() and not @unacknowledged.is_empty()
     :granting_read(_, _) | :recalling(_, _) | :granting_write(_) => true
   }
@@ -60,7 +60,7 @@ pub spec fn Entry.is_at_rest(self) -> Bool {
 
 // An upper limit on how many orders `advance` can return before another message arrives.
 pub spec fn Entry.steps_left(self) -> Int {
-  2 * @backlog.requests.size + @readers.size + Int(@state is :invalidating(_, _))
+  2 * @backlog.nodes.size + @readers.size + Int(@state is :invalidating(_, _))
 }
 
 // Returns the next order to send, or none if there's nothing to do until another message arrives.

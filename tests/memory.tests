@@ -69,9 +69,9 @@ test "the room goes back even if the home has written objects to keep" (seed: u6
   written = rng.below(300)
   bursts = List.filled_by(3, _ => rng.below(5 * written + 20))
 
-  // A written object takes 450 bytes, and a slot of 50. A map that has just doubled, and then lost
+  // A written object takes 480 bytes, and a slot of 50. A map that has just doubled, and then lost
   // almost a quarter of its entries, has 8 slots for every 3.
-  expect fits_in(next_to_nothing + written * (450 + 50 * 8 / 3), () => {
+  expect fits_in(next_to_nothing + written * (480 + 50 * 8 / 3), () => {
     var network = Network(2)
     for key in 0..written {
       network.store(1, key, value: key)
