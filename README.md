@@ -283,5 +283,4 @@ deadlock.stet why holds complete.
   included. That's tested with Int keys, and with values that are Ints or arrays of 4,096 or 10,000
   bytes. The proofs only say which objects and holds it has a record of.
 - Use from another project. test/importer.sh adds the package to one, runs the examples above and the
-  demo there, and makes releases. slow/no_panic.sh, which is run by hand, makes one under
-  `must not panic`.
+  demo there, and makes releases, one of them under `must not panic`.
