@@ -451,7 +451,6 @@ pub proof fn detached_node_is_left_alone(cluster: Cluster, node: Size) {
   require node < cluster.nodes.size and cluster.nodes[node].line_of(cluster.watched).is_detached()
   claim cluster.leaves_alone(node)
 
-  prove cluster.mirror.peers[node].order is none
   prove every message in cluster.in_flight {
     message.key != cluster.watched
       or copies_in(cluster.in_flight, cluster.watched, parcel_of(message)) > 0

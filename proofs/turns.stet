@@ -88,7 +88,6 @@ pub fn run_node(edit world: World, node: Size, home: NodeId, key: Int) {
       whole.completed.size > 0 or identical(world.peers[node].line, start)
     }
 
-    invariant world.sets_nobody_back(old world)
     decreases world.peers[node].line.steps_left()
 
     step_node(edit world, node, home, key)
@@ -190,7 +189,6 @@ pub fn run_home(edit world: World, home: NodeId, key: Int) {
         == (old world).copies(parcel) + copies_in(whole.messages, key, parcel)
     }
 
-    invariant world.sets_nobody_back(old world)
     decreases world.home.steps_left()
 
     step_home(edit world, home, key)

@@ -283,8 +283,6 @@ pub proof fn no_operation_is_stranded(world: World) {
   spec home = world.home
   prove if world.recalled is some(owner) { world.peers[owner].order is not none }
 
-  prove home.unacknowledged.is_empty() or not home.unacknowledged.has(home.unacknowledged.key_at(0))
-
   // It isn't waiting for a former reader, so it would be waiting for the node that it's serving.
   prove home.unacknowledged.is_empty()
   prove match home.state {

@@ -192,6 +192,6 @@ proof fn only_the_hold_goes<V: Owned + Copy>(
 
     // Both sides are then the first slot's share, followed by that of the rest.
     splits_at_front(slots, before)
-    splits_at_front(slots, after)
+    splits_at_front(slots, after)  // The claim's left side.
   }
 }
