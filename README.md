@@ -131,8 +131,8 @@ even if the node has no copy, so it may wait for another node's hold to end.
   1. Begin nothing new on it.
   2. End every hold, by committing it or giving it up.
   3. Let its other operations complete.
-  4. Evict everything that `cached_keys` lists, read copies too. A copy that's left behind stalls its
-     object for good.
+  4. Evict everything that `cached_keys` lists, read copies too. A copy that's left behind can stall
+     its object for good.
   5. Let those evictions complete.
   6. Send the node's messages. One of them may hold the only copy of a value.
 - **Only stop a node that's no object's home.** Those steps don't make it safe to stop a home, and
