@@ -2,28 +2,20 @@
 
 import ./protocol/queue { Queue }
 import ./tests/cluster { Action, Cluster }
-import ./tests/network { Network }
-
-fn only_home(_key: Int) -> NodeId { 0 }
-
-fn Node.settle(edit self, take effects: Effects<K, V>) {
-  var in_flight = effects.messages
-  while in_flight.pop() is some(message) { in_flight.extend(@receive(message).messages) }
-}
+import ./tests/network { done, with_one_home }
 
 test "a node keeps nothing of a copy that it has evicted" {
-  var node = Node<Int, Int>.new(0, only_home, 0)
-  node.settle(node.write(1, key: 7, value: 42))
-  expect node.lines.size == 1
-  node.settle(node.evict(2, key: 7))
-  node.settle(node.evict(3, key: 8))
-  expect node.lines.is_empty()
+  var network = with_one_home(1)
+  network.store(0, key: 7, value: 42)
+  expect network.nodes[0].lines.size == 1
+  for key in [7, 8] { network.finish_eviction(0, key) }
+  expect network.nodes[0].lines.is_empty()
 }
 
 test "a home forgets an unwritten object in the call that takes in its last reader's eviction" {
-  var network = Network(3)
+  var network = with_one_home(3)
   for reader in [1, 2] { network.fetch(reader, key: 0) }
-  network.discard(1, key: 0)
+  network.finish_eviction(1, key: 0)
   network.handle(network.nodes[2].evict(0, key: 0))
   expect network.nodes[0].directory.has(0)
   network.deliver_at(0)
@@ -31,7 +23,7 @@ test "a home forgets an unwritten object in the call that takes in its last read
 }
 
 test "a home forgets an object whose eviction overtook the reader's confirmation" {
-  var network = Network(2)
+  var network = with_one_home(2)
   network.handle(network.nodes[1].read(0, key: 0))
   network.handle(network.nodes[1].evict(1, key: 0))
   for position in [0, 0, 1] { network.deliver_at(position) }
@@ -42,36 +34,35 @@ test "a home forgets an object whose eviction overtook the reader's confirmation
 }
 
 test "a home keeps an object that was written with the initial value" {
-  var network = Network(2)
-  expect network.store(1, key: 0, value: 7) == :written(7)
-  network.discard(1, key: 0)
+  var network = with_one_home(2)
+  expect network.finish(network.nodes[1].write(0, key: 0, value: 7)) == [done(0, 0, :written(7))]
+  network.finish_eviction(1, key: 0)
   expect network.nodes[0].directory.has(0)
 }
 
 test "a home keeps an object whose commit gave back the initial value" {
-  var network = Network(2)
-  network.handle(network.nodes[1].hold(1, [0]))
-  network.settle()
+  var network = with_one_home(2)
+  network.finish(network.nodes[1].hold(1, [0]))
   network.handle(network.nodes[1].commit(1, [7]))
-  network.discard(1, key: 0)
+  network.finish_eviction(1, key: 0)
   expect network.nodes[0].directory.has(0)
   expect network.nodes[1].holds.is_empty() and network.nodes[1].lines.is_empty()
 }
 
 test "a home keeps just the objects that a given-up hold had asked for" {
-  var network = Network(2)
+  var network = with_one_home(2)
   network.handle(network.nodes[1].hold(1, [0, 1]))
   network.handle(network.nodes[1].give_up(1))
   network.settle()
-  network.discard(1, key: 0)
+  network.finish_eviction(1, key: 0)
   expect network.nodes[0].directory.keys() == [0]
   expect network.nodes[1].holds.is_empty() and network.nodes[1].lines.is_empty()
 }
 
 test "a stray reply about a forgotten object is refused, and doesn't bring it back" {
-  var network = Network(2)
+  var network = with_one_home(2)
   network.fetch(1, key: 0)
-  network.discard(1, key: 0)
+  network.finish_eviction(1, key: 0)
   stray = Message<Int, Int> { from: 1, to: 0, key: 0, body: :reply(:invalidated) }
   expect network.nodes[0].receive(stray) fails :unexpected
   expect network.nodes[0].directory.is_empty() and network.nodes[0].lines.is_empty()

@@ -274,15 +274,9 @@ pub fn Cluster.deliver(edit self, from: NodeId, to: NodeId) {
   @deliver_at(position else panic("no message is on its way from {from} to {to}"))
 }
 
-// Delivers messages until none are left, and returns how many that took.
-pub fn Cluster.settle(edit self) -> ignorable Int {
-  var count = 0
-  while not @in_flight.is_empty() {
-    @deliver_at(0)
-    count += 1
-  }
-
-  count
+// Delivers messages, oldest first, until none are left.
+pub fn Cluster.settle(edit self) {
+  while not @in_flight.is_empty() { @deliver_at(0) }
 }
 
 pub fn Cluster.outcome(self, id: OperationId) -> Outcome<Text>? {

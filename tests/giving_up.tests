@@ -1,12 +1,11 @@
 // Giving up holds, a step at a time.
 
 import coherence { Effects, Outcome }
-import ./bank { Bank, done }
-
-const nothing = Effects<Text, Int> {}
+import ./bank { Bank, new_bank, nothing }
+import ./network { done }
 
 test "giving up a completed hold writes nothing, and the node stays the writer" {
-  var bank = Bank()
+  var bank = new_bank()
   bank.finish(bank.nodes[1].write(1, "a", 5))
   expect bank.finish(bank.nodes[1].hold(2, ["a", "b"]))
     == [done(2, "a", :held(5)), done(2, "b", :held(100))]
@@ -17,7 +16,7 @@ test "giving up a completed hold writes nothing, and the node stays the writer" 
 }
 
 test "a request that has reached the holder goes before its own read, even if it's the home" {
-  var bank = Bank()
+  var bank = new_bank()
   holder = each(1, 0)
   bank.finish(bank.nodes[holder].hold(1, ["a"]))
   expect bank.finish(bank.nodes[holder].read(2, "a")).is_empty()
@@ -27,7 +26,7 @@ test "a request that has reached the holder goes before its own read, even if it
 }
 
 test "a waiting hold that's given up asks for nothing, and lets a read go on" {
-  var bank = Bank()
+  var bank = new_bank()
   expect bank.finish(bank.nodes[1].hold(1, ["a"])) == [done(1, "a", :held(100))]
   expect bank.finish(bank.nodes[1].hold(2, ["a", "b"])).is_empty()
   expect bank.finish(bank.nodes[1].read(3, "b")).is_empty()
@@ -38,7 +37,7 @@ test "a waiting hold that's given up asks for nothing, and lets a read go on" {
 }
 
 test "the call that gives up a waiting hold completes the hold behind it" {
-  var bank = Bank()
+  var bank = new_bank()
   bank.finish(bank.nodes[1].write(0, "b", 5))
   expect bank.finish(bank.nodes[1].hold(1, ["a"])) == [done(1, "a", :held(100))]
   expect bank.finish(bank.nodes[1].hold(2, ["a", "b"])).is_empty()
@@ -47,7 +46,7 @@ test "the call that gives up a waiting hold completes the hold behind it" {
 }
 
 test "only a node's own hold can be given up, and only until it has ended" {
-  var bank = Bank()
+  var bank = new_bank()
   expect bank.finish(bank.nodes[1].hold(7, ["a"])) == [done(7, "a", :held(100))]
   expect bank.nodes[1].read(8, "a") == nothing
   expect bank.nodes[1].give_up(8) fails :no_such_hold
@@ -64,7 +63,7 @@ test "only a node's own hold can be given up, and only until it has ended" {
 }
 
 test "a read with the same id as a hold isn't given up with it" {
-  var bank = Bank()
+  var bank = new_bank()
   bank.handle(bank.nodes[1].read(1, "a"))
   bank.handle(bank.nodes[1].hold(1, ["a"]))
   bank.handle(bank.nodes[1].read(1, "a"))
@@ -74,7 +73,7 @@ test "a read with the same id as a hold isn't given up with it" {
 
 // Node 2's hold 0 has "b". Node 1's hold 1 has locked "a", and has asked for "b".
 fn stuck_transfer() -> Bank {
-  var bank = Bank()
+  var bank = new_bank()
   bank.finish(bank.nodes[2].hold(0, ["b"]))
   expect bank.finish(bank.nodes[1].hold(1, ["a", "b", "c"])).is_empty()
   bank
@@ -121,7 +120,7 @@ test "an eviction waits for a late grant, though the node has no copy" {
 }
 
 test "until a late grant comes, a read copy can be read, and its eviction waits" {
-  var bank = Bank()
+  var bank = new_bank()
   expect bank.fetch(1, "a") == 100
   bank.handle(bank.nodes[1].hold(1, ["a"]))
   expect bank.nodes[1].read(2, "a") == nothing

@@ -1,12 +1,11 @@
 // Holds and commits, a step at a time.
 
 import coherence { Effects, NodeId }
-import ./bank { Bank, done }
-
-const nothing = Effects<Text, Int> {}
+import ./bank { Bank, new_bank, nothing }
+import ./network { done }
 
 test "one call completes a hold, in the order given, and a writer needs no message" {
-  var bank = Bank()
+  var bank = new_bank()
   bank.handle(bank.nodes[1].hold(1, ["b", "a"]))
   while bank.completed.is_empty() { bank.deliver_at(0) }
   expect bank.take_completed() == [done(1, "b", :held(100)), done(1, "a", :held(100))]
@@ -21,7 +20,7 @@ test "one call completes a hold, in the order given, and a writer needs no messa
 }
 
 test "other nodes wait for the commit, and are then served in order of arrival" {
-  var bank = Bank()
+  var bank = new_bank()
   expect bank.fetch(2, "a") == 100
   bank.handle(bank.nodes[1].hold(1, ["a"]))
   while bank.completed.is_empty() { bank.deliver_at(0) }
@@ -37,7 +36,7 @@ test "other nodes wait for the commit, and are then served in order of arrival" 
 }
 
 test "a hold keeps its place among the node's own operations" {
-  var bank = Bank()
+  var bank = new_bank()
   bank.handle(bank.nodes[1].write(1, "a", 5))
   bank.handle(bank.nodes[1].hold(2, ["a"]))
   bank.handle(bank.nodes[1].read(3, "a"))
@@ -51,7 +50,7 @@ test "a hold keeps its place among the node's own operations" {
 }
 
 test "a request that has reached the holder goes before its next hold, even if it's the home" {
-  var bank = Bank()
+  var bank = new_bank()
   holder = each(1, 0)
   expect bank.finish(bank.nodes[holder].hold(1, ["a"])) == [done(1, "a", :held(100))]
   expect bank.nodes[holder].hold(2, ["a"]) == nothing
@@ -86,7 +85,7 @@ fn cross_transfers(bank: Bank) -> Int {
 }
 
 test "two holds that each need the other's object complete in every order of delivery" {
-  var bank = Bank()
+  var bank = new_bank()
   bank.finish(bank.nodes[1].write(0, "a", 100))
   bank.finish(bank.nodes[2].write(0, "b", 100))
   bank.handle(bank.nodes[1].hold(1, ["a", "b"]))
@@ -98,7 +97,7 @@ test "two holds that each need the other's object complete in every order of del
 
 // Sorting alone would deadlock here, with hold 2 locking "b" while it's behind hold 1 on "c".
 test "a hold that's behind one of its node's own operations keeps nobody else waiting" {
-  var bank = Bank()
+  var bank = new_bank()
   bank.finish(bank.nodes[1].write(0, "b", 100))
   bank.finish(bank.nodes[2].write(0, "a", 100))
   bank.handle(bank.nodes[1].hold(1, ["a", "c"]))
@@ -112,7 +111,7 @@ test "a hold that's behind one of its node's own operations keeps nobody else wa
 }
 
 test "each refusal has its own reason, and changes nothing" {
-  var bank = Bank()
+  var bank = new_bank()
   expect bank.nodes[1].hold(7, []) fails :no_keys
   expect bank.nodes[1].hold(7, ["a", "b", "a"]) fails :repeated_key
   bank.handle(bank.nodes[1].hold(7, ["a", "b"]))
@@ -133,7 +132,7 @@ test "each refusal has its own reason, and changes nothing" {
 }
 
 test "a read may have the same id as a hold" {
-  var bank = Bank()
+  var bank = new_bank()
   bank.handle(bank.nodes[1].read(1, "a"))
   bank.handle(bank.nodes[1].hold(1, ["a"]))
   expect bank.finish(bank.nodes[1].read(1, "a"))

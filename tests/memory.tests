@@ -3,7 +3,7 @@
 import coherence { Node, Refusal }
 import random
 import sim
-import ./network { Network }
+import ./network { Network, with_one_home }
 import ./weighing { nodes_fit_in }
 
 // Weighs a copy. That has the original's hash tables unless they're empty, but no other spare room.
@@ -14,11 +14,11 @@ fn bytes_held(node: Node<Int, Int>) -> Int {
   bytes
 }
 
-fn fits_in(bytes: Int, run: concurrent fn() -> Network fails Refusal) -> Bool {
+fn fits_in(bytes: Int, run: concurrent fn() -> Network<Int, Int> fails Refusal) -> Bool {
   nodes_fit_in(bytes, () => nodes_of(run()))
 }
 
-fn nodes_of(take network: Network) -> List<Node<Int, Int>> { take network.nodes }
+fn nodes_of(take network: Network<Int, Int>) -> List<Node<Int, Int>> { take network.nodes }
 
 // Three new nodes and the measuring itself take about half of this.
 const next_to_nothing = 9000
@@ -26,9 +26,9 @@ const many = 100_000
 
 test "new nodes hold next to nothing, and those with a few dozen copies hold more" {
   sim.allow_panics(1)
-  expect fits_in(next_to_nothing, () => Network(3))
+  expect fits_in(next_to_nothing, () => with_one_home(3))
   expect not fits_in(next_to_nothing, () => {
-    var network = Network(3)
+    var network = with_one_home(3)
     for key in 0..24 { network.fetch(1, key) }
     network
   })
@@ -37,10 +37,10 @@ test "new nodes hold next to nothing, and those with a few dozen copies hold mor
 test "reading and evicting a great many objects in turn leaves nothing behind" {
   reader = each(1, 0)
   expect fits_in(next_to_nothing, () => {
-    var network = Network(2)
+    var network = with_one_home(2)
     for key in 0..many {
-      expect network.fetch(reader, key) == :read(7)
-      network.discard(reader, key)
+      expect network.fetch(reader, key) == 7
+      network.finish_eviction(reader, key)
     }
 
     network
@@ -49,17 +49,17 @@ test "reading and evicting a great many objects in turn leaves nothing behind" {
 
 test "the room goes back once a great many objects that were read together are evicted" {
   expect fits_in(next_to_nothing, () => {
-    var network = Network(3)
+    var network = with_one_home(3)
     for reader in [1, 2] {
-      for key in 0..many { expect network.fetch(reader, key) == :read(7) }
+      for key in 0..many { expect network.fetch(reader, key) == 7 }
     }
 
     for reader in [1, 2] {
-      for key in 0..many { network.discard(reader, key) }
+      for key in 0..many { network.finish_eviction(reader, key) }
     }
 
     var later = copy network
-    expect later.fetch(2, key: 0) == :read(7)
+    expect later.fetch(2, key: 0) == 7
     network
   })
 }
@@ -72,20 +72,20 @@ test "the room goes back even if the home has written objects to keep" (seed: u6
   // A written object takes 480 bytes, and a slot of 50. A map that has just doubled, and then lost
   // almost a quarter of its entries, has 8 slots for every 3.
   expect fits_in(next_to_nothing + written * (480 + 50 * 8 / 3), () => {
-    var network = Network(2)
+    var network = with_one_home(2)
     for key in 0..written {
       network.store(1, key, value: key)
-      network.discard(1, key)
+      network.finish_eviction(1, key)
     }
 
     for burst in bursts {
-      for key in written..written + burst { expect network.fetch(1, key) == :read(7) }
-      for key in written..written + burst { network.discard(1, key) }
+      for key in written..written + burst { expect network.fetch(1, key) == 7 }
+      for key in written..written + burst { network.finish_eviction(1, key) }
     }
 
     for key in 0..written {
-      expect network.fetch(1, key) == :read(key)
-      network.discard(1, key)
+      expect network.fetch(1, key) == key
+      network.finish_eviction(1, key)
     }
 
     network
@@ -95,7 +95,7 @@ test "the room goes back even if the home has written objects to keep" (seed: u6
 test "a node keeps nothing of its committed holds, however many or large they were" {
   (holds, keys) = each((many, 1), (1, many))
   expect fits_in(next_to_nothing, () => {
-    var network = Network(2)
+    var network = with_one_home(2)
     for id in 0..holds {
       begun = network.nodes[1].hold(id, List.filled_by(keys, key => key)) catch e { panic("{e}") }
       network.handle(begun)
@@ -106,7 +106,8 @@ test "a node keeps nothing of its committed holds, however many or large they we
       network.handle(network.nodes[1].commit(id, List.filled(keys, id)) catch e { panic("{e}") })
     }
 
-    for key in 0..keys { network.discard(1, key) }
+    network.completed.clear()
+    for key in 0..keys { network.finish_eviction(1, key) }
 
     // The home has to keep what was written.
     network.nodes.remove(0)
@@ -117,7 +118,7 @@ test "a node keeps nothing of its committed holds, however many or large they we
 test "a node keeps nothing of the holds that it gives up, even while the one before them lasts" {
   (holds, keys) = each((many, 1), (1, many))
   expect fits_in(next_to_nothing, () => {
-    var network = Network(2)
+    var network = with_one_home(2)
     for id in 0..=holds {
       wanted = List.filled_by(if id == 0 { 1 } else { keys }, key => key)
       network.handle(network.nodes[1].hold(id, wanted) catch e { panic("{e}") })
@@ -133,7 +134,7 @@ test "a node keeps nothing of the holds that it gives up, even while the one bef
 }
 
 test "a home's entry is small again once an object's many readers are gone" {
-  var network = Network(200)
+  var network = with_one_home(200)
   for key in 0..64 {
     for id in 0..200 { network.handle(network.nodes[id].read(id, key)) }
     network.handle(network.nodes[1].write(200, key, value: 7))
@@ -146,7 +147,7 @@ test "a home's entry is small again once an object's many readers are gone" {
 }
 
 // The limits leave a collection room to grow and shrink by a few times without moving.
-fn expect_little_memory(network: Network, objects: Int) {
+fn expect_little_memory(network: Network<Int, Int>, objects: Int) {
   all_copies = network.nodes.sum(node => node.cached_keys().size)
   for node in network.nodes {
     directory = if node.id == 0 { 1200 * objects + 150 * all_copies } else { 0 }
@@ -161,7 +162,7 @@ test "an idle node's memory depends on what it has now, and not on how busy it w
   percent_writes = [0, 1, 30][rng.below(3)]
   percent_kept = [0, 2, 50][rng.below(3)]
 
-  var network = Network(size), used = Set<Int>()
+  var network = with_one_home(size), used = Set<Int>()
   for id in 0..1000 {
     node = rng.below(size)
     key = rng.below(keys)

@@ -2,9 +2,10 @@
 
 import bytes { Bytes }
 import codec
-import coherence { Message, Node, NodeId }
+import coherence { Message, NodeId }
 import json { Json }
 import ./cluster { Cluster }
+import ./network { Network }
 
 test "any message reads back from JSON and from bytes" (message: Message<Text, Int>) {
   expect json.try_decode<Message<Text, Int>>(json.encode(message)) == message
@@ -24,27 +25,26 @@ Page is Json, Bytes
 fn home_of(key: (Text, Int)) -> NodeId { key.1 }
 
 test "a compound key and an optional record cross the wire" {
-  var nodes = List.filled_by(2, id => Node<(Text, Int), Page?>.new(id, home_of, none))
+  var network = Network<(Text, Int), Page?>.new(2, home_of, none)
   page = Page { title: "Plan", lines: ["one", "two"] }
   key: (Text, Int) = ("plan", 0)
   is_json = each(true, false)
 
-  var in_flight = nodes[1].write(1, key, page).messages + nodes[0].read(2, key).messages
-  var outcomes = List<coherence.Outcome<Page?>>()
-  while not in_flight.is_empty() {
-    sent = in_flight.remove(0)
+  network.handle(network.nodes[1].write(1, key, page))
+  network.handle(network.nodes[0].read(2, key))
+  while not network.in_flight.is_empty() {
+    sent = network.in_flight[0]
     received = if is_json {
       json.try_decode<Message<(Text, Int), Page?>>(json.encode(sent))
     } else {
       bytes.try_decode<Message<(Text, Int), Page?>>(bytes.encode(sent))
     }
 
-    effects = nodes[sent.to].receive(received else panic("the message didn't read back"))
-    in_flight.extend(effects.messages)
-    outcomes.extend(effects.completed.map(completion => completion.outcome))
+    network.in_flight[0] = received else panic("the message didn't read back")
+    network.deliver_at(0)
   }
 
-  expect outcomes == [:written(none), :read(page)]
+  expect network.completed.map(completion => completion.outcome) == [:written(none), :read(page)]
 }
 
 test "a misrouted message is refused, and can still be delivered" {

@@ -1,25 +1,12 @@
 // How much memory nodes hold on to when their values are large arrays, which are stored in place.
 
-import coherence { Effects, Message, Node, NodeId, OperationId }
+import coherence { Node, NodeId, OperationId }
 import random
+import ./network { Network, first_node }
 import ./weighing { nodes_fit_in }
 
 // Six nodes, whose values have n bytes. Node 0 is every object's home.
-data Pages<n> { nodes: List<Node<Int, [u8; n]>>, in_flight: Deque<Message<Int, [u8; n]>> = Deque() }
-
-fn home_of(_key: Int) -> NodeId { 0 }
-
-fn Pages.new() -> Pages<n> {
-  Pages { nodes: List.filled_by(6, id => Node<Int, [u8; n]>.new(id, home_of, [100; n])) }
-}
-
-fn Pages.handle(edit self, take effects: Effects<Int, [u8; n]>) {
-  for message in take effects.messages { @in_flight.push_back(message) }
-}
-
-fn Pages.settle(edit self) {
-  while @in_flight.pop_front() is some(message) { @handle(@nodes[message.to].receive(message)) }
-}
+fn new_pages<n>() -> Network<Int, [u8; n]> { Network<Int, [u8; n]>.new(6, first_node, [100; n]) }
 
 // The room for this many entries and copies, and for each node's initial value. For 4,096 bytes,
 // that's 5.5 KiB each.
@@ -29,7 +16,7 @@ test "a page that five nodes have read, written and evicted takes at most 5.5 Ki
   set_time_limit(120s)
   keys = each(1024, 1025, 65_536)
   expect nodes_fit_in(room_for(keys, of_size: 4096), () => {
-    var pages = Pages<4096>.new()
+    var pages = new_pages<4096>()
     for key in 0..keys {
       for node in 1..=5 { pages.handle(pages.nodes[node].read(1, key)) }
       pages.settle()
@@ -37,6 +24,7 @@ test "a page that five nodes have read, written and evicted takes at most 5.5 Ki
       pages.settle()
       for node in 1..=5 { pages.handle(pages.nodes[node].evict(3, key)) }
       pages.settle()
+      pages.completed.clear()
     }
 
     take pages.nodes
@@ -47,12 +35,8 @@ test "a page's read copy takes at most 5.5 KiB more" {
   set_time_limit(120s)
   keys = each(1024, 1025, 65_536)
   expect nodes_fit_in(room_for(2 * keys, of_size: 4096), () => {
-    var pages = Pages<4096>.new()
-    for key in 0..keys {
-      pages.handle(pages.nodes[1].read(1, key))
-      pages.settle()
-    }
-
+    var pages = new_pages<4096>()
+    for key in 0..keys { pages.fetch(1, key) }
     expect pages.nodes[1].cached_keys().size == keys
     take pages.nodes
   })
@@ -61,7 +45,7 @@ test "a page's read copy takes at most 5.5 KiB more" {
 // Piles up operations of every kind, lets them finish in any order, and evicts some of the copies.
 // Returns the idle nodes, and the most entries and copies that they can have.
 fn after_a_rush<n>(seed: u64) -> (List<Node<Int, [u8; n]>>, Int) {
-  var rng = random.new(seed), pages = Pages<n>.new()
+  var rng = random.new(seed), pages = new_pages<n>()
   keys = [20, 130, 600][rng.below(3)]
   percent_writes = [0, 5, 50][rng.below(3)]
   percent_kept = [0, 30, 80, 100][rng.below(4)]
@@ -87,10 +71,9 @@ fn after_a_rush<n>(seed: u64) -> (List<Node<Int, [u8; n]>>, Int) {
     choice = rng.below(pages.in_flight.size + holds.size)
     if choice < holds.size {
       (node, id) = holds.swap_remove(choice)
-      pages.end_hold(node, id)
+      end_hold(edit pages, node, id)
     } else {
-      message = pages.in_flight.remove(choice - holds.size)
-      pages.handle(pages.nodes[message.to].receive(message))
+      pages.deliver_at(choice - holds.size)
     }
   }
 
@@ -107,12 +90,12 @@ fn after_a_rush<n>(seed: u64) -> (List<Node<Int, [u8; n]>>, Int) {
 }
 
 // Commits a hold if it has completed, and otherwise gives it up.
-fn Pages.end_hold(edit self, node: NodeId, id: OperationId) {
-  effects = @nodes[node].commit(id, [[9; n]]) catch _ {
-    @nodes[node].give_up(id) catch e { panic("{e}") }
+fn end_hold<n>(edit pages: Network<Int, [u8; n]>, node: NodeId, id: OperationId) {
+  effects = pages.nodes[node].commit(id, [[9; n]]) catch _ {
+    pages.nodes[node].give_up(id) catch e { panic("{e}") }
   }
 
-  @handle(effects)
+  pages.handle(effects)
 }
 
 fn keeps_each_value_once<n>(seed: u64) -> Bool {

@@ -1,5 +1,6 @@
-import coherence { Completion, Message, Node, NodeId }
+import coherence { Node, NodeId }
 import ./cluster { Cluster, initial }
+import ./network { Network, done }
 
 test "a first read waits for a copy from the home" {
   var cluster = Cluster(2)
@@ -21,7 +22,8 @@ test "a node with a copy reads without a message" {
 test "reads that wait together share one request, and complete in order" {
   var cluster = Cluster(2)
   for _ in 0..3 { cluster.read(1, key: 0) }
-  expect cluster.settle() == 3
+  cluster.settle()
+  expect cluster.messages_sent == 3
   expect cluster.completed.map(completion => completion.id) == [0, 1, 2]
 }
 
@@ -44,33 +46,18 @@ test "a slow object doesn't hold up another with the same home" {
 
 fn home_of(key: Int) -> NodeId { key }
 
-fn settle(
-  edit nodes: List<Node<Int, Int>>,
-  take in_flight: List<Message<Int, Int>>,
-) -> List<Completion<Int, Int>> {
-  var completed = List<Completion<Int, Int>>()
-  while in_flight.pop() is some(message) {
-    effects = nodes[message.to].receive(message)
-    in_flight.extend(effects.messages)
-    completed.extend(effects.completed)
-  }
-
-  completed
-}
-
 test "an unwritten object holds its home's initial value, and not its reader's" {
-  var nodes = List.filled_by(2, id => Node<Int, Int>.new(id, home_of, initial: 100 + id))
+  nodes = List.filled_by(2, id => Node<Int, Int>.new(id, home_of, initial: 100 + id))
+  var network = Network { nodes }
   key = each(0, 1)
-  request = nodes[each(0, 1)].read(id: 7, key).messages
-  expect settle(edit nodes, request) == [Completion { id: 7, key, outcome: :read(100 + key) }]
+  expect network.finish(network.nodes[each(0, 1)].read(id: 7, key))
+    == [done(7, key, :read(100 + key))]
 }
 
 test "two operations with the same id both complete with it" {
-  var nodes = List.filled_by(2, id => Node<Int, Int>.new(id, home_of, initial: 0))
+  var network = Network<Int, Int>.new(2, home_of, initial: 0)
   id = each(0, Int.min_value(), Int.max_value())
-  sent = nodes[1].write(id, key: 0, value: 5).messages + nodes[1].read(id, key: 0).messages
-  expect settle(edit nodes, sent) == [
-    Completion { id, key: 0, outcome: :written(0) },
-    Completion { id, key: 0, outcome: :read(5) },
-  ]
+  network.handle(network.nodes[1].write(id, key: 0, value: 5))
+  expect network.finish(network.nodes[1].read(id, key: 0))
+    == [done(id, 0, :written(0)), done(id, 0, :read(5))]
 }

@@ -2,13 +2,13 @@
 // waiting operations. They bypass the test cluster, whose checks do grow.
 
 import random
-import ./bank { Bank, done }
-import ./network { Network }
+import ./bank { new_bank }
+import ./network { done, with_one_home }
 
 const many = 100_000
 
 test "one write invalidates a great many readers" {
-  var network = Network(many)
+  var network = with_one_home(many)
   for id in 0..many { network.handle(network.nodes[id].read(id, key: 0)) }
   network.handle(network.nodes[1].write(many, key: 0, value: 7))
   network.settle()
@@ -17,7 +17,7 @@ test "one write invalidates a great many readers" {
 }
 
 test "a node writes and evicts a great many objects" {
-  var network = Network(2)
+  var network = with_one_home(2)
   for key in 0..many {
     network.handle(network.nodes[1].write(2 * key, key, value: key))
     network.handle(network.nodes[1].evict(2 * key + 1, key))
@@ -28,7 +28,7 @@ test "a node writes and evicts a great many objects" {
 }
 
 test "a great many operations wait for one object" {
-  var network = Network(2)
+  var network = with_one_home(2)
   for id in 0..many {
     network.handle(network.nodes[1].write(id, key: 0, value: id))
   }
@@ -41,7 +41,7 @@ test "a great many operations wait for one object" {
 fn many_keys() -> List<Text> { List.filled_by(many, number => "key {number}") }
 
 test "one hold has a great many objects" {
-  var bank = Bank()
+  var bank = new_bank()
   keys = many_keys()
   completed = bank.finish(bank.nodes[1].hold(1, keys))
   expect completed.map(completion => completion.key) == keys
@@ -51,7 +51,7 @@ test "one hold has a great many objects" {
 }
 
 test "a great many holds wait for one object" {
-  var bank = Bank()
+  var bank = new_bank()
   for id in 1..many { bank.handle(bank.nodes[3].hold(id, ["a"])) }
   var completed = bank.finish(bank.nodes[3].hold(many, ["a"]))
   while completed.pop() is some(completion) {
@@ -63,7 +63,7 @@ test "a great many holds wait for one object" {
 }
 
 test "a large hold waits for an operation on each object, and others then wait for it" {
-  var bank = Bank()
+  var bank = new_bank()
   keys = many_keys().sorted()
   for key in keys { bank.handle(bank.nodes[1].read(0, key)) }
   expect bank.finish(bank.nodes[1].hold(many, keys)).size == 2 * many
@@ -78,7 +78,7 @@ test "a large hold waits for an operation on each object, and others then wait f
 }
 
 test "a great many waiting holds are given up, and then one hold of a great many objects" {
-  var bank = Bank()
+  var bank = new_bank()
   expect bank.finish(bank.nodes[1].hold(0, ["a"])) == [done(0, "a", :held(100))]
   for id in 1..=many { bank.handle(bank.nodes[1].hold(id, ["a"])) }
   for id in 1..=many { bank.handle(bank.nodes[1].give_up(id)) }
@@ -92,7 +92,7 @@ test "a great many waiting holds are given up, and then one hold of a great many
 }
 
 test "a great many holds are given up from among reads, in any order, and begun again" {
-  var bank = Bank(), rng = random.new(1), ids = List.filled_by(many, id => id)
+  var bank = new_bank(), rng = random.new(1), ids = List.filled_by(many, id => id)
   bank.finish(bank.nodes[1].hold(many, ["a"]))
   for id in ids {
     bank.handle(bank.nodes[1].hold(id, ["a"]))

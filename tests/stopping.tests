@@ -1,13 +1,12 @@
 // Evicting objects so that a node can stop, when it has given up a hold of them.
 
 import coherence { Effects }
-import ./bank { Bank, done }
-
-const nothing = Effects<Text, Int> {}
+import ./bank { Bank, new_bank, nothing, restart }
+import ./network { done }
 
 // Node 2's hold 0 has "a".
 fn held_by_another() -> Bank {
-  var bank = Bank()
+  var bank = new_bank()
   bank.finish(bank.nodes[2].hold(0, ["a"]))
   bank
 }
@@ -21,7 +20,7 @@ test "a node that evicts what it lists can be replaced, and no committed value i
 
   expect bank.finish(bank.nodes[2].commit(0, [7])) == [done(2, "a", :evicted)]
   expect bank.nodes[1].cached_keys().is_empty() and bank.nodes[1].access("a") == :no_access
-  bank.restart(1)
+  restart(edit bank, 1)
   expect bank.fetch(2, "a") == 7
 }
 
@@ -40,7 +39,7 @@ test "of the evictions behind a given-up hold, only that of the object it asked 
 }
 
 test "a read copy with a late grant to come is listed once, and can be read" {
-  var bank = Bank()
+  var bank = new_bank()
   expect bank.fetch(1, "a") == 100
   bank.handle(bank.nodes[1].hold(1, ["a"]))
   expect bank.nodes[1].give_up(1) == nothing
@@ -53,7 +52,7 @@ test "a read copy with a late grant to come is listed once, and can be read" {
 }
 
 test "an eviction goes on waiting for a late grant when the read copy is invalidated" {
-  var bank = Bank()
+  var bank = new_bank()
   expect bank.fetch(1, "a") == 100
   bank.handle(bank.nodes[2].hold(0, ["a"]))
   bank.handle(bank.nodes[1].hold(1, ["a"]))
@@ -62,7 +61,7 @@ test "an eviction goes on waiting for a late grant when the read copy is invalid
   expect bank.nodes[1].cached_keys() == ["a"] and bank.nodes[1].access("a") == :no_access
 
   expect bank.finish(bank.nodes[2].commit(0, [7])) == [done(2, "a", :evicted)]
-  bank.restart(1)
+  restart(edit bank, 1)
   expect bank.fetch(2, "a") == 7
 }
 

@@ -2,7 +2,7 @@
 
 import coherence { NodeId, OperationId }
 import random
-import ./bank { Bank }
+import ./bank { Bank, new_bank }
 
 const accounts: List<Text> = ["a", "b", "c", "d", "e", "f"]
 const counter = "count"
@@ -13,7 +13,7 @@ data Begun { node: NodeId, is_transfer: Bool, values: List<Int> = [] }
 
 type Run {
   rng: random.Rng,
-  bank: Bank = Bank.new(),
+  bank: Bank = new_bank(),
   holds: Map<OperationId, Begun> = Map(),
   transfers_left: List<Int> = List.filled(4, transfers_per_node),
   next_id: OperationId = 0,
