@@ -6,6 +6,15 @@ test "evicting an object with no copy completes at once" {
   expect cluster.outcome(eviction) == :evicted and cluster.in_flight.is_empty()
 }
 
+test "a node that has never used a held object evicts it at once" {
+  var cluster = Cluster(3)
+  hold = cluster.hold(2, [0])
+  cluster.settle()
+  eviction = cluster.evict(1, key: 0)
+  expect cluster.held == [hold]
+  expect cluster.outcome(eviction) == :evicted and cluster.in_flight.is_empty()
+}
+
 test "a reader that has evicted its copy isn't asked to invalidate it" {
   var cluster = Cluster(3)
   cluster.fetch(1, key: 0)

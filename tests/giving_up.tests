@@ -1,7 +1,7 @@
-// Giving up holds, a step at a time.
+// Giving up holds, a step at a time. What becomes of their requests is in late_grants.tests.
 
-import coherence { Effects, Outcome }
-import ./bank { Bank, new_bank, nothing }
+import coherence { Effects }
+import ./bank { new_bank, nothing }
 import ./network { done }
 
 test "giving up a completed hold writes nothing, and the node stays the writer" {
@@ -69,74 +69,4 @@ test "a read with the same id as a hold isn't given up with it" {
   bank.handle(bank.nodes[1].read(1, "a"))
   expect bank.finish(bank.nodes[1].give_up(1))
     == [done(1, "a", :read(100)), done(1, "a", :read(100))]
-}
-
-// Node 2's hold 0 has "b". Node 1's hold 1 has locked "a", and has asked for "b".
-fn stuck_transfer() -> Bank {
-  var bank = new_bank()
-  bank.finish(bank.nodes[2].hold(0, ["b"]))
-  expect bank.finish(bank.nodes[1].hold(1, ["a", "b", "c"])).is_empty()
-  bank
-}
-
-test "a half-gathered hold lets go at once, and its last request is granted later" {
-  var bank = stuck_transfer()
-  expect bank.finish(bank.nodes[3].read(2, "a")).is_empty()
-  expect bank.finish(bank.nodes[1].give_up(1)) == [done(2, "a", :read(100))]
-  expect bank.finish(bank.nodes[2].commit(0, [7])).is_empty()
-  expect ["a", "b", "c"].map(key => bank.nodes[1].access(key))
-    == [:read_only, :read_write, :no_access]
-  expect bank.fetch(3, "b") == 7
-}
-
-test "a late grant completes nothing for a new hold of other keys with the same id" {
-  var bank = stuck_transfer()
-  expect bank.nodes[1].give_up(1) == nothing
-  expect bank.finish(bank.nodes[1].hold(1, ["d"])) == [done(1, "d", :held(100))]
-  expect bank.finish(bank.nodes[2].commit(0, [7])).is_empty()
-  expect bank.fetch(3, "b") == 7
-}
-
-test "an operation that needs the object uses the late grant, and doesn't ask again" {
-  var bank = stuck_transfer()
-  expect bank.nodes[1].give_up(1) == nothing
-  outcome = each(Outcome<Int>.read(7), Outcome<Int>.written(7), Outcome<Int>.held(7))
-  begun = match outcome {
-    :read(_) => bank.nodes[1].read(1, "b")
-    :written(_) => bank.nodes[1].write(1, "b", 8)
-    else => bank.nodes[1].hold(1, ["b"])
-  }
-
-  expect begun == nothing
-  expect bank.finish(bank.nodes[2].commit(0, [7])) == [done(1, "b", outcome)]
-}
-
-test "an eviction waits for a late grant, though the node has no copy" {
-  var bank = stuck_transfer()
-  expect bank.nodes[1].evict(2, "b") == nothing
-  expect bank.nodes[1].give_up(1) == nothing
-  expect bank.finish(bank.nodes[2].commit(0, [7])) == [done(2, "b", :evicted)]
-  expect bank.nodes[1].access("b") == :no_access
-}
-
-test "until a late grant comes, a read copy can be read, and its eviction waits" {
-  var bank = new_bank()
-  expect bank.fetch(1, "a") == 100
-  bank.handle(bank.nodes[1].hold(1, ["a"]))
-  expect bank.nodes[1].read(2, "a") == nothing
-  expect bank.nodes[1].give_up(1) == Effects { completed: [done(2, "a", :read(100))] }
-  expect bank.nodes[1].evict(3, "a") == nothing
-  expect bank.finish(nothing) == [done(3, "a", :evicted)]
-  expect bank.nodes[1].cached_keys().is_empty()
-}
-
-// If the grant locked "b" for hold 2, that and hold 3 would each wait for the other.
-test "a late grant doesn't let a new hold lock its keys out of order" {
-  var bank = stuck_transfer()
-  expect bank.nodes[1].give_up(1) == nothing
-  expect bank.finish(bank.nodes[3].hold(3, ["a", "b"])).is_empty()
-  expect bank.finish(bank.nodes[1].hold(2, ["a", "b"])).is_empty()
-  expect bank.finish(bank.nodes[2].commit(0, [7]))
-    == [done(3, "a", :held(100)), done(3, "b", :held(7))]
-  expect bank.finish(bank.nodes[3].give_up(3)) == [done(2, "a", :held(100)), done(2, "b", :held(7))]
 }

@@ -1,11 +1,12 @@
-// Messages as a transport sees them: encoded, misrouted or repeated.
+// Messages as a transport sees them: encoded, misrouted, from a stranger or repeated.
 
 import bytes { Bytes }
 import codec
-import coherence { Message, NodeId }
+import coherence { Effects, Message, NodeId, Order }
 import json { Json }
+import ./bank { new_bank }
 import ./cluster { Cluster }
-import ./network { Network }
+import ./network { Network, done }
 
 test "any message reads back from JSON and from bytes" (message: Message<Text, Int>) {
   expect json.try_decode<Message<Text, Int>>(json.encode(message)) == message
@@ -55,6 +56,26 @@ test "a misrouted message is refused, and can still be delivered" {
   expect cluster.nodes[2].receive(Message { ..request, to: 2 }) fails :wrong_home
   cluster.settle()
   expect cluster.outcome(write) is some(:written(_))
+}
+
+fn order_about_a(from: NodeId, order: Order<Int>) -> Message<Text, Int> {
+  Message { from, to: 1, key: "a", body: :order(order) }
+}
+
+test "a node doesn't hand over or drop its copy for anyone but the home" {
+  var bank = new_bank()
+  bank.finish(bank.nodes[1].write(1, "a", 5))
+  expect bank.nodes[1].receive(order_about_a(from: 99, :forward_write(99))) fails :unexpected
+  expect bank.nodes[1].access("a") == :read_write
+  expect bank.fetch(2, "a") == 5
+
+  expect bank.nodes[1].receive(order_about_a(from: 2, :invalidate)) fails :unexpected
+  expect bank.nodes[1].read(2, "a") == Effects { completed: [done(2, "a", :read(5))] }
+}
+
+test "a stranger's order that's misrouted is refused for that" {
+  var bank = new_bank()
+  expect bank.nodes[2].receive(order_about_a(from: 99, :invalidate)) fails :wrong_node
 }
 
 test "a message about an object that the node knows nothing of is refused" {
