@@ -1,6 +1,6 @@
 // Random operations and delivery orders. The cluster checks each call against its model.
 
-import coherence { Message, NodeId, OperationId }
+import coherence { Message, NodeId }
 import random
 import ./cluster { Action, Cluster }
 
@@ -10,35 +10,6 @@ fn random_action(edit rng: random.Rng, serial: Int) -> Action {
     1 => :write("value {serial}")
     else => :evict
   }
-}
-
-test "the rules hold for any mix of operations, in any order of delivery" (seed: u64) {
-  var rng = random.new(seed)
-  size = 1 + rng.below(7)
-  keys = 1 + rng.below(4)
-
-  // Some runs are quiet, and in others the operations pile up.
-  percent_operations = 5 + rng.below(50)
-  var cluster = Cluster(size)
-  for serial in 0..600 {
-    if cluster.in_flight.is_empty() or rng.below(100) < percent_operations {
-      cluster.begin(rng.below(size), rng.below(keys), random_action(edit rng, serial))
-    } else {
-      cluster.deliver_at(rng.below(cluster.in_flight.size))
-    }
-  }
-
-  while not cluster.in_flight.is_empty() { cluster.deliver_at(rng.below(cluster.in_flight.size)) }
-  expect cluster.completed.size == cluster.next_id
-
-  // With every copy evicted, the homes must have the latest values.
-  for node in 0..size {
-    for key in cluster.nodes[node].cached_keys() { cluster.evict(node, key) }
-  }
-
-  cluster.settle()
-  expect cluster.nodes.all(node => node.cached_keys().is_empty())
-  for key, value in copy cluster.latest { expect cluster.fetch(0, key) == value }
 }
 
 fn random_keys(edit rng: random.Rng, keys: Int) -> List<Int> {
@@ -62,65 +33,89 @@ fn step_at_random(edit cluster: Cluster, edit rng: random.Rng) -> ignorable Bool
   true
 }
 
-test "the rules hold with holds mixed in, in any order of deliveries and commits" (seed: u64) {
-  var rng = random.new(seed)
-  size = 1 + rng.below(5)
-  keys = 1 + rng.below(6)
-  percent_operations = 5 + rng.below(30)
-  percent_holds = [10, 50, 100][rng.below(3)]
-  var cluster = Cluster(size)
-  for serial in 0..300 {
-    if rng.below(100) >= percent_operations and step_at_random(edit cluster, edit rng) { continue }
-    if rng.below(100) < percent_holds {
-      cluster.hold(rng.below(size), random_keys(edit rng, keys))
-    } else {
-      cluster.begin(rng.below(size), rng.below(keys), random_action(edit rng, serial))
-    }
+// What a random run draws from. Each percentage is of the turns that those above it have left, and
+// the rest begin a read, a write or an eviction.
+data Mix {
+  // Only this many nodes, counting from node 0, begin operations or give up holds.
+  nodes: Size,
+  keys: Size,
+  // With many steps a run is quiet, and with few the operations pile up.
+  percent_steps: Int,
+  percent_giving_up: Int = 0,
+  percent_holds: Int = 0,
+}
+
+fn act_at_random(edit cluster: Cluster, edit rng: random.Rng, mix: Mix) {
+  if rng.below(100) < mix.percent_steps and step_at_random(edit cluster, edit rng) { return }
+
+  holds = cluster.holds.keys().filter(id => cluster.holds[id].node < mix.nodes)
+  if rng.below(100) < mix.percent_giving_up and rng.choice(holds) is some(id) {
+    node = cluster.holds[id].node
+    cluster.give_up(id)
+    if rng.below(3) == 0 { cluster.hold_as(id, node, random_keys(edit rng, mix.keys)) }
+  } else if rng.below(100) < mix.percent_holds {
+    cluster.hold(rng.below(mix.nodes), random_keys(edit rng, mix.keys))
+  } else {
+    action = random_action(edit rng, cluster.next_id)
+    cluster.begin(rng.below(mix.nodes), rng.below(mix.keys), action)
+  }
+}
+
+// Lets every operation complete, and has one node read all the values back.
+fn finish_run(edit cluster: Cluster, edit rng: random.Rng, reader: NodeId) {
+  while step_at_random(edit cluster, edit rng) {}
+  expect cluster.pending.is_empty() and cluster.ungranted.is_empty()
+
+  var with_copies = copy cluster
+  for key, value in cluster.latest { expect with_copies.fetch(reader, key) == value }
+
+  // With every copy evicted, the homes must have the latest values.
+  for node in 0..cluster.nodes.size {
+    for key in cluster.nodes[node].cached_keys() { cluster.evict(node, key) }
   }
 
-  while step_at_random(edit cluster, edit rng) {}
-  expect cluster.pending.is_empty()
-  for key, value in copy cluster.latest { expect cluster.fetch(0, key) == value }
+  cluster.settle()
+  expect cluster.nodes.all(node => node.cached_keys().is_empty())
+  for key, value in copy cluster.latest { expect cluster.fetch(reader, key) == value }
+}
+
+fn run_at_random(edit rng: random.Rng, turns: Size, mix: Mix) -> ignorable Cluster {
+  var cluster = Cluster(mix.nodes)
+  for _ in 0..turns { act_at_random(edit cluster, edit rng, mix) }
+  finish_run(edit cluster, edit rng, reader: 0)
+  cluster
+}
+
+test "the rules hold for any mix of operations, in any order of delivery" (seed: u64) {
+  var rng = random.new(seed)
+  mix = Mix { nodes: 1 + rng.below(7), keys: 1 + rng.below(4), percent_steps: 95 - rng.below(50) }
+  cluster = run_at_random(edit rng, turns: 600, mix)
+  expect cluster.completed.size == cluster.next_id
+}
+
+test "the rules hold with holds mixed in, in any order of deliveries and commits" (seed: u64) {
+  var rng = random.new(seed)
+  mix = Mix {
+    nodes: 1 + rng.below(5),
+    keys: 1 + rng.below(6),
+    percent_steps: 95 - rng.below(30),
+    percent_holds: [10, 50, 100][rng.below(3)],
+  }
+
+  run_at_random(edit rng, turns: 300, mix)
 }
 
 test "the rules hold when holds are given up at any time, and their ids used again" (seed: u64) {
   var rng = random.new(seed)
-  size = 1 + rng.below(4)
-  keys = 1 + rng.below(4)
-  percent_operations = 10 + rng.below(50)
-  percent_holds = [40, 100][rng.below(2)]
-  var cluster = Cluster(size)
-  for serial in 0..300 {
-    if rng.below(100) >= percent_operations and step_at_random(edit cluster, edit rng) { continue }
-    if rng.below(5) < 2 and rng.choice(cluster.holds.keys()) is some(id) {
-      node = cluster.holds[id].node
-      cluster.give_up(id)
-      if rng.below(3) == 0 { cluster.hold_as(id, node, random_keys(edit rng, keys)) }
-    } else if rng.below(100) < percent_holds {
-      cluster.hold(rng.below(size), random_keys(edit rng, keys))
-    } else {
-      cluster.begin(rng.below(size), rng.below(keys), random_action(edit rng, serial))
-    }
+  mix = Mix {
+    nodes: 1 + rng.below(4),
+    keys: 1 + rng.below(4),
+    percent_steps: 90 - rng.below(50),
+    percent_giving_up: 40,
+    percent_holds: [40, 100][rng.below(2)],
   }
 
-  while step_at_random(edit cluster, edit rng) {}
-  expect cluster.pending.is_empty() and cluster.ungranted.is_empty()
-  for key, value in copy cluster.latest { expect cluster.fetch(0, key) == value }
-}
-
-// Begins an operation or gives up a hold on one of the first `nodes`, or else takes a step.
-fn act_at_random(edit cluster: Cluster, edit rng: random.Rng, nodes: Int, keys: Int) {
-  node = rng.below(nodes)
-  match rng.below(10) {
-    0 => _ = cluster.begin(node, rng.below(keys), random_action(edit rng, cluster.next_id))
-    1 => _ = cluster.hold(node, random_keys(edit rng, keys))
-    2 | 3 => if rng.choice(holds_of(cluster, node)) is some(id) { cluster.give_up(id) }
-    else => _ = step_at_random(edit cluster, edit rng)
-  }
-}
-
-fn holds_of(cluster: Cluster, node: NodeId) -> List<OperationId> {
-  cluster.holds.keys().filter(id => cluster.holds[id].node == node)
+  run_at_random(edit rng, turns: 300, mix)
 }
 
 test "a node that's nobody's home can stop by README.md's steps, while others go on" (seed: u64) {
@@ -128,29 +123,35 @@ test "a node that's nobody's home can stop by README.md's steps, while others go
 
   // Each of the other nodes is the home of one object.
   last = 1 + rng.below(3)
-  var cluster = Cluster(last + 1)
+  mix = Mix {
+    nodes: last + 1,
+    keys: last,
+    percent_steps: 60 + rng.below(16),
+    percent_giving_up: 50,
+    percent_holds: 50,
+  }
+
+  var cluster = Cluster(mix.nodes)
   for _ in 0..5 {
-    for _ in 0..rng.below(60) {
-      act_at_random(edit cluster, edit rng, nodes: last + 1, keys: last)
+    for _ in 0..rng.below(60) { act_at_random(edit cluster, edit rng, mix) }
+    for id in cluster.holds.keys() {
+      if cluster.holds[id].node == last { cluster.give_up(id) }
     }
 
-    for id in holds_of(cluster, last) { cluster.give_up(id) }
-    wait_for_last(edit cluster, edit rng)
+    wait_for_last(edit cluster, edit rng, mix)
     for key in cluster.nodes[last].cached_keys() { cluster.evict(last, key) }
-    wait_for_last(edit cluster, edit rng)
+    wait_for_last(edit cluster, edit rng, mix)
     cluster.restart(last)
   }
 
-  while step_at_random(edit cluster, edit rng) {}
-  expect cluster.pending.is_empty()
-  for key, value in copy cluster.latest { expect cluster.fetch(last, key) == value }
+  finish_run(edit cluster, edit rng, reader: last)
 }
 
 // Keeps the other nodes busy until the last one's operations have completed.
-fn wait_for_last(edit cluster: Cluster, edit rng: random.Rng) {
+fn wait_for_last(edit cluster: Cluster, edit rng: random.Rng, mix: Mix) {
   last = cluster.nodes.size - 1
   while cluster.pending.any(operation => operation.node == last) {
-    act_at_random(edit cluster, edit rng, nodes: last, keys: last)
+    act_at_random(edit cluster, edit rng, Mix { ..mix, nodes: last })
   }
 }
 
