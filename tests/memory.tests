@@ -1,24 +1,9 @@
-// How much memory a node holds on to.
+// How much memory a node holds on to, with Int values. Large ones are in pages.tests.
 
-import coherence { Node, Refusal }
 import random
 import sim
 import ./network { Network, with_one_home }
-import ./weighing { nodes_fit_in }
-
-// Weighs a copy. That has the original's hash tables unless they're empty, but no other spare room.
-fn bytes_held(node: Node<Int, Int>) -> Int {
-  var kept: Node<Int, Int>? = none
-  bytes = sim.bytes_allocated(() => { kept = copy node })
-  expect kept is not none
-  bytes
-}
-
-fn fits_in(bytes: Int, run: concurrent fn() -> Network<Int, Int> fails Refusal) -> Bool {
-  nodes_fit_in(bytes, () => nodes_of(run()))
-}
-
-fn nodes_of(take network: Network<Int, Int>) -> List<Node<Int, Int>> { take network.nodes }
+import ./weighing { bytes_held, fits_in }
 
 // Three new nodes and the measuring itself take about half of this.
 const next_to_nothing = 9000

@@ -1,9 +1,9 @@
 // How much memory nodes hold on to when their values are large arrays, which are stored in place.
 
-import coherence { Node, NodeId, OperationId }
+import coherence { NodeId, OperationId }
 import random
 import ./network { Network, first_node }
-import ./weighing { nodes_fit_in }
+import ./weighing { fits_in }
 
 // Six nodes, whose values have n bytes. Node 0 is every object's home.
 fn new_pages<n>() -> Network<Int, [u8; n]> { Network<Int, [u8; n]>.new(6, first_node, [100; n]) }
@@ -15,7 +15,7 @@ fn room_for(values: Int, of_size: Int) -> Int { (values + 6) * (of_size + 1536) 
 test "a page that five nodes have read, written and evicted takes at most 5.5 KiB" {
   set_time_limit(120s)
   keys = each(1024, 1025, 65_536)
-  expect nodes_fit_in(room_for(keys, of_size: 4096), () => {
+  expect fits_in(room_for(keys, of_size: 4096), () => {
     var pages = new_pages<4096>()
     for key in 0..keys {
       for node in 1..=5 { pages.handle(pages.nodes[node].read(1, key)) }
@@ -27,24 +27,24 @@ test "a page that five nodes have read, written and evicted takes at most 5.5 Ki
       pages.completed.clear()
     }
 
-    take pages.nodes
+    pages
   })
 }
 
 test "a page's read copy takes at most 5.5 KiB more" {
   set_time_limit(120s)
   keys = each(1024, 1025, 65_536)
-  expect nodes_fit_in(room_for(2 * keys, of_size: 4096), () => {
+  expect fits_in(room_for(2 * keys, of_size: 4096), () => {
     var pages = new_pages<4096>()
     for key in 0..keys { pages.fetch(1, key) }
     expect pages.nodes[1].cached_keys().size == keys
-    take pages.nodes
+    pages
   })
 }
 
 // Piles up operations of every kind, lets them finish in any order, and evicts some of the copies.
-// Returns the idle nodes, and the most entries and copies that they can have.
-fn after_a_rush<n>(seed: u64) -> (List<Node<Int, [u8; n]>>, Int) {
+// Returns the idle network, and the most entries and copies that it can have.
+fn after_a_rush<n>(seed: u64) -> (Network<Int, [u8; n]>, Int) {
   var rng = random.new(seed), pages = new_pages<n>()
   keys = [20, 130, 600][rng.below(3)]
   percent_writes = [0, 5, 50][rng.below(3)]
@@ -86,7 +86,7 @@ fn after_a_rush<n>(seed: u64) -> (List<Node<Int, [u8; n]>>, Int) {
   pages.settle()
   copies = pages.nodes.flat_map(node => node.cached_keys())
   entries.extend(copies)
-  (take pages.nodes, entries.size + copies.size)
+  (pages, entries.size + copies.size)
 }
 
 // Commits a hold if it has completed, and otherwise gives it up.
@@ -102,7 +102,7 @@ fn keeps_each_value_once<n>(seed: u64) -> Bool {
   // The measuring task itself is charged for about this many values, even if it keeps no node.
   for_measuring = 32
   values = after_a_rush<1>(seed).1 + for_measuring
-  nodes_fit_in(room_for(values, of_size: n), () => after_a_rush<n>(seed).0)
+  fits_in(room_for(values, of_size: n), () => after_a_rush<n>(seed).0)
 }
 
 test "an idle entry or copy keeps room for its value only once, however busy it was" (seed: u64) {
