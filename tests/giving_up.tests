@@ -1,6 +1,6 @@
 // Giving up holds, a step at a time. What becomes of their requests is in late_grants.tests.
 
-import coherence { Effects }
+import coherence { Effects, Message }
 import ./bank { new_bank, nothing }
 import ./network { done }
 
@@ -43,6 +43,21 @@ test "the call that gives up a waiting hold completes the hold behind it" {
   expect bank.finish(bank.nodes[1].hold(2, ["a", "b"])).is_empty()
   expect bank.finish(bank.nodes[1].hold(3, ["b"])).is_empty()
   expect bank.nodes[1].give_up(2) == Effects { completed: [done(3, "b", :held(5))] }
+}
+
+test "the call that gives up a hold sends the write-back of the eviction behind it" {
+  var bank = new_bank()
+  bank.store(1, "a", 5)
+  bank.finish(bank.nodes[1].hold(1, ["a"]))
+  expect bank.finish(bank.nodes[1].evict(2, "a")).is_empty()
+
+  effects = bank.nodes[1].give_up(1)
+  expect effects
+    == Effects { messages: [Message { from: 1, to: 0, key: "a", body: :request(:write_back(5)) }] }
+  expect bank.nodes[1].cached_keys().is_empty()
+  expect bank.finish(effects) == [done(2, "a", :evicted)]
+  expect bank.fetch(2, "a") == 5
+  expect bank.nodes[1].cached_keys().is_empty()
 }
 
 test "only a node's own hold can be given up, and only until it has ended" {

@@ -1,6 +1,6 @@
 // Holds and commits, a step at a time.
 
-import coherence { Effects, NodeId }
+import coherence { Effects, HoldRefusal, Message, NodeId }
 import ./bank { Bank, new_bank, nothing }
 import ./network { done }
 
@@ -57,6 +57,22 @@ test "a request that has reached the holder goes before its next hold, even if i
   expect bank.finish(bank.nodes[2].write(3, "a", 5)).is_empty()
   expect bank.finish(bank.nodes[holder].commit(1, [101]))
     == [done(3, "a", :written(101)), done(2, "a", :held(5))]
+}
+
+test "a commit shares its value with a waiting reader, and completes the holder's own read" {
+  var bank = new_bank()
+  bank.finish(bank.nodes[1].hold(1, ["a"]))
+  expect bank.finish(bank.nodes[1].read(2, "a")).is_empty()
+  expect bank.finish(bank.nodes[2].read(3, "a")).is_empty()
+
+  effects = bank.nodes[1].commit(1, [7])
+  expect effects == Effects {
+    messages: [Message { from: 1, to: 2, key: "a", body: :order(:share(7)) }],
+    completed: [done(2, "a", :read(7))],
+  }
+
+  expect bank.finish(effects) == [done(2, "a", :read(7)), done(3, "a", :read(7))]
+  expect bank.nodes[1].access("a") == :read_only and bank.nodes[2].access("a") == :read_only
 }
 
 // Tries every order of the deliveries and the commits that are left, and returns how many there
@@ -129,6 +145,19 @@ test "each refusal has its own reason, and changes nothing" {
   expect bank.nodes[1].commit(7, [1, 2]) fails :not_held
   expect bank.finish(bank.nodes[1].hold(7, ["b"])) == [done(7, "b", :held(2))]
   expect bank.fetch(1, "c") == 100
+}
+
+test "a hold asks for its least key first, and one with several faults is refused for the first" {
+  var bank = new_bank()
+  effects = bank.nodes[1].hold(7, ["b", "a"])
+  expect effects.messages
+    == [Message<Text, Int> { from: 1, to: 0, key: "a", body: :request(:write) }]
+  expect bank.nodes[1].hold(7, []) fails :no_keys
+  expect bank.nodes[1].hold(7, ["b", "b"]) fails :repeated_key
+  expect bank.nodes[1].hold(7, ["b"]) fails :id_in_use
+  expect "{HoldRefusal.id_in_use}"
+    == "the node has begun a hold with this id, and hasn't committed it"
+  expect bank.finish(effects) == [done(7, "b", :held(100)), done(7, "a", :held(100))]
 }
 
 test "a read may have the same id as a hold" {

@@ -62,6 +62,17 @@ fn held_by_another() -> Bank {
   bank
 }
 
+test "a late grant passes on to the next writer, and leaves its node with nothing" {
+  var bank = held_by_another()
+  expect bank.finish(bank.nodes[1].hold(1, ["a"])).is_empty()
+  expect bank.finish(bank.nodes[1].give_up(1)).is_empty()
+  expect bank.finish(bank.nodes[3].write(2, "a", 9)).is_empty()
+  expect bank.nodes[1].cached_keys() == ["a"]
+
+  expect bank.finish(bank.nodes[2].commit(0, [7])) == [done(2, "a", :written(7))]
+  expect bank.nodes[1].access("a") == :no_access and bank.nodes[1].cached_keys().is_empty()
+}
+
 test "an eviction waits for a late grant, and the node can then be replaced with no value lost" {
   var bank = new_bank()
   bank.finish(bank.nodes[2].hold(0, ["b"]))

@@ -4,7 +4,7 @@ import bytes { Bytes }
 import codec
 import coherence { Effects, Message, NodeId, Order }
 import json { Json }
-import ./bank { new_bank }
+import ./bank { new_bank, nothing }
 import ./cluster { Cluster }
 import ./network { Network, done }
 
@@ -71,6 +71,22 @@ test "a node doesn't hand over or drop its copy for anyone but the home" {
 
   expect bank.nodes[1].receive(order_about_a(from: 2, :invalidate)) fails :unexpected
   expect bank.nodes[1].read(2, "a") == Effects { completed: [done(2, "a", :read(5))] }
+}
+
+test "a node that's waiting for the home's answer doesn't take it from anyone else" {
+  var bank = new_bank()
+  bank.handle(bank.nodes[1].read(1, "a"))
+  expect bank.nodes[1].receive(order_about_a(from: 2, :grant_read(5))) fails :unexpected
+  expect bank.finish(nothing) == [done(1, "a", :read(100))]
+
+  bank.handle(bank.nodes[1].write(2, "a", 6))
+  expect bank.nodes[1].receive(order_about_a(from: 2, :upgrade)) fails :unexpected
+  expect bank.finish(nothing) == [done(2, "a", :written(100))]
+
+  bank.handle(bank.nodes[1].evict(3, "a"))
+  expect bank.nodes[1].receive(order_about_a(from: 2, :evicted)) fails :unexpected
+  expect bank.finish(nothing) == [done(3, "a", :evicted)]
+  expect bank.fetch(2, "a") == 6
 }
 
 test "a stranger's order that's misrouted is refused for that" {
