@@ -117,7 +117,7 @@ pub fn Node.write(edit self, id: OperationId, key: K, take value: V) -> Effects<
   @submit(key, Operation { id, action: :write(Box.of(value)) })
 }
 
-// Begins to give up the node's copy of an object, after its earlier operations on that object, and
+// Begins to drop the node's copy of an object, after its earlier operations on that object, and
 // after any grant that a given-up hold had asked for. When this completes, a value that the node
 // wrote is at the home, with another node, or in a message that the node has returned, which still
 // has to be delivered.
@@ -184,13 +184,13 @@ pub fn Node.commit(edit self, id: OperationId, take values: List<V>) -> Effects<
   claim never panics
   claim if fails { identical(self, old self) }
 
-  spec held = (old self).keys_of(id)
+  spec keys_held = (old self).keys_of(id)
   claim (fails :not_held) == not (old self).is_holding(id)
-  claim succeeds == ((old self).is_holding(id) and values.size == held.size)
+  claim succeeds == ((old self).is_holding(id) and values.size == keys_held.size)
   claim @is_same_node(old self)
   claim if succeeds {
     every key: K {
-      @has_continued((old self).turn_for_commit(held, values, key), key, result)
+      @has_continued((old self).turn_for_commit(keys_held, values, key), key, result)
     }
   }
 
@@ -296,7 +296,7 @@ pub fn Node.receive(edit self, take message: Message<K, V>) -> Effects<K, V> fai
   }
 
   // Whatever anyone else sends, the node's copy stays as it is, and isn't promised to another.
-  claim if not is_from_home and (old self).line_of(message.key).held is not :nothing {
+  claim if not is_from_home and (old self).line_of(message.key).cached is not :nothing {
     identical(@line_of(message.key), (old self).line_of(message.key))
   }
 

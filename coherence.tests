@@ -72,7 +72,7 @@ test "a stray reply about a forgotten object is refused, and doesn't bring it ba
 fn describe_node(node: Node<Int, Text>) -> Text {
   lines = node.lines.map((key, each) => {
     operations = waiting_in(each.operations).map(operation => describe_operation(node, operation))
-    "{(key, each.held, each.wait, each.is_abandoned, each.lock, each.deferred, operations)}"
+    "{(key, each.cached, each.wait, each.is_abandoned, each.lock, each.deferred, operations)}"
   })
 
   entries = node.directory.map((key, each) => {

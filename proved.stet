@@ -182,16 +182,17 @@ pub fn Cluster.commit(
   claim terminates
   claim never panics
 
-  spec held = (old @nodes)[node].keys_of(id)
+  spec keys_held = (old @nodes)[node].keys_of(id)
   spec was = (old self).model(node)
-  spec ended = if held.find(old @watched) is some(at) and values.get(at) is some(value) {
+  spec ended = if keys_held.find(old @watched) is some(at) and values.get(at) is some(value) {
     was.commit(id, value)
   } else {
     some(was)
   }
 
   claim if succeeds {
-    values.size == held.size and ended?.complete(completed_on(result, @watched)) == @model(node)
+    values.size == keys_held.size
+      and ended?.complete(completed_on(result, @watched)) == @model(node)
   } else {
     identical(@mirror, old @mirror)
   }
@@ -205,8 +206,8 @@ pub fn Cluster.commit(
   claim @mirror.sets_nobody_back(old @mirror)
   claim @mirror.has_begun_write == (old @mirror).has_begun_write
 
-  // A recall never has to wait for a second commit.
-  claim if succeeds and held.has(@watched) { not @mirror.awaits_a_commit() }
+  // A recall never has to wait for a second hold to end.
+  claim if succeeds and keys_held.has(@watched) { not @mirror.has_deferred_recall() }
 
   keys = @nodes[node].keys_of(id)
   spec turn = @nodes[node].turn_for_commit(keys, values, @watched)
@@ -271,7 +272,7 @@ pub fn Cluster.give_up(edit self, node: Size, id: OperationId) -> List<Completio
   // A recall that the hold had put off is answered.
   spec line = (old @nodes)[node].line_of(old @watched)
   claim if succeeds and line.current_hold() == id and line.lock != :open {
-    not @mirror.awaits_a_commit()
+    not @mirror.has_deferred_recall()
   }
 
   keys = @nodes[node].keys_of(id)
@@ -389,7 +390,7 @@ pub fn Cluster.deliver(edit self, position: Size) -> List<Completion<Int, Int>> 
 pub proof fn no_operation_starves(cluster: Cluster, node: Size) {
   require node < cluster.nodes.size and cluster.model(node).pending.size > 0
   require cluster.model(node).pending[0].action is not :hold or cluster.mirror.is_waiting(node)
-  require not cluster.mirror.awaits_a_commit()
+  require not cluster.mirror.has_deferred_recall()
   claim cluster.mirror.is_waiting(node)
   claim any message in cluster.in_flight {
     message.key == cluster.watched
@@ -479,6 +480,9 @@ pub proof fn unused_object_is_forgotten(cluster: Cluster) {
 
   prove every peer in cluster.mirror.peers { not peer.line.is_abandoned }
   prove every peer in cluster.mirror.peers { peer.line.is_unused() }
-  prove every peer in cluster.mirror.peers { peer.line.wait is none and peer.line.held is :nothing }
+  prove every peer in cluster.mirror.peers {
+    peer.line.wait is none and peer.line.cached is :nothing
+  }
+
   prove cluster.mirror.home.is_unused()
 }

@@ -21,7 +21,7 @@ spec fn Peer.budget(self) -> Int {
 
   // A request has been sent for the oldest operation, and once it's answered it can't be forwarded.
   spent = if @line.wait is none { 0 } else { 1 + Int(@is_answered()) }
-  to_invalidate = if @line.held is :nothing { 0 } else { 2 }
+  to_invalidate = if @line.cached is :nothing { 0 } else { 2 }
   messages_per_operation * unmet
     - spent
     - Int(@line.deferred is not none)
@@ -40,9 +40,9 @@ pub spec fn Peer.is_answered(self) -> Bool {
 pub spec fn can_complete(line: Line<Int>) -> Bool {
   if line.wait is not none or line.operations.is_empty() { return false }
   match line.operations.items()[0].action {
-    :read => line.held is not :nothing
-    :write(_) => line.held is :exclusive(_)
-    :evict => line.held is :nothing
+    :read => line.cached is not :nothing
+    :write(_) => line.cached is :exclusive(_)
+    :evict => line.cached is :nothing
     :hold => line.lock != :open
   }
 }

@@ -129,7 +129,7 @@ internal spec fn Node.line_turn(self, key: K, start: Line<V>, sent: [Message<K, 
 
 // A line is only forgotten if it has no copy, no request and no operation.
 internal spec fn kept<V: Owned + Copy>(end: Line<V>) -> Line<V> {
-  if end.held is :nothing and end.wait is none and end.operations.is_empty() {
+  if end.cached is :nothing and end.wait is none and end.operations.is_empty() {
     Line.new()
   } else {
     end

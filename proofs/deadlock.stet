@@ -27,7 +27,7 @@ proof fn only_a_lock_is_awaited(cluster: Cluster) {
 
   if cluster.nodes.find_where(node => node.line_of(cluster.watched).wait is not none)
       is some(waiter) {
-    if not cluster.mirror.awaits_a_commit() {
+    if not cluster.mirror.has_deferred_recall() {
       prove cluster.mirror.is_waiting(waiter)
       world.waiter_awaits_a_message(cluster.mirror, waiter)
       prove not cluster.in_flight.is_empty()
@@ -38,7 +38,7 @@ proof fn only_a_lock_is_awaited(cluster: Cluster) {
 }
 
 proof fn nothing_is_locked(nodes: [Node<Int, Int>], key: Int) {
-  require every node in nodes { coherence.has_nothing_to_commit(node) }
+  require every node in nodes { coherence.has_no_completed_hold(node) }
   require every other: Int { is_locked(nodes, other) or not is_awaited(nodes, other) }
   decreases Int.max_value() - key
   claim not is_locked(nodes, key)

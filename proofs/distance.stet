@@ -1,6 +1,6 @@
 // Why no operation starves: a waiting node never gets further from its answer, whatever the others
 // begin, and there's always a message on its way that will bring it closer, unless a hold has put
-// off the home's recall. Its commit, or giving it up, then sends one.
+// off the home's recall. Ending that hold then sends one.
 
 part of world
 
@@ -103,12 +103,13 @@ pub proof fn help_is_kept(first: World, second: World, third: World, parcel: Par
   }
 }
 
-pub spec fn World.awaits_a_commit(self) -> Bool {
+// Whether a recall is waiting for a hold to end.
+pub spec fn World.has_deferred_recall(self) -> Bool {
   any peer in @peers { peer.line.deferred is not none }
 }
 
 pub proof fn waiter_awaits_a_message(world: World, node: NodeId) {
-  require world.is_waiting(node) and world.home.is_at_rest() and not world.awaits_a_commit()
+  require world.is_waiting(node) and world.home.is_at_rest() and not world.has_deferred_recall()
   claim world.awaited(node) is some(parcel)
     and world.copies(parcel) > 0
     and world.distance(node).awaits(node, parcel)
@@ -133,7 +134,7 @@ pub spec fn World.awaited(self, node: NodeId) -> Parcel? {
 
 proof fn busy_home_awaits_a_message(world: World) {
   require world.home.is_at_rest() and world.home.state is not :shared(_) | :owned(_)
-  require not world.awaits_a_commit()
+  require not world.has_deferred_recall()
   claim any peer in world.peers { peer.service_left() > 0 }
 
   spec busy = world.recalled else match world.home.state {

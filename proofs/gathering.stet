@@ -57,7 +57,7 @@ internal spec fn hold_completions<K: Key + Owned + Copy, V: Owned + Copy>(
 ) -> [Completion<K, V>] {
   if start.lock == :completed or end.lock != :completed { return [] }
   id = end.current_hold() else return []
-  :exclusive(value) = end.held else return []
+  :exclusive(value) = end.cached else return []
   [Completion { id, key, outcome: :held(value) }]
 }
 

@@ -291,8 +291,8 @@ internal spec fn has_ascending_holds(node: Node<Int, Int>) -> Bool {
   }
 }
 
-// A node as it is between calls, with no completed hold to commit.
-internal spec fn has_nothing_to_commit(node: Node<Int, Int>) -> Bool {
+// A node as it is between calls, with no completed hold that has yet to end.
+internal spec fn has_no_completed_hold(node: Node<Int, Int>) -> Bool {
   node.is_settled()
     and node.has_settled_holds()
     and has_ascending_holds(node)
@@ -329,7 +329,7 @@ internal proof fn hold_completes_as_one(node: Node<Int, Int>, id: OperationId) {
 }
 
 internal proof fn lock_waits_for_a_greater_key(node: Node<Int, Int>, key: Int) {
-  require has_nothing_to_commit(node) and node.line_of(key).lock != :open
+  require has_no_completed_hold(node) and node.line_of(key).lock != :open
   claim wanted_after(node, key) is some(next) and next > key and node.line_of(next).wait is not none
 
   if node.line_of(key).current_hold() is some(id) {
@@ -342,7 +342,7 @@ internal proof fn lock_waits_for_a_greater_key(node: Node<Int, Int>, key: Int) {
 
 // A hold that isn't waiting for a grant is behind an earlier one, which can't go on forever.
 proof fn no_hold_is_left(node: Node<Int, Int>, id: OperationId) {
-  require has_nothing_to_commit(node) and every key: Int { node.line_of(key).wait is none }
+  require has_no_completed_hold(node) and every key: Int { node.line_of(key).wait is none }
   decreases max(node.serial_of(id), 0)
   claim not node.holds.has(id)
 
@@ -360,7 +360,7 @@ proof fn no_hold_is_left(node: Node<Int, Int>, id: OperationId) {
 }
 
 internal proof fn no_operation_is_left(node: Node<Int, Int>, key: Int) {
-  require has_nothing_to_commit(node) and every other: Int { node.line_of(other).wait is none }
+  require has_no_completed_hold(node) and every other: Int { node.line_of(other).wait is none }
   claim node.line_of(key).operations.is_empty()
 
   if node.line_of(key).current_hold() is some(id) { no_hold_is_left(node, id) }

@@ -60,10 +60,10 @@ spec fn is_peer_sound(
   latest: Int,
   recalled: NodeId?,
 ) -> Bool {
-  held = peer.line.held
+  cached = peer.line.cached
   wait = peer.line.wait
 
-  // A recall that has to wait for a commit is as good as one that's still on its way.
+  // A recall that has to wait for a hold to end is as good as one that's still on its way.
   order: Order<Int>? = match peer.line.deferred {
     some(:for_reader(to)) => :forward_read(to)
     some(:for_writer(to)) => :forward_write(to)
@@ -72,9 +72,9 @@ spec fn is_peer_sound(
 
   reply = peer.reply
   is_quiet = order is none and reply is none
-  has_nothing = held is :nothing
-  is_reader = held == :shared(latest)
-  is_owner = held == :exclusive(latest)
+  has_nothing = cached is :nothing
+  is_reader = cached == :shared(latest)
+  is_owner = cached == :exclusive(latest)
 
   // The node's request, if the home hasn't begun to serve it.
   queued = home.backlog.request_of(node)

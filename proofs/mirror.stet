@@ -97,7 +97,7 @@ fn mirror_commit(
   claim never panics
   claim mirror.budget() <= (old mirror).budget()
   claim mirror.sets_nobody_back(old mirror)
-  claim mirror.has_begun_write == (old mirror).has_begun_write and not mirror.awaits_a_commit()
+  claim mirror.has_begun_write == (old mirror).has_begun_write and not mirror.has_deferred_recall()
 
   spec turn = real.turn_for_release(key, value)
   claim every sent in turn.messages { fits_home(sent, home) }
@@ -143,7 +143,7 @@ fn mirror_giving_up(
   claim mirror.sets_nobody_back(old mirror)
   claim mirror.has_begun_write == (old mirror).has_begun_write
   claim if real.line_of(key).current_hold() == id and real.line_of(key).lock != :open {
-    not mirror.awaits_a_commit()
+    not mirror.has_deferred_recall()
   }
 
   spec turn = real.turn_for_withdrawal(key, id)

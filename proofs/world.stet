@@ -89,7 +89,8 @@ pub fn World.advance_node(edit self, node: Size) -> Outcome<Int>? {
   claim match (result, oldest) {
     (some(:read(value)), some(:read)) => value == old @latest and @latest == old @latest
     (some(:written(replaced)), some(:write(value))) => replaced == old @latest and @latest == value
-    (some(:evicted), some(:evict)) => @peers[node].line.held is :nothing and @latest == old @latest
+    (some(:evicted), some(:evict)) =>
+      @peers[node].line.cached is :nothing and @latest == old @latest
     (none, _) => @latest == old @latest
     else => false
   }
@@ -140,7 +141,7 @@ pub fn World.complete_hold(edit self, node: Size) -> Int? {
 
 pub fn World.commit(edit self, node: Size, value: Int) {
   require node < @peers.size and @holder == node
-  claim @latest == value and @holder is none and not @awaits_a_commit()
+  claim @latest == value and @holder is none and not @has_deferred_recall()
   claim @budget() <= (old self).budget()
   claim @sets_nobody_back(old self)
 
@@ -158,7 +159,7 @@ pub fn World.give_up(edit self, node: Size, id: OperationId) {
   claim @sets_nobody_back(old self)
 
   spec was = (old @peers)[node].line
-  claim if was.current_hold() == id and was.lock != :open { not @awaits_a_commit() }
+  claim if was.current_hold() == id and was.lock != :open { not @has_deferred_recall() }
 
   if @peers[node].line.is_held_by(id) { @holder = none }
   if @peers[node].line.give_up(id) is :to_peer(dispatch) {
@@ -263,15 +264,15 @@ pub fn World.deliver_order(edit self, node: Size) fails Refusal {
   }
 }
 
-// If no message is on its way or waiting for a commit, and neither the home nor a node has a step
-// left to take, then every operation has completed, up to any hold that has yet to ask for the
-// object or to be committed.
+// If no message is on its way or waiting for a hold to end, and neither the home nor a node has a
+// step left to take, then every operation has completed, up to any hold that has yet to ask for the
+// object or to end.
 pub proof fn no_operation_is_stranded(world: World) {
   require every peer in world.peers {
     peer.order is none and peer.request is none and peer.reply is none
   }
 
-  require not world.awaits_a_commit() and not can_home_advance(world.home)
+  require not world.has_deferred_recall() and not can_home_advance(world.home)
   require every peer in world.peers { peer.line.is_at_rest() }
 
   claim every peer in world.peers {

@@ -4,7 +4,8 @@ import ./messages { Dispatch, NodeId, Order, Refusal, Reply, Request }
 import ./printing { as_part }
 import ./queue { Queue, without_hold }
 
-// The caller's own number for an operation. It's only handed back when the operation completes.
+// The caller's own number for an operation, which comes back in its completion. It also names a
+// hold to `commit` and `give_up`, so no two of a node's holds have the same one at a time.
 pub type OperationId = Int
 
 // An idle queue keeps a few slots, which would each have room for a value if that weren't boxed.
@@ -26,7 +27,8 @@ Outcome<V: Shown + Owned + Copy> is Shown {
   }
 }
 
-pub type Held<V: Owned> = nothing | shared(V) | exclusive(V)
+// The node's copy of the object.
+pub type Cached<V: Owned> = nothing | shared(V) | exclusive(V)
 
 // What the node has asked the home for, and is still waiting for.
 pub type Wait = to_read | to_write | to_evict
@@ -40,7 +42,7 @@ pub type Lock = open | gathering | completed
 pub type Recall = for_reader(NodeId) | for_writer(NodeId)
 
 pub type Line<V: Owned + Copy> {
-  pub readonly held: Held<V> = :nothing,
+  pub readonly cached: Cached<V> = :nothing,
   pub readonly wait: Wait? = none,
   // Whether that wait was for a hold that's been given up. A request can't be called back, so the
   // grant will still come, and the node can't ask for anything else, or evict, until it has.
@@ -54,15 +56,15 @@ pub type Line<V: Owned + Copy> {
   } else if @wait is some(wait) {
     is_for_oldest(wait, @operations.items())
   }
-  claim @wait != :to_write or @held is not :exclusive(_)
+  claim @wait != :to_write or @cached is not :exclusive(_)
   claim if @lock == :open {
     @deferred is none
   } else {
-    @held is :exclusive(_) and @wait is none and @operations.first()?.action is some(:hold)
+    @cached is :exclusive(_) and @wait is none and @operations.first()?.action is some(:hold)
   }
   // Only an operation's request brings a node back to an object.
   claim every pub method {
-    if (old self).is_detached() { @is_detached() or (@held is :nothing and @has_asked()) }
+    if (old self).is_detached() { @is_detached() or (@cached is :nothing and @has_asked()) }
   }
 
 // A node's lines. They're boxed, so that the map's spare room doesn't grow with the value.
@@ -89,7 +91,7 @@ pub fn Line.new() -> Line<V> { Line {} }
 pub fn Line.access(self) -> Access {
   // A copy that's being evicted is only kept to answer a recall. The home may have forgotten it.
   if @wait == :to_evict { return :no_access }
-  match @held {
+  match @cached {
     :nothing => :no_access
     :shared(_) => :read_only
     :exclusive(_) => :read_write
@@ -97,13 +99,13 @@ pub fn Line.access(self) -> Access {
 }
 
 // Whether the node has no copy, and has asked for none.
-pub spec fn Line.is_detached(self) -> Bool { @held is :nothing and @wait is none }
+pub spec fn Line.is_detached(self) -> Bool { @cached is :nothing and @wait is none }
 
 // Whether this is as good as a new Line, so that there's no need to keep it.
 pub fn Line.is_unused(self) -> Bool {
   claim result == (@access() == :no_access and @operations.is_empty() and not @is_abandoned)
 
-  @held is :nothing and @wait is none and @operations.is_empty()
+  @cached is :nothing and @wait is none and @operations.is_empty()
 }
 
 pub fn Line.submit(edit self, take operation: Operation<V>) {
@@ -169,7 +171,7 @@ pub spec fn Line.is_at_rest(self) -> Bool {
   if @has_asked() { return true }
   oldest = @operations.first() else return true
   match oldest.action {
-    :read => @is_abandoned and @held is :nothing
+    :read => @is_abandoned and @cached is :nothing
     :write(_) | :evict => @is_abandoned
     :hold => true
   }
@@ -210,16 +212,16 @@ pub fn Line.advance(edit self) -> Progress<V>? {
   if @has_asked() { return none }
   operation = try @operations.first()
   outcome: Outcome<V> = match operation.action {
-    :read => match @held {
+    :read => match @cached {
       :shared(value) | :exclusive(value) => :read(value)
       :nothing => return @ask(:to_read, :read)
     }
-    :write(new_value) => match edit @held {
+    :write(new_value) => match edit @cached {
       :exclusive(value) => :written(replace(edit value, new_value))
       :shared(_) | :nothing => return @ask(:to_write, :write)
     }
     :evict if @is_abandoned => return none
-    :evict => match @held {
+    :evict => match @cached {
       :nothing => :evicted
       :shared(_) => return @ask(:to_evict, :release)
       :exclusive(value) => return @ask(:to_evict, :write_back(value))
@@ -235,12 +237,12 @@ pub fn Line.advance(edit self) -> Progress<V>? {
 // Whether the line is as it was, but for any steps of `gather` and `complete_hold`.
 pub spec fn Line.follows(self, before: Line<V>) -> Bool {
   has_stepped = @current_hold() is not none and before.wait is none and match (before.lock, @lock) {
-    (:open, :open) => @wait == :to_write and @held is not :exclusive(_)
-    (:open, _) | (:gathering, :completed) => @wait is none and @held is :exclusive(_)
+    (:open, :open) => @wait == :to_write and @cached is not :exclusive(_)
+    (:open, _) | (:gathering, :completed) => @wait is none and @cached is :exclusive(_)
     else => false
   }
 
-  identical(@held, before.held)
+  identical(@cached, before.cached)
     and identical(@operations, before.operations)
     and @deferred == before.deferred
     and @is_abandoned == before.is_abandoned
@@ -254,7 +256,7 @@ pub fn Line.gather(edit self) -> Bool {
   claim @follows(old self) and result == (@wait != old @wait)
 
   if @current_hold() is none or @lock != :open or @wait is not none { return false }
-  if @held is :exclusive(_) { @lock = :gathering } else { @wait = :to_write }
+  if @cached is :exclusive(_) { @lock = :gathering } else { @wait = :to_write }
   @lock == :open
 }
 
@@ -263,7 +265,7 @@ pub fn Line.complete_hold(edit self, id: OperationId) -> V? {
   claim @follows(old self)
 
   if @current_hold() != id { return none }
-  (:gathering, :exclusive(value)) = (@lock, @held) else return none
+  (:gathering, :exclusive(value)) = (@lock, @cached) else return none
   @lock = :completed
   some(value)
 }
@@ -303,7 +305,7 @@ pub fn Line.give_up(edit self, id: OperationId) -> Response<V> {
   }
 
   // The copy stays as it is, unless a recall was waiting.
-  claim if (old @deferred) is none { identical(@held, old @held) and result is :silence }
+  claim if (old @deferred) is none { identical(@cached, old @cached) and result is :silence }
 
   proof only_its_id_goes(@operations.items(), id)
   was_current = @current_hold() == id
@@ -313,13 +315,13 @@ pub fn Line.give_up(edit self, id: OperationId) -> Response<V> {
   recall = @deferred.take()
   @lock = :open
   @is_abandoned = @wait is not none
-  (some(waiting), :exclusive(value)) = (recall, @held) else return :silence
+  (some(waiting), :exclusive(value)) = (recall, @cached) else return :silence
   @pass_on(waiting, value)
 }
 
 fn Line.ask(edit self, wait: Wait, take request: Request<V>) -> Progress<V>? {
   proved require is_for_oldest(wait, @operations.items()) and @lock == :open
-  proved require wait != :to_write or @held is not :exclusive(_)
+  proved require wait != :to_write or @cached is not :exclusive(_)
 
   if @is_abandoned { return none }
   @wait = wait
@@ -335,14 +337,14 @@ pub fn Line.obey(edit self, take order: Order<V>) -> Response<V> fails Refusal {
   // No order takes a locked object away.
   spec was_locked = old @lock != :open
   claim if was_locked {
-    @lock == old @lock and identical(@held, old @held) and (fails or result is :silence)
+    @lock == old @lock and identical(@cached, old @cached) and (fails or result is :silence)
   } else if succeeds and (old order) is :invalidate | :forward_write(_) | :evicted {
-    @held is :nothing
+    @cached is :nothing
   }
 
   // These hold for a stray order too, which the proofs about a whole cluster never see.
-  spec was_writer = (old @held) is :exclusive(_)
-  claim if @held is :exclusive(_) { was_writer or old @wait == :to_write }
+  spec was_writer = (old @cached) is :exclusive(_)
+  claim if @cached is :exclusive(_) { was_writer or old @wait == :to_write }
   claim if succeeds and result is :to_peer(_) { was_writer }
   claim if succeeds and was_writer {
     result is :to_peer(_) or old @wait == :to_evict or was_locked
@@ -355,13 +357,13 @@ pub fn Line.obey(edit self, take order: Order<V>) -> Response<V> fails Refusal {
 
   // A wait only ends with what it was for.
   claim @wait == old @wait or match old @wait {
-    some(:to_read) => @held is :shared(_)
-    some(:to_write) => @held is :exclusive(_)
-    some(:to_evict) => @held is :nothing
+    some(:to_read) => @cached is :shared(_)
+    some(:to_write) => @cached is :exclusive(_)
+    some(:to_evict) => @cached is :nothing
     none => false
   }
 
-  match (order, @held, @wait) {
+  match (order, @cached, @wait) {
     (:grant_read(value), :nothing, :to_read) => @install(:shared(value), :received)
     (:share(value), :nothing, :to_read) => @install(:shared(value), :received_from_owner(value))
     (:grant_write(value), :nothing, :to_write) | (:upgrade, :shared(value), :to_write) => {
@@ -375,7 +377,7 @@ pub fn Line.obey(edit self, take order: Order<V>) -> Response<V> fails Refusal {
     (:forward_read(to), :exclusive(value), _) => @recall(:for_reader(to), value)
     (:forward_write(to), :exclusive(value), _) => @recall(:for_writer(to), value)
     (:evicted, _, :to_evict) => {
-      @held = :nothing
+      @cached = :nothing
       @wait = none
       :silence
     }
@@ -401,18 +403,18 @@ fn Line.pass_on(edit self, recall: Recall, take value: V) -> Response<V> {
   }
 }
 
-fn Line.install(edit self, take granted: Held<V>, take reply: Reply<V>) -> Response<V> {
+fn Line.install(edit self, take granted: Cached<V>, take reply: Reply<V>) -> Response<V> {
   proved require @lock == :open
 
-  @held = granted
+  @cached = granted
   @wait = none
   @is_abandoned = false
   :to_home(reply)
 }
 
-fn Line.yield_to(edit self, take kept: Held<V>, take response: Response<V>) -> Response<V> {
+fn Line.yield_to(edit self, take kept: Cached<V>, take response: Response<V>) -> Response<V> {
   proved require @lock == :open and (@wait is none or kept is not :exclusive(_))
 
-  @held = kept
+  @cached = kept
   response
 }

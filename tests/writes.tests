@@ -43,7 +43,7 @@ test "a read is forwarded to the owner, and the home gets the value too" {
   expect cluster.outcome(later) == :read("new")
 }
 
-test "a write is forwarded to the owner, which gives up its copy" {
+test "a write is forwarded to the owner, which loses its copy" {
   var cluster = Cluster(3)
   cluster.store(1, key: 0, value: "first")
   write = cluster.write(2, key: 0, value: "second")
