@@ -14,7 +14,7 @@ part proofs/calls, proofs/gathering, proofs/holds
 import ./protocol/entry { Entry }
 import ./protocol/hold { Hold, line_in }
 import ./protocol/line { Line, Lines, Operation }
-import ./protocol/messages
+import ./protocol/messages { must_come_from_home }
 import ./protocol/peak { Peak }
 import ./protocol/printing { as_part }
 
@@ -245,7 +245,7 @@ pub fn Node.give_up(edit self, id: OperationId) -> Effects<K, V> fails GiveUpRef
 }
 
 // Lists the objects that the node could evict: those that it can read without asking, and those
-// whose grant a given-up hold has left on its way.
+// whose grant a given-up hold has left on its way. This goes through all the node's copies.
 pub fn Node.cached_keys(self) -> List<K> {
   claim every key: K {
     result.has(key) == (@access(key) != :no_access or @line_of(key).is_abandoned)
@@ -253,7 +253,7 @@ pub fn Node.cached_keys(self) -> List<K> {
 
   claim result.all_distinct(key => key)
 
-  @lines.keys().filter(key => @access(key) != :no_access or @lines.get(key)?.is_abandoned == true)
+  @lines.filter_map((key, object) => if object.has_something_to_evict() { some(key) } else { none })
 }
 
 // Says what the node's copy of an object allows just now.
@@ -321,7 +321,7 @@ pub fn Node.receive(edit self, take message: Message<K, V>) -> Effects<K, V> fai
       @run_entry(key, edit effects)
     }
     :order(order) => {
-      if order is not :share(_) | :grant_write(_) and from != @home_of(key) { fail :unexpected }
+      if must_come_from_home(order) and from != @home_of(key) { fail :unexpected }
       effects = @obey(key, order)
       proof is_all_about(effects, key)
       proof after_a_turn(old self, self, key)

@@ -98,6 +98,9 @@ pub fn Line.access(self) -> Access {
   }
 }
 
+// Whether the node has a copy that it can read, or a given-up hold's grant is bringing it one.
+pub fn Line.has_something_to_evict(self) -> Bool { @access() != :no_access or @is_abandoned }
+
 // Whether the node has no copy, and has asked for none.
 pub spec fn Line.is_detached(self) -> Bool { @cached is :nothing and @wait is none }
 
@@ -211,13 +214,17 @@ pub fn Line.advance(edit self) -> Progress<V>? {
 
   if @has_asked() { return none }
   operation = try @operations.first()
+
+  // Until a given-up hold's grant has come, only a read that has a copy can go on.
   outcome: Outcome<V> = match operation.action {
     :read => match @cached {
       :shared(value) | :exclusive(value) => :read(value)
+      :nothing if @is_abandoned => return none
       :nothing => return @ask(:to_read, :read)
     }
     :write(new_value) => match edit @cached {
       :exclusive(value) => :written(replace(edit value, new_value))
+      :shared(_) | :nothing if @is_abandoned => return none
       :shared(_) | :nothing => return @ask(:to_write, :write)
     }
     :evict if @is_abandoned => return none
@@ -319,11 +326,10 @@ pub fn Line.give_up(edit self, id: OperationId) -> Response<V> {
   @pass_on(waiting, value)
 }
 
-fn Line.ask(edit self, wait: Wait, take request: Request<V>) -> Progress<V>? {
-  proved require is_for_oldest(wait, @operations.items()) and @lock == :open
+fn Line.ask(edit self, wait: Wait, take request: Request<V>) -> Progress<V> {
+  proved require is_for_oldest(wait, @operations.items()) and @lock == :open and not @is_abandoned
   proved require wait != :to_write or @cached is not :exclusive(_)
 
-  if @is_abandoned { return none }
   @wait = wait
   :asked(request)
 }

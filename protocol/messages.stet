@@ -39,6 +39,17 @@ pub type Order<V: Owned> =
   // From the home, to a node that asked to evict. No recall is on its way to that node.
   | evicted
 
+// Whether a node has to refuse this order from any sender but the object's home. It can't check the
+// other two, since it doesn't know who the owner is. A method would be part of the public
+// interface.
+pub fn must_come_from_home<V: Owned>(order: Order<V>) -> Bool {
+  match order {
+    :grant_read(_) | :upgrade | :invalidate | :forward_read(_) | :forward_write(_) | :evicted =>
+      true
+    :share(_) | :grant_write(_) => false
+  }
+}
+
 // From a node to the object's home, which is waiting for it.
 pub type Reply<V: Owned> =
   // The node has what it asked for.
