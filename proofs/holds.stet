@@ -26,10 +26,14 @@ spec fn Node.has_orderly_lines(self) -> Bool {
   every key: K {
     ids = @line_of(key).hold_ids()
     (every id in ids { @holds.get(id) is some(begun) and begun.sorted.has(key) })
-      and every j in 0..ids.size {
-        every i in 0..j { 0 <= @serial_of(ids[i]) < @serial_of(ids[j]) }
-      }
+      and @are_in_order(ids)
       and every id in ids { @serial_of(id) >= 0 }
+  }
+}
+
+spec fn Node.are_in_order(self, ids: [OperationId]) -> Bool {
+  every j in 0..ids.size {
+    every i in 0..j { @serial_of(ids[i]) < @serial_of(ids[j]) }
   }
 }
 
@@ -248,12 +252,6 @@ proof fn the_rest_keep_their_order<K: Key + Owned + Copy, V: Owned + Copy>(
 ) {
   require node.are_in_order(ids)
   claim node.are_in_order(line.without_id(ids, id))
-}
-
-spec fn Node.are_in_order(self, ids: [OperationId]) -> Bool {
-  every j in 0..ids.size {
-    every i in 0..j { @serial_of(ids[i]) < @serial_of(ids[j]) }
-  }
 }
 
 internal proof fn hold_is_only_on_its_keys(node: Node<Int, Int>, id: OperationId, key: Int) {

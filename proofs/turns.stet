@@ -67,7 +67,7 @@ pub fn run_node(edit world: World, node: Size, home: NodeId, key: Int) {
   spec start = (old world).peers[node].line
   claim if can_complete(start) { whole.completed.size > 0 or start.lock != :open }
 
-  while can_node_advance(world.peers[node].line) {
+  while not world.peers[node].line.is_at_rest() {
     spec rest = line_run(world.peers[node].line, node, home, key)
 
     invariant identical(rest.end, whole.end)
@@ -180,7 +180,7 @@ pub fn run_home(edit world: World, home: NodeId, key: Int) {
     world.copies(parcel) == (old world).copies(parcel) + copies_in(whole.messages, key, parcel)
   }
 
-  while can_home_advance(world.home) {
+  while not world.home.is_at_rest() {
     spec rest = entry_run(world.home, home, key)
 
     invariant identical(rest.end, whole.end)

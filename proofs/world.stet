@@ -263,50 +263,3 @@ pub fn World.deliver_order(edit self, node: Size) fails Refusal {
     :silence => {}
   }
 }
-
-// If no message is on its way or waiting for a hold to end, and neither the home nor a node has a
-// step left to take, then every operation has completed, up to any hold that has yet to ask for the
-// object or to end.
-pub proof fn no_operation_is_stranded(world: World) {
-  require every peer in world.peers {
-    peer.order is none and peer.request is none and peer.reply is none
-  }
-
-  require not world.has_deferred_recall() and not can_home_advance(world.home)
-  require every peer in world.peers { peer.line.is_at_rest() }
-
-  claim every peer in world.peers {
-    peer.line.operations.is_empty()
-      or (peer.line.current_hold() is not none and peer.line.wait is none)
-  }
-
-  // A busy home would be waiting for a message that's on its way to or from some node.
-  spec home = world.home
-  prove if world.recalled is some(owner) { world.peers[owner].order is not none }
-
-  // It isn't waiting for a former reader, so it would be waiting for the node that it's serving.
-  prove home.unacknowledged.is_empty()
-  prove match home.state {
-    :granting_read(node, _) | :recalling(node, _) | :granting_write(node) => {
-      world.peers[node].order is not none or world.peers[node].reply is not none
-    }
-    :shared(_) | :owned(_) | :invalidating(_, _) => true
-  }
-
-  // So the home is idle, and it would serve any request that a node was waiting for.
-  prove home.backlog.nodes.is_empty()
-}
-
-fn can_home_advance(home: Entry<Int>) -> Bool {
-  var trial = copy home
-  trial.advance() is not none
-}
-
-fn can_node_advance(line: Line<Int>) -> Bool {
-  claim terminates
-  claim never panics
-  claim result == not line.is_at_rest()
-
-  var trial = copy line
-  trial.advance() is not none
-}

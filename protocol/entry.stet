@@ -49,8 +49,9 @@ pub fn Entry.enqueue(edit self, from: NodeId, take request: Request<V>) fails Re
   @backlog.push(from, request)
 }
 
-// Whether there's nothing to do until another message arrives.
-pub spec fn Entry.is_at_rest(self) -> Bool {
+// Whether there's nothing to do until another message arrives. Only claims and proofs use this, and
+// `advance` mustn't, since it's checked against it.
+pub fn Entry.is_at_rest(self) -> Bool {
   match @state {
     :shared(_) | :owned(_) => @backlog.nodes.is_empty()
     :invalidating(_, _) => @readers.is_empty() and not @unacknowledged.is_empty()

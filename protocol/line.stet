@@ -170,7 +170,8 @@ pub spec fn Line.is_claimed(self) -> Bool {
 }
 
 // Whether `advance` has nothing to do until another operation, an order or a hold's end comes.
-pub spec fn Line.is_at_rest(self) -> Bool {
+// Only claims and proofs use this, and `advance` mustn't, since it's checked against it.
+pub fn Line.is_at_rest(self) -> Bool {
   if @has_asked() { return true }
   oldest = @operations.first() else return true
   match oldest.action {
