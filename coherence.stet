@@ -190,7 +190,7 @@ pub fn Node.commit(edit self, id: OperationId, take values: List<V>) -> Effects<
   claim @is_same_node(old self)
   claim if succeeds {
     every key: K {
-      @has_continued((old self).turn_for_commit(keys_held, values, key), key, result)
+      @has_continued((old self).turn_for_ending(id, keys_held, values, key), key, result)
     }
   }
 
@@ -200,17 +200,7 @@ pub fn Node.commit(edit self, id: OperationId, take values: List<V>) -> Effects<
   if not ended.keys.all(key => @lines.get(key)?.is_held_by(id) == true) { fail :not_held }
   if values.size != ended.keys.size { fail :wrong_value_count }
 
-  keys = copy ended.keys
-  @holds.swap_remove(id)
-  if @holds_peak.should_shrink(@holds.size) { @holds.shrink_to_fit() }
-
-  var effects = @release_all(keys, values)
-  prove if (old self).has_settled_holds() { @must_resume(keys) } by {
-    after_a_commit(old self, self, id, keys)
-  }
-
-  @resume_holds(keys, edit effects)
-  effects
+  @end_hold(id, values) else fail :not_held
 }
 
 // Ends a hold without writing anything, whether or not it has completed. It has no completion of
@@ -224,24 +214,13 @@ pub fn Node.give_up(edit self, id: OperationId) -> Effects<K, V> fails GiveUpRef
   claim @is_same_node(old self)
   claim if succeeds {
     every key: K {
-      @has_continued((old self).turn_for_giving_up(id, (old self).keys_of(id), key), key, result)
+      @has_continued((old self).turn_for_ending(id, (old self).keys_of(id), [], key), key, result)
     }
   }
 
   claim @has_same_holds(old self, but: id) and not @holds.has(id)
 
-  ended = @holds.swap_remove(id) else fail :no_such_hold
-  if @holds_peak.should_shrink(@holds.size) { @holds.shrink_to_fit() }
-
-  var effects = @withdraw_all(id, ended.keys)
-  prove if (old self).is_settled() and (old self).has_settled_holds() {
-    @must_resume(ended.keys)
-  } by {
-    after_giving_up(old self, self, id, ended.keys)
-  }
-
-  @resume_holds(ended.keys, edit effects)
-  effects
+  @end_hold(id, values: []) else fail :no_such_hold
 }
 
 // Lists the objects that the node could evict: those that it can read without asking, and those

@@ -210,10 +210,11 @@ pub fn Cluster.commit(
   claim if succeeds and keys_held.has(@watched) { not @mirror.has_deferred_recall() }
 
   keys = @nodes[node].keys_of(id)
-  spec turn = @nodes[node].turn_for_commit(keys, values, @watched)
+  spec turn = @nodes[node].turn_for_ending(id, keys, values, @watched)
+  proof coherence.holds_are_distinct(@nodes[node], @watched)
   effects = @nodes[node].commit(id, values)
   if keys.find(@watched) is some(at) {
-    mirror_commit(
+    mirror_ending(
       edit @mirror,
       proof_only((old @nodes)[node]),
       node,
@@ -276,12 +277,13 @@ pub fn Cluster.give_up(edit self, node: Size, id: OperationId) -> List<Completio
   }
 
   keys = @nodes[node].keys_of(id)
-  spec turn = @nodes[node].turn_for_giving_up(id, keys, @watched)
+  spec turn = @nodes[node].turn_for_ending(id, keys, [], @watched)
   proof coherence.hold_is_only_on_its_keys(@nodes[node], id, @watched)
   prove keys.has(@watched) or was.give_up(id) == was
+  proof coherence.holds_are_distinct(@nodes[node], @watched)
   effects = @nodes[node].give_up(id)
   if keys.has(@watched) {
-    mirror_giving_up(edit @mirror, proof_only((old @nodes)[node]), node, @home, @watched, id)
+    mirror_ending(edit @mirror, proof_only((old @nodes)[node]), node, @home, @watched, id, none)
   }
 
   spec between = @mirror

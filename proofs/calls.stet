@@ -99,13 +99,8 @@ spec fn Node.turn_for_order(self, key: K, order: Order<V>) -> Turn<K, V> fails R
   @line_turn(key, next, @messages_for(key, response))
 }
 
-internal spec fn Node.turn_for_release(self, key: K, value: V) -> Turn<K, V> {
-  (next, response) = committed(@line_of(key), value)
-  @line_turn(key, next, @messages_for(key, response))
-}
-
-internal spec fn Node.turn_for_withdrawal(self, key: K, id: OperationId) -> Turn<K, V> {
-  (next, response) = given_up(@line_of(key), id)
+internal spec fn Node.turn_for_leaving(self, key: K, id: OperationId, committed: V?) -> Turn<K, V> {
+  (next, response) = hold_ended(@line_of(key), id, committed)
   @line_turn(key, next, @messages_for(key, response))
 }
 
@@ -236,18 +231,13 @@ internal fn obeyed<V: Owned + Copy>(
   (next, response)
 }
 
-internal fn committed<V: Owned + Copy>(start: Line<V>, value: V) -> (Line<V>, line.Response<V>) {
-  var next = copy start
-  response = next.commit(value)
-  (next, response)
-}
-
-internal fn given_up<V: Owned + Copy>(
+internal fn hold_ended<V: Owned + Copy>(
   start: Line<V>,
   id: OperationId,
+  committed: V?,
 ) -> (Line<V>, line.Response<V>) {
   var next = copy start
-  response = next.give_up(id)
+  response = next.end_hold(id, committed)
   (next, response)
 }
 

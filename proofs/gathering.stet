@@ -13,15 +13,16 @@ internal spec fn Node.turn_for_hold(self, id: OperationId, keys: [K], key: K) ->
   @turn_for_operation(key, Operation { id, action: :hold })
 }
 
-internal spec fn Node.turn_for_commit(self, keys: [K], values: [V], key: K) -> Turn<K, V> {
+// A hold that's given up has no values.
+internal spec fn Node.turn_for_ending(
+  self,
+  id: OperationId,
+  keys: [K],
+  values: [V],
+  key: K,
+) -> Turn<K, V> {
   at = keys.find(key) else return @empty_turn(key)
-  value = values.get(at) else return @empty_turn(key)
-  @turn_for_release(key, value)
-}
-
-internal spec fn Node.turn_for_giving_up(self, id: OperationId, keys: [K], key: K) -> Turn<K, V> {
-  if not keys.has(key) { return @empty_turn(key) }
-  @turn_for_withdrawal(key, id)
+  @turn_for_leaving(key, id, values.get(at))
 }
 
 internal spec fn messages_about<K: Key + Owned + Copy, V: Owned + Copy>(

@@ -73,7 +73,7 @@ spec fn keeps_holds<V: Owned + Copy>(before: Line<V>, after: Line<V>) -> Bool {
     and (after.lock == before.lock or (before.lock == :open and after.lock == :gathering))
 }
 
-// The same for a turn that begins a hold, one that commits it and one that gives it up.
+// The same for a turn that begins a hold, and one that ends it.
 spec fn adds_hold<V: Owned + Copy>(before: Line<V>, after: Line<V>, id: OperationId) -> Bool {
   after.hold_ids() == before.hold_ids() + [id]
     and after.current_hold()
@@ -83,15 +83,8 @@ spec fn adds_hold<V: Owned + Copy>(before: Line<V>, after: Line<V>, id: Operatio
     and after.is_claimed() == before.is_claimed()
 }
 
-spec fn ends_hold<V: Owned + Copy>(before: Line<V>, after: Line<V>) -> Bool {
-  before.lock != :completed
-    or (before.hold_ids().size > 0
-      and after.hold_ids() == before.hold_ids()[1..]
-      and not after.is_claimed())
-}
-
-spec fn withdraws_hold<V: Owned + Copy>(before: Line<V>, after: Line<V>, id: OperationId) -> Bool {
-  after.hold_ids() == line.without_id(before.hold_ids(), id)
+spec fn ends_hold<V: Owned + Copy>(before: Line<V>, after: Line<V>, id: OperationId) -> Bool {
+  (not before.has_distinct_holds() or after.hold_ids() == line.without_id(before.hold_ids(), id))
     and if before.current_hold() == id {
       not after.is_claimed()
     } else {
@@ -112,20 +105,10 @@ spec fn Node.has_added(self, before: Node<K, V>, id: OperationId, keys: [K]) -> 
   }
 }
 
-spec fn Node.has_ended(self, before: Node<K, V>, keys: [K]) -> Bool {
+spec fn Node.has_ended(self, before: Node<K, V>, id: OperationId, keys: [K]) -> Bool {
   every key: K {
     if keys.has(key) {
-      ends_hold(before.line_of(key), @line_of(key))
-    } else {
-      identical(@line_of(key), before.line_of(key))
-    }
-  }
-}
-
-spec fn Node.has_withdrawn(self, before: Node<K, V>, id: OperationId, keys: [K]) -> Bool {
-  every key: K {
-    if keys.has(key) {
-      withdraws_hold(before.line_of(key), @line_of(key), id)
+      ends_hold(before.line_of(key), @line_of(key), id)
     } else {
       identical(@line_of(key), before.line_of(key))
     }
@@ -187,28 +170,7 @@ proof fn after_a_hold<K: Key + Owned + Copy, V: Owned + Copy>(
   prove after.has_orderly_lines()
 }
 
-proof fn after_a_commit<K: Key + Owned + Copy, V: Owned + Copy>(
-  before: Node<K, V>,
-  after: Node<K, V>,
-  id: OperationId,
-  keys: [K],
-) {
-  require before.has_settled_holds()
-    and before.is_holding(id)
-    and identical(keys, before.holds[id].keys)
-  require not after.holds.has(id) and after.has_ended(before, keys)
-  require every other: OperationId {
-    other == id or identical(after.holds.get(other), before.holds.get(other))
-  }
-
-  claim after.must_resume(keys)
-
-  prove every key: K { not after.line_of(key).hold_ids().has(id) }
-  prove after.has_fitting_holds()
-  prove after.has_orderly_lines()
-}
-
-proof fn after_giving_up<K: Key + Owned + Copy, V: Owned + Copy>(
+proof fn after_an_end<K: Key + Owned + Copy, V: Owned + Copy>(
   before: Node<K, V>,
   after: Node<K, V>,
   id: OperationId,
@@ -217,12 +179,16 @@ proof fn after_giving_up<K: Key + Owned + Copy, V: Owned + Copy>(
   require before.has_settled_holds()
     and before.holds.has(id)
     and identical(keys, before.holds[id].keys)
-  require not after.holds.has(id) and after.has_withdrawn(before, id, keys)
+  require not after.holds.has(id) and after.has_ended(before, id, keys)
   require every other: OperationId {
     other == id or identical(after.holds.get(other), before.holds.get(other))
   }
 
   claim after.must_resume(keys)
+
+  prove every key: K { before.line_of(key).has_distinct_holds() } by {
+    holds_are_distinct(before, key)
+  }
 
   prove every key: K { not after.line_of(key).hold_ids().has(id) }
   prove every key: K {
@@ -252,6 +218,14 @@ proof fn the_rest_keep_their_order<K: Key + Owned + Copy, V: Owned + Copy>(
 ) {
   require node.are_in_order(ids)
   claim node.are_in_order(line.without_id(ids, id))
+}
+
+internal proof fn holds_are_distinct<K: Key + Owned + Copy, V: Owned + Copy>(
+  node: Node<K, V>,
+  key: K,
+) {
+  require node.has_settled_holds()
+  claim node.line_of(key).has_distinct_holds()
 }
 
 internal proof fn hold_is_only_on_its_keys(node: Node<Int, Int>, id: OperationId, key: Int) {

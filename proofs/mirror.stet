@@ -82,61 +82,18 @@ fn mirror_operation(
   run_node(edit mirror, node, home, key)
 }
 
-fn mirror_commit(
+fn mirror_ending(
   edit mirror: World,
   real: ProofOnly<Node<Int, Int>>,
   node: Size,
   home: NodeId,
   key: Int,
   id: OperationId,
-  value: Int,
+  committed: Int?,
 ) {
   proved require real.id == node and mirrors_node(mirror, real, key, home)
-  proved require real.line_of(key).is_held_by(id)
-  claim terminates
-  claim never panics
-  claim mirror.budget() <= (old mirror).budget()
-  claim mirror.sets_nobody_back(old mirror)
-  claim mirror.has_begun_write == (old mirror).has_begun_write and not mirror.has_deferred_recall()
-
-  spec turn = real.turn_for_release(key, value)
-  claim every sent in turn.messages { fits_home(sent, home) }
-  claim has_mirrored(old mirror, mirror, turn, node, home)
-  claim every parcel: Parcel {
-    mirror.copies(parcel) == (old mirror).copies(parcel) + copies_in(turn.messages, key, parcel)
-  }
-
-  claim (old mirror).model(node).commit(id, value)?.complete(turn.completed) == mirror.model(node)
-  claim count_writes(turn.completed) == 0 or mirror.has_only_copy(node)
-
-  mirror.commit(node, value)
-  spec (next, response) = coherence.committed(real.line_of(key), value)
-  prove identical(mirror.peers[node].line, next) and identical(mirror.home, (old mirror).home)
-  prove mirror.peers.size == (old mirror).peers.size and every other, peer in mirror.peers {
-    other == node or identical(peer.line, (old mirror).peers[other].line)
-  }
-
-  prove every parcel: Parcel {
-    mirror.copies(parcel)
-      == (old mirror).copies(parcel) + copies_in(real.messages_for(key, response), key, parcel)
-  }
-
-  prove (old mirror).model(node).commit(id, value) == mirror.model(node)
-  spec released = mirror
-  prove identical(turn, real.line_turn(key, next, real.messages_for(key, response)))
-  run_node(edit mirror, node, home, key)
-  proof world.no_setback_in_two_steps(old mirror, released, mirror)
-}
-
-fn mirror_giving_up(
-  edit mirror: World,
-  real: ProofOnly<Node<Int, Int>>,
-  node: Size,
-  home: NodeId,
-  key: Int,
-  id: OperationId,
-) {
-  proved require real.id == node and mirrors_node(mirror, real, key, home)
+  proved require real.line_of(key).has_distinct_holds()
+  proved require committed is none or real.line_of(key).is_held_by(id)
   claim terminates
   claim never panics
   claim mirror.budget() <= (old mirror).budget()
@@ -146,18 +103,19 @@ fn mirror_giving_up(
     not mirror.has_deferred_recall()
   }
 
-  spec turn = real.turn_for_withdrawal(key, id)
+  spec turn = real.turn_for_leaving(key, id, committed)
   claim every sent in turn.messages { fits_home(sent, home) }
   claim has_mirrored(old mirror, mirror, turn, node, home)
   claim every parcel: Parcel {
     mirror.copies(parcel) == (old mirror).copies(parcel) + copies_in(turn.messages, key, parcel)
   }
 
-  claim (old mirror).model(node).give_up(id).complete(turn.completed) == mirror.model(node)
+  claim (old mirror).model(node).end_hold(id, committed)?.complete(turn.completed)
+    == mirror.model(node)
   claim count_writes(turn.completed) == 0 or mirror.has_only_copy(node)
 
-  mirror.give_up(node, id)
-  spec (next, response) = coherence.given_up(real.line_of(key), id)
+  mirror.end_hold(node, id, committed)
+  spec (next, response) = coherence.hold_ended(real.line_of(key), id, committed)
   prove identical(mirror.peers[node].line, next) and identical(mirror.home, (old mirror).home)
   prove mirror.peers.size == (old mirror).peers.size and every other, peer in mirror.peers {
     other == node or identical(peer.line, (old mirror).peers[other].line)
@@ -168,11 +126,11 @@ fn mirror_giving_up(
       == (old mirror).copies(parcel) + copies_in(real.messages_for(key, response), key, parcel)
   }
 
-  prove (old mirror).model(node).give_up(id) == mirror.model(node)
-  spec withdrawn = mirror
+  prove (old mirror).model(node).end_hold(id, committed) == mirror.model(node)
+  spec ended = mirror
   prove identical(turn, real.line_turn(key, next, real.messages_for(key, response)))
   run_node(edit mirror, node, home, key)
-  proof world.no_setback_in_two_steps(old mirror, withdrawn, mirror)
+  proof world.no_setback_in_two_steps(old mirror, ended, mirror)
 }
 
 // Whether the message is on its way to this node in the mirror too.

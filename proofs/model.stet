@@ -30,6 +30,10 @@ pub spec fn Model.give_up(self, id: OperationId) -> Model {
   }
 }
 
+pub spec fn Model.end_hold(self, id: OperationId, committed: Int?) -> Model? {
+  if committed is some(value) { @commit(id, value) } else { @give_up(id) }
+}
+
 pub spec fn Model.has_hold(self, id: OperationId) -> Bool {
   any operation in @pending { operation.is_hold(id) }
 }

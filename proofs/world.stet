@@ -41,8 +41,8 @@ pub type World {
     }
   }
   // Only a node's own operation changes what the object holds. No eviction or recall does.
-  claim every method except [advance_node, commit] { @latest == old @latest }
-  claim every method except [complete_hold, commit, give_up] { @holder == old @holder }
+  claim every method except [advance_node, end_hold] { @latest == old @latest }
+  claim every method except [complete_hold, end_hold] { @holder == old @holder }
   claim every method { @initial == old @initial }
   claim every method except [submit] { @has_begun_write == old @has_begun_write }
   // The invariant that the other claims follow from.
@@ -139,30 +139,20 @@ pub fn World.complete_hold(edit self, node: Size) -> Int? {
   value
 }
 
-pub fn World.commit(edit self, node: Size, value: Int) {
-  require node < @peers.size and @holder == node
-  claim @latest == value and @holder is none and not @has_deferred_recall()
-  claim @budget() <= (old self).budget()
-  claim @sets_nobody_back(old self)
-
-  @latest = value
-  @holder = none
-  if @peers[node].line.commit(value) is :to_peer(dispatch) {
-    send(edit @peers[dispatch.to].order, dispatch.order)
-    @recalled = none
-  }
-}
-
-pub fn World.give_up(edit self, node: Size, id: OperationId) {
-  require node < @peers.size
+// Commits a completed hold, or with no value gives up any hold.
+pub fn World.end_hold(edit self, node: Size, id: OperationId, committed: Int?) {
+  require node < @peers.size and (committed is none or @peers[node].line.is_held_by(id))
+  claim @latest == (committed else old @latest)
+  claim if committed is not none { @holder is none }
   claim @budget() <= (old self).budget()
   claim @sets_nobody_back(old self)
 
   spec was = (old @peers)[node].line
   claim if was.current_hold() == id and was.lock != :open { not @has_deferred_recall() }
 
+  if committed is some(value) { @latest = value }
   if @peers[node].line.is_held_by(id) { @holder = none }
-  if @peers[node].line.give_up(id) is :to_peer(dispatch) {
+  if @peers[node].line.end_hold(id, committed) is :to_peer(dispatch) {
     send(edit @peers[dispatch.to].order, dispatch.order)
     @recalled = none
   }

@@ -34,67 +34,67 @@ fn Node.submit_all(edit self, id: OperationId, keys: [K]) -> Effects<K, V> {
   effects
 }
 
-fn Node.release_all(edit self, keys: [K], take values: List<V>) -> Effects<K, V> {
-  require values.size == keys.size
-  proved require keys.all_distinct(key => key)
-  claim @is_same_node(old self) and identical(@holds, old @holds)
-  claim if (old self).is_settled() { @is_settled() }
-  claim every key: K {
-    @has_included((old self).turn_for_commit(keys, values, key), key, result)
-  }
-
-  claim @has_ended(old self, keys)
-
-  var effects = Effects<K, V> {}
-  for at, value in take values {
-    invariant @is_same_node(old self) and identical(@holds, old @holds)
-    invariant if (old self).is_settled() { @is_settled() }
-    invariant every key: K {
-      @has_included((old self).turn_for_commit(keys, (old values)[..at], key), key, effects)
+// Ends a hold, and lets whatever was behind it go on. A commit has a value for each key, and giving
+// up has no values. Returns none if there's no such hold.
+fn Node.end_hold(edit self, id: OperationId, take values: List<V>) -> Effects<K, V>? {
+  claim (result is none) == not (old @holds).has(id)
+  claim if result is some(effects) {
+    every key: K {
+      @has_continued(
+        (old self).turn_for_ending(id, (old self).keys_of(id), values, key),
+        key,
+        effects,
+      )
     }
-
-    invariant @has_ended(old self, keys[..at])
-
-    more = @release(keys[at], value)
-    proof is_all_about(more, keys[at])
-    effects.append(more)
+  } else {
+    identical(self, old self)
   }
 
+  claim @is_same_node(old self) and @has_same_holds(old self, but: id) and not @holds.has(id)
+  claim if (old self).is_settled() { @is_settled() }
+  claim if (old self).is_settled() and (old self).has_settled_holds() { @has_settled_holds() }
+
+  ended = try @holds.swap_remove(id)
+  if @holds_peak.should_shrink(@holds.size) { @holds.shrink_to_fit() }
+
+  var effects = @leave_all(id, ended.keys, values)
+  prove if (old self).is_settled() and (old self).has_settled_holds() {
+    @must_resume(ended.keys)
+  } by {
+    after_an_end(old self, self, id, ended.keys)
+  }
+
+  @resume_holds(ended.keys, edit effects)
   effects
 }
 
-// Commits a hold's value for one of its objects.
-fn Node.release(edit self, key: K, take value: V) -> Effects<K, V> {
-  claim @has_taken((old self).turn_for_release(key, value), key, result)
-  claim @has_addressed(key, result) and @differs_only_at(key, old self)
-  claim if (old self).is_settled() { @is_settled() }
-  claim ends_hold((old self).line_of(key), @line_of(key))
-
-  response = @open_line(key).commit(value)
-  @respond(key, response)
-}
-
-fn Node.withdraw_all(edit self, id: OperationId, keys: [K]) -> Effects<K, V> {
+// Takes away a hold's place on each of its objects, and writes any values.
+fn Node.leave_all(edit self, id: OperationId, keys: [K], take values: List<V>) -> Effects<K, V> {
   proved require keys.all_distinct(key => key)
   claim @is_same_node(old self) and identical(@holds, old @holds)
   claim if (old self).is_settled() { @is_settled() }
   claim every key: K {
-    @has_included((old self).turn_for_giving_up(id, keys, key), key, result)
+    @has_included((old self).turn_for_ending(id, keys, old values, key), key, result)
   }
 
-  claim if (old self).is_settled() { @has_withdrawn(old self, id, keys) }
+  claim if (old self).is_settled() { @has_ended(old self, id, keys) }
 
+  // Each value is then popped in its turn, which doesn't copy it.
+  values.reverse()
   var effects = Effects<K, V> {}
   for at, next in keys {
+    invariant values.size == max((old values).size - at, 0)
+      and every i, value in values { identical(value, (old values)[(old values).size - 1 - i]) }
+
     invariant @is_same_node(old self) and identical(@holds, old @holds)
     invariant if (old self).is_settled() { @is_settled() }
     invariant every key: K {
-      @has_included((old self).turn_for_giving_up(id, keys[..at], key), key, effects)
+      @has_included((old self).turn_for_ending(id, keys[..at], old values, key), key, effects)
     }
 
-    invariant if (old self).is_settled() { @has_withdrawn(old self, id, keys[..at]) }
+    invariant if (old self).is_settled() { @has_ended(old self, id, keys[..at]) }
 
-    more = @withdraw(next, id)
+    more = @leave(next, id, values.pop())
     proof is_all_about(more, next)
     effects.append(more)
   }
@@ -102,14 +102,13 @@ fn Node.withdraw_all(edit self, id: OperationId, keys: [K]) -> Effects<K, V> {
   effects
 }
 
-// Takes away a hold's place on one of its objects.
-fn Node.withdraw(edit self, key: K, id: OperationId) -> Effects<K, V> {
-  claim @has_taken((old self).turn_for_withdrawal(key, id), key, result)
+fn Node.leave(edit self, key: K, id: OperationId, take committed: V?) -> Effects<K, V> {
+  claim @has_taken((old self).turn_for_leaving(key, id, committed), key, result)
   claim @has_addressed(key, result) and @differs_only_at(key, old self)
   claim if (old self).is_settled() { @is_settled() }
-  claim if (old self).is_settled() { withdraws_hold((old self).line_of(key), @line_of(key), id) }
+  claim if (old self).is_settled() { ends_hold((old self).line_of(key), @line_of(key), id) }
 
-  response = @open_line(key).give_up(id)
+  response = @open_line(key).end_hold(id, committed)
   @respond(key, response)
 }
 

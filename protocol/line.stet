@@ -136,6 +136,9 @@ pub spec fn Line.hold_ids(self) -> [OperationId] {
   ids_of_holds(@operations.items())
 }
 
+// This is true of every line of a Node, which refuses a hold whose id is in use.
+pub spec fn Line.has_distinct_holds(self) -> Bool { @hold_ids().all_distinct(id => id) }
+
 spec fn ids_of_holds<V: Owned + Copy>(operations: [Operation<V>]) -> [OperationId] {
   opaque
 
@@ -151,6 +154,16 @@ proof fn only_its_id_goes<V: Owned + Copy>(operations: [Operation<V>], id: Opera
   claim ids_of_holds(without_hold(operations, id)) == without_id(ids_of_holds(operations), id)
   claim if operations.size > 0 and not operations[0].is_hold(id) {
     identical(without_hold(operations, id).first(), operations.first())
+  }
+
+  claim if not ids_of_holds(operations).has(id) {
+    identical(without_hold(operations, id), operations)
+  }
+
+  claim if operations.size > 0
+      and operations[0].is_hold(id)
+      and ids_of_holds(operations).all_distinct(each => each) {
+    identical(without_hold(operations, id), operations[1..])
   }
 
   if operations.size > 0 { only_its_id_goes(operations[1..], id) }
@@ -282,49 +295,43 @@ pub fn Line.is_held_by(self, id: OperationId) -> Bool {
   @lock == :completed and @current_hold() == id
 }
 
-// Ends the completed hold, if there is one, with a write. A recall that was waiting for that is
-// answered here, before any of the node's own operations can go on.
-pub fn Line.commit(edit self, take value: V) -> Response<V> {
-  claim if old @lock == :completed {
-    @hold_ids() == (old self).hold_ids()[1..] and not @is_claimed()
+// Takes a hold out of the line, wherever it is. A commit passes the value to write, and giving up
+// passes none. A recall that was waiting for the hold is answered here, before any of the node's
+// own operations can go on.
+pub fn Line.end_hold(edit self, id: OperationId, take committed: V?) -> Response<V> {
+  spec before = (old @operations).items()
+  claim if (old self).has_distinct_holds() {
+    identical(@operations.items(), without_hold(before, id))
+      and @hold_ids() == without_id((old self).hold_ids(), id)
   }
 
-  // A `proved require` here would have every importer's release prove parts of this package again.
-  if @lock != :completed { return :silence }
-
-  recall = @deferred.take()
-  @lock = :open
-  @operations.drop_oldest()
-  match recall {
-    some(waiting) => @pass_on(waiting, value)
-    none => @yield_to(:exclusive(value), :silence)
-  }
-}
-
-// Takes a hold out of the line, wherever it is, and leaves the value alone. As at a commit, a
-// recall that was waiting for it is answered here.
-pub fn Line.give_up(edit self, id: OperationId) -> Response<V> {
-  claim identical(@operations.items(), without_hold((old @operations).items(), id))
-  claim @hold_ids() == without_id((old self).hold_ids(), id) and @wait == old @wait
+  claim @wait == old @wait
   claim if (old self).current_hold() == id {
-    not @is_claimed()
+    identical(@operations.items(), before[1..]) and not @is_claimed()
   } else {
     identical(@operations.first(), (old @operations).first())
   }
 
-  // The copy stays as it is, unless a recall was waiting.
-  claim if (old @deferred) is none { identical(@cached, old @cached) and result is :silence }
+  // Giving up leaves the copy as it is, unless a recall was waiting.
+  claim if (old committed) is none and (old @deferred) is none {
+    identical(@cached, old @cached) and result is :silence
+  }
 
   proof only_its_id_goes(@operations.items(), id)
-  was_current = @current_hold() == id
-  @operations.remove_hold(id)
-  if not was_current { return :silence }
+  if @current_hold() != id {
+    @operations.remove_hold(id)
+    return :silence
+  }
+
+  // Only a completed hold is ever committed. A `proved require` of that would have every importer's
+  // release prove parts of this package again.
+  if @lock == :completed and take committed is some(value) { @cached = :exclusive(value) }
 
   recall = @deferred.take()
   @lock = :open
   @is_abandoned = @wait is not none
-  (some(waiting), :exclusive(value)) = (recall, @cached) else return :silence
-  @pass_on(waiting, value)
+  @operations.drop_oldest()
+  if recall is some(waiting) { @pass_on(waiting) } else { :silence }
 }
 
 fn Line.ask(edit self, wait: Wait, take request: Request<V>) -> Progress<V> {
@@ -381,8 +388,8 @@ pub fn Line.obey(edit self, take order: Order<V>) -> Response<V> fails Refusal {
       response
     }
     (:invalidate, :shared(_), _) => @yield_to(:nothing, :to_home(:invalidated))
-    (:forward_read(to), :exclusive(value), _) => @recall(:for_reader(to), value)
-    (:forward_write(to), :exclusive(value), _) => @recall(:for_writer(to), value)
+    (:forward_read(to), :exclusive(_), _) => @recall(:for_reader(to))
+    (:forward_write(to), :exclusive(_), _) => @recall(:for_writer(to))
     (:evicted, _, :to_evict) => {
       @cached = :nothing
       @wait = none
@@ -392,8 +399,10 @@ pub fn Line.obey(edit self, take order: Order<V>) -> Response<V> fails Refusal {
   }
 }
 
-fn Line.recall(edit self, recall: Recall, take value: V) -> Response<V> fails Refusal {
-  if @lock == :open { return @pass_on(recall, value) }
+fn Line.recall(edit self, recall: Recall) -> Response<V> fails Refusal {
+  proved require @cached is :exclusive(_)
+
+  if @lock == :open { return @pass_on(recall) }
 
   // The home serves one request at a time, so a second recall can only be a stray.
   if @deferred is not none { fail :unexpected }
@@ -401,9 +410,11 @@ fn Line.recall(edit self, recall: Recall, take value: V) -> Response<V> fails Re
   :silence
 }
 
-fn Line.pass_on(edit self, recall: Recall, take value: V) -> Response<V> {
-  proved require @lock == :open
+// Answers a recall with the only copy.
+fn Line.pass_on(edit self, recall: Recall) -> Response<V> {
+  proved require @lock == :open and @cached is :exclusive(_)
 
+  :exclusive(value) = replace(edit @cached, :nothing) else return :silence
   match recall {
     :for_reader(to) => @yield_to(:shared(value), :to_peer(Dispatch { to, order: :share(value) }))
     :for_writer(to) => @yield_to(:nothing, :to_peer(Dispatch { to, order: :grant_write(value) }))

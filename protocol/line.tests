@@ -18,7 +18,7 @@ test "a hold completes once, and later operations wait for its commit" {
   expect line.complete_hold(1) is none
   expect line.is_held_by(1) and not line.is_held_by(2)
   expect line.advance() is none
-  expect line.commit(101) == :silence
+  expect line.end_hold(1, committed: 101) == :silence
   expect line.advance() == :completed(2, :read(101))
 }
 
@@ -32,7 +32,7 @@ test "a recall of a locked object is answered by the commit, and a second one is
   expect line.obey(recall) == :silence
   expect line.obey(:forward_write(3)) fails :unexpected
   expect line.complete_hold(1) == 100
-  expect line.commit(101) == :to_peer(Dispatch { to: 2, order: answer })
+  expect line.end_hold(1, committed: 101) == :to_peer(Dispatch { to: 2, order: answer })
   expect line.access() == left
 }
 
@@ -40,7 +40,7 @@ test "giving up a hold answers the recall that waited for it, with the value unc
   var line = gathered_line()
   expect line.obey(:forward_write(2)) == :silence
   if each(false, true) { expect line.complete_hold(1) == 100 }
-  expect line.give_up(1) == :to_peer(Dispatch { to: 2, order: :grant_write(100) })
+  expect line.end_hold(1, committed: none) == :to_peer(Dispatch { to: 2, order: :grant_write(100) })
   expect line.is_unused()
 }
 
@@ -48,9 +48,9 @@ test "giving up a later hold leaves the lock and the recall alone" {
   var line = gathered_line()
   line.submit(Operation { id: 2, action: :hold })
   expect line.obey(:forward_write(2)) == :silence
-  expect line.give_up(2) == :silence
+  expect line.end_hold(2, committed: none) == :silence
   expect line.complete_hold(1) == 100
-  expect line.commit(101) is :to_peer(_)
+  expect line.end_hold(1, committed: 101) is :to_peer(_)
   expect line.is_unused()
 }
 
@@ -58,7 +58,7 @@ test "an abandoned request isn't sent again, and its grant locks nothing" {
   var line = Line<Int>.new()
   line.submit(Operation { id: 1, action: :hold })
   expect line.gather()
-  expect line.give_up(1) == :silence
+  expect line.end_hold(1, committed: none) == :silence
   expect not line.is_unused()
 
   line.submit(Operation { id: 1, action: :hold })
