@@ -4,6 +4,17 @@
 // methods are all that a user can do, and they may be called in any order, so what they claim holds
 // for every run and every order of delivery. The claims are about the object `watched`, which may
 // be any one, while other objects are in use too.
+//
+// Each method makes the real call, and has the mirror take the watched object's turn in it. All but
+// `begin` may also let a hold go on, so they end in the same four steps:
+// 1. `run_hold` has the mirror take whatever steps that hold took on the object.
+// 2. `effects_add_up` shows that the turn and those steps account for the call's effects on it.
+// 3. The nodes then match the mirror again, which the prover has to be told before the next step.
+// 4. The call's messages go on their way, which restores the rest of the invariant.
+//
+// Each method needs its own copy of them. No helper can be passed a Cluster whose invariant is yet
+// to be restored, and with one that takes the mirror and the turn, the prover no longer shows that
+// the methods end and never panic.
 
 import ./coherence {
   CommitRefusal, Completion, Effects, GiveUpRefusal, HoldRefusal, Message, Node, NodeId,
@@ -161,10 +172,9 @@ pub fn Cluster.hold(
     mirror_operation(edit @mirror, proof_only((old @nodes)[node]), node, @home, @watched, operation)
   }
 
-  spec between = @mirror
+  // These last steps are explained at the top of the file.
   run_hold(edit @mirror, node, @home, @watched, @nodes[node].copy_line(@watched))
   proof effects_add_up(@nodes[node], @watched, turn, begun, effects)
-  proof world.no_setback_in_two_steps(old @mirror, between, @mirror)
   prove mirrors_nodes(@mirror, @nodes, @watched, @home)
   @in_flight.extend(effects.messages)
   effects.completed
@@ -225,10 +235,9 @@ pub fn Cluster.commit(
     )
   }
 
-  spec between = @mirror
+  // These last steps are explained at the top of the file.
   run_hold(edit @mirror, node, @home, @watched, @nodes[node].copy_line(@watched))
   proof effects_add_up(@nodes[node], @watched, turn, ended else was, effects)
-  proof world.no_setback_in_two_steps(old @mirror, between, @mirror)
   prove mirrors_nodes(@mirror, @nodes, @watched, @home)
   @in_flight.extend(effects.messages)
   effects.completed
@@ -286,10 +295,11 @@ pub fn Cluster.give_up(edit self, node: Size, id: OperationId) -> List<Completio
     mirror_ending(edit @mirror, proof_only((old @nodes)[node]), node, @home, @watched, id, none)
   }
 
-  spec between = @mirror
+  // These last steps are explained at the top of the file.
   run_hold(edit @mirror, node, @home, @watched, @nodes[node].copy_line(@watched))
   proof effects_add_up(@nodes[node], @watched, turn, was.give_up(id), effects)
-  proof world.no_setback_in_two_steps(old @mirror, between, @mirror)
+
+  // These two give the claims that the hold doesn't complete, and that it writes nothing.
   proof model.only_a_pending_hold_completes(
     was.give_up(id),
     completed_on(effects.completed, @watched),
@@ -376,10 +386,9 @@ pub fn Cluster.deliver(edit self, position: Size) -> List<Completion<Int, Int>> 
     real.empty_turn(@watched)
   }
 
-  spec between = @mirror
+  // These last steps are explained at the top of the file.
   run_hold(edit @mirror, message.to, @home, @watched, @nodes[message.to].copy_line(@watched))
   proof effects_add_up(@nodes[node], @watched, turn, (old self).model(node), effects)
-  proof world.help_is_kept(old @mirror, between, @mirror, parcel_of(message))
   prove mirrors_nodes(@mirror, @nodes, @watched, @home)
   @in_flight.extend(effects.messages)
   effects.completed

@@ -162,6 +162,23 @@ pub fn run_hold(edit world: World, node: Size, home: NodeId, key: Int, end: Line
 
   claim (old world).model(node).complete(hold_completions(start, end, key)) == world.model(node)
 
+  // These steps undo no progress that the same call has already made.
+  claim every first: World {
+    if (old world).sets_nobody_back(first) { world.sets_nobody_back(first) }
+  } by {
+    no_setback_in_two_steps(first, old world, world)
+  }
+
+  claim every first: World {
+    every parcel: Parcel {
+      every waiter: NodeId {
+        if first.is_waiting(waiter) and (old world).has_helped(waiter, first, parcel) {
+          world.has_helped(waiter, first, parcel)
+        }
+      }
+    }
+  }
+
   if end.wait is not none or end.lock != :open { world.gather(node) }
   if end.lock == :completed { _ = world.complete_hold(node) }
 }
