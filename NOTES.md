@@ -27,13 +27,24 @@ None.
 11. An idle entry or copy keeps room for its value only once.
 
 ## Other rules
-The owner has settled this one:
-- A request has reached a holder that's also the home once the home's recall to itself is delivered.
+The owner has settled these:
+- A hold takes its place among the node's operations on all its objects when it's begun. It completes
+  once the earlier ones are over and the node is the writer of them all. Waiting for a hold causes no
+  refusal and no retry.
+- When a hold ends, a request that has reached the holder goes before the holder's own waiting
+  operations. It has reached the holder once the home's recall is delivered, even if the holder is
+  the home. With nothing waiting, the node keeps the copies that it has.
+- A node keeps nothing of a hold that has ended, and asks for nothing more on its behalf.
+- A home keeps an object that it has granted for writing even if what was written is the initial
+  value, or the grant was to a hold that's given up. It forgets any other, and frees its room, in the
+  call that ends its last use.
+- With arrays of 4,096 bytes as values, an idle entry or copy takes at most 5.5 KiB.
 
 These were our own choices:
 - An operation takes effect during the call that returns its completion. A read's value is the latest
   at that moment, and may be replaced while the caller is using it.
 - An operation has no time limit.
+- A home serves the requests for an object one at a time, in the order that they arrive.
 - A writer whose object is read by another node keeps a read copy. So if a hold's end lets another
   node read, the holder's own reads that are next in line complete in that call.
 - Evicting an object that the node has no copy of, and no grant of still to come, completes at once,
@@ -41,5 +52,6 @@ These were our own choices:
 - A copy that's being evicted counts as `:no_access`, and a read behind it fetches a new one.
 - A hold asks for nothing and keeps no other node waiting until its node's earlier operations on all
   its objects are over.
-- A hold that has several faults is refused for the first of: no key, a repeated key, an id in use.
-- A message that's addressed to another node is refused as `:wrong_node`, whoever sent it.
+- A hold or a commit that has several faults is refused for the first in README.md's table.
+- A message that's addressed to another node is refused as `:wrong_node`, whoever sent it. Any
+  other order but `share` and `grant_write` is refused as `:unexpected` unless it's from the home.

@@ -3,6 +3,10 @@
 //
 // A Node does no input or output. Each call returns the messages to send and the operations that
 // have completed, and the caller hands each message to the `receive` of the node that it's for.
+//
+// In protocol/, line.stet is a node's side of an object, and entry.stet is the home's. To the home,
+// a hold is just a slow writer, so holds need no messages of their own. hold.stet has the two rules
+// that keep them from deadlocking.
 
 pub module
 
@@ -444,7 +448,9 @@ fn Node.run_entry(edit self, key: K, edit effects: Effects<K, V>) {
   if object.is_unused() {
     @directory.swap_remove(key)
 
-    // Written objects stay for good, so the directory may never lose most of its entries.
+    // Written objects stay for good, so the directory may never lose most of its entries. It
+    // frees its spare room each time a quarter have gone, which keeps an entry of 300 to 600 bytes
+    // to about a kilobyte in all, and an empty directory to a few kilobytes.
     if @directory_peak.should_shrink(@directory.size, quarters_left: 3) {
       @directory.shrink_to_fit()
     }

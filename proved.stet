@@ -15,6 +15,14 @@
 // Each method needs its own copy of them. No helper can be passed a Cluster whose invariant is yet
 // to be restored, and with one that takes the mirror and the turn, the prover no longer shows that
 // the methods end and never panic.
+//
+// In proofs/, model.stet is the plain variable that an object has to act like, and calls.stet and
+// gathering.stet say what a call of a Node does. world.stet proves the rules for one object in
+// small steps, and mirror.stet carries them over to the real nodes. budget.stet and distance.stet
+// show why requests are answered, and holds.stet and deadlock.stet why holds complete.
+//
+// Keys and values are Ints here. The protocol only uses a key to look things up and to sort a
+// hold's keys, and never looks into a value.
 
 import ./coherence {
   CommitRefusal, Completion, Effects, GiveUpRefusal, HoldRefusal, Message, Node, NodeId,

@@ -5,7 +5,8 @@
 part of proved
 
 // Whether there's a Cluster with the same nodes and messages that watches this object. That's true
-// of any object after any run, since the same calls can be made on a Cluster that watches it.
+// of any object after any run, since the same calls can be made on a Cluster that watches it. No
+// proof shows that, so `holds_never_deadlock` has to require it.
 spec fn Cluster.could_watch(self, key: Int) -> Bool {
   any twin: Cluster {
     twin.watched == key and identical(twin.nodes, @nodes) and identical(twin.in_flight, @in_flight)
