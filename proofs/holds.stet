@@ -167,6 +167,14 @@ proof fn after_a_hold<K: Key + Owned + Copy, V: Owned + Copy>(
   prove every key: K { not before.line_of(key).hold_ids().has(id) }
   prove begun.fits(id, after.lines, false)
   prove after.has_fitting_holds()
+
+  // The earlier holds keep their serials, and the new one comes after them on every line.
+  prove every other: OperationId {
+    other == id or after.serial_of(other) == before.serial_of(other)
+  }
+
+  prove every key: K { before.are_in_order(before.line_of(key).hold_ids()) }
+  prove every key: K { after.are_in_order(after.line_of(key).hold_ids()) }
   prove after.has_orderly_lines()
 }
 

@@ -80,6 +80,7 @@ pub fn run_node(edit world: World, node: Size, home: NodeId, key: Int) {
         == (old world).copies(parcel) + copies_in(whole.messages, key, parcel)
     }
 
+    // The completions still to come take the model to where all of them would have.
     invariant world.model(node).complete(rest.completed)
       == (old world).model(node).complete(whole.completed)
     invariant count_writes(whole.completed) == count_writes(rest.completed)
